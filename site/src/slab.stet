@@ -43,6 +43,14 @@ pub fn Slab.corners(self) -> [Vector; 4] {
   [@center - end - side, @center + end - side, @center + end + side, @center - end + side]
 }
 
+// A point that's inside the slab is its own nearest point.
+pub fn Slab.nearest_point(self, point: Vector) -> Vector {
+  offset = point - @center
+  lengthwise = max(-@half_length, min(@along.dot(offset), @half_length))
+  crosswise = max(-@half_thickness, min(@along.cross(offset), @half_thickness))
+  @center + @along * lengthwise + @across() * crosswise
+}
+
 // How far a point is from the slab, which is zero for a point inside it.
 pub fn Slab.distance_to(self, point: Vector) -> F64 {
   offset = point - @center

@@ -1,0 +1,124 @@
+// The tapes in the bin, and how they move from one tick to the next.
+import ./bin { Fixture, Material }
+import ./body { Body }
+import ./collision { meetings }
+import ./slab { Slab, Vector }
+import ./touch { Feel, Touch }
+
+pub const tick_ms = 5
+pub const tick_seconds = F64(tick_ms) / 1000.0
+
+// In centimeters a second, each second. It's a quarter of the Earth's, so things fall at half
+// speed, and the ear has time to tell one depth from another.
+pub const gravity = 245.0
+
+const solving_passes = 10
+const rebound_passes = 3
+
+// Bodies that are this close stay in touch even if they're still.
+const least_margin = 0.1
+
+// What a tape can run into. Tapes are numbered from 0, in the order that they were posted.
+pub type Obstacle = tape(Int) | fixture(Fixture)
+
+// A tape pressed on something during a tick, having closed on it at `speed`.
+pub data Blow { tape: Int, obstacle: Obstacle, point: Vector, speed: F64 }
+
+// `bodies` has the fixtures first, and then the tapes.
+pub type Pile {
+  pub readonly fixtures: List<Fixture>,
+  bodies: List<Body>,
+  touches: List<Touch> = [],
+}
+  claim @fixtures.size <= @bodies.size
+
+pub fn Pile.new(take fixtures: List<Fixture>) -> Pile {
+  claim result.tapes().is_empty()
+
+  Pile { bodies: fixtures.map(fixture => Body.fixed(fixture.slab)), fixtures }
+}
+
+pub fn Pile.tapes(self) -> [Body] { @bodies[@fixtures.size..] }
+
+pub fn Pile.is_settled(self) -> Bool { @tapes().all(tape => tape.is_resting()) }
+
+pub fn Pile.add(edit self, tape: Body) {
+  claim @tapes().size == old @tapes().size + 1
+
+  @bodies.push(tape)
+}
+
+// Moves everything on by one tick, and returns the blows that were struck in it.
+pub fn Pile.tick(edit self) -> List<Blow> {
+  claim @tapes().size == old @tapes().size
+
+  var touches = @find_touches()
+  advance(edit @bodies, @fixtures.size, edit touches, @touches)
+  @touches = touches
+  @touches.filter(touch => touch.is_pressing()).map(touch => @blow_of(touch))
+}
+
+fn advance(edit bodies: [Body], first_tape: Int, edit touches: [Touch], earlier: [Touch]) {
+  for i in first_tape..bodies.size { bodies[i].velocity.y += gravity * tick_seconds }
+  for edit touch in touches {
+    if earlier.first_where(other => touch.continues(other)) is some(other) {
+      touch.resume(edit bodies, other)
+    }
+  }
+
+  for _ in 0..solving_passes {
+    for edit touch in touches { touch.keep_apart(edit bodies, tick_seconds) }
+  }
+
+  for i in first_tape..bodies.size { bodies[i].move(tick_seconds) }
+  for _ in 0..rebound_passes {
+    for edit touch in touches { touch.rebound(edit bodies) }
+  }
+}
+
+// A touch's second body is always a tape.
+fn Pile.find_touches(self) -> List<Touch> {
+  var touches = List<Touch>()
+  for second in @fixtures.size..@bodies.size {
+    for first in 0..second {
+      (a, b) = (@bodies[first], @bodies[second])
+      margin = least_margin + (a.top_speed() + b.top_speed()) * tick_seconds
+      if are_far_apart(a.slab, b.slab, margin) { continue }
+
+      material = @obstacle_at(first).material()
+      feel = Feel { grip: material.grip, bounce: material.bounce }
+      for meeting in meetings(a.slab, b.slab, margin) {
+        touches.push(Touch(@bodies, first, second, meeting, feel))
+      }
+    }
+  }
+
+  touches
+}
+
+// A quick test that rules out most pairs.
+fn are_far_apart(a: Slab, b: Slab, margin: F64) -> Bool { a.gap_along(b, a.across()) > margin }
+
+fn Pile.obstacle_at(self, position: Int) -> Obstacle {
+  if position < @fixtures.size {
+    :fixture(@fixtures[position])
+  } else {
+    :tape(position - @fixtures.size)
+  }
+}
+
+fn Pile.blow_of(self, touch: Touch) -> Blow {
+  Blow {
+    tape: touch.second - @fixtures.size,
+    obstacle: @obstacle_at(touch.first),
+    point: touch.point_on(@bodies),
+    speed: touch.approach,
+  }
+}
+
+pub fn Obstacle.material(self) -> Material {
+  match self {
+    :tape(_) => :case
+    :fixture(fixture) => fixture.material
+  }
+}

@@ -1,0 +1,52 @@
+import ./bin
+import ./throw { Throw, tape_thickness }
+
+// Returns the blows that were faster than a nudge, each with the tick that it came in.
+fn settle(edit pile: Pile, throw: Throw) -> List<(Int, Blow)> {
+  pile.add(throw.tape())
+  var blows = List<(Int, Blow)>()
+  for tick in 1..2000 {
+    for blow in pile.tick() {
+      if blow.speed > 5.0 { blows.push((tick, blow)) }
+    }
+
+    if pile.is_settled() { return blows }
+  }
+
+  panic("the pile never settled")
+}
+
+test "a level tape falls for as long as Galileo says, and lies flat on the floor" {
+  var pile = Pile(bin.shell())
+  (tick, blow) = settle(edit pile, Throw {})[0]
+
+  // It falls 44.4 cm, and the square root of 2 × 44.4 / 245 is 0.602.
+  expect tick * tick_ms == 600
+  expect blow.obstacle.material() == :floor and blow.point.y.is_near(46.0, 0.05)
+  expect pile.tapes()[0].slab.center.y.is_near(44.4, 0.05)
+  expect pile.tapes()[0].slab.degrees().is_near(0.0, 0.1)
+}
+
+test "each tape on a growing stack lands sooner than the last" {
+  var pile = Pile(bin.shell())
+  var longest = 1000
+  for count in 0..10 {
+    (tick, blow) = settle(edit pile, Throw {})[0]
+    expect tick < longest
+    if count > 0 { expect blow.obstacle == :tape(count - 1) }
+    expect blow.point.y.is_near(bin.floor_depth - F64(count) * tape_thickness, 0.3)
+    longest = tick
+  }
+}
+
+test "a hard shove rings the wall on the side that's dipped" {
+  side = each(-1, 1)
+  var pile = Pile(bin.shell())
+  (_, blow) = settle(edit pile, Throw { tilt: 30 * side, shove: 10 })[0]
+  expect blow.obstacle.material() == :wall
+  expect blow.point.x.is_near(bin.half_width * F64(side), 0.05)
+}
+
+test "any throw starts inside the flap's space" (throw: Throw) {
+  expect throw.slab().corners().all(corner => bin.flap_space.distance_to(corner) == 0.0)
+}
