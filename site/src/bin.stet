@@ -9,6 +9,7 @@ pub const lid_depth = -12.0
 pub const flap_space = Slab.level(-10.5, -6.5, 10.5, 6.5)
 
 pub table Material | grip: F64 | bounce: F64 {
+  flap             | 0.2       | 0.0
   wall             | 0.2       | 0.35
   floor            | 0.3       | 0.22
   carton           | 0.6       | 0.08

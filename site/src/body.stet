@@ -1,9 +1,9 @@
 // A slab that has weight and motion. Every tape weighs 1, so an impulse is also a change of speed.
 import ./slab { Slab, Vector, quarter_turn, vector }
 
-// A body is at rest once no part of it has moved faster than a creep, in centimeters a second, for
-// this many ticks in a row.
-const creep = 0.2
+// A body is at rest once no part of it has strayed further than this from where it paused, for this
+// many ticks. Going by speed wouldn't do, since a tall pile can tremble too finely to see.
+const tremble = 0.04
 const ticks_to_rest = 40
 
 // `spin` is in radians a second, clockwise. The two `ease` fields are the inverses of the mass and
@@ -14,14 +14,22 @@ pub data Body {
   spin: F64 = 0.0,
   ease_of_moving: F64 = 0.0,
   ease_of_turning: F64 = 0.0,
+  paused_at: Slab,
   still_ticks: Int = 0,
 }
 
-pub fn Body.fixed(slab: Slab) -> Body { Body { slab } }
+pub fn Body.fixed(slab: Slab) -> Body { Body { slab, paused_at: slab } }
 
 pub fn Body.loose(slab: Slab, velocity: Vector, spin: F64) -> Body {
-  inertia = vector(slab.half_length, slab.half_thickness).length_squared() / 3.0
-  Body { slab, velocity, spin, ease_of_moving: 1.0, ease_of_turning: 1.0 / inertia }
+  inertia = slab.radius() * slab.radius() / 3.0
+  Body {
+    slab,
+    velocity,
+    spin,
+    ease_of_moving: 1.0,
+    ease_of_turning: 1.0 / inertia,
+    paused_at: slab,
+  }
 }
 
 // An arm runs from the body's center to a point on it.
@@ -39,16 +47,23 @@ pub fn Body.push(edit self, arm: Vector, impulse: Vector) {
 }
 
 // No point of the body moves faster than this.
-pub fn Body.top_speed(self) -> F64 {
-  @velocity.length() + @spin.abs() * (@slab.half_length + @slab.half_thickness)
-}
+pub fn Body.top_speed(self) -> F64 { @velocity.length() + @spin.abs() * @slab.radius() }
 
 // Turning by a small step along the tangent needs no sine, so every browser gets the same pile.
-pub fn Body.move(edit self, seconds: F64) {
-  @slab.center += @velocity * seconds
+pub fn Body.slab_after(self, seconds: F64) -> Slab {
   turned = @slab.along + @slab.across() * (@spin * seconds)
-  @slab.along = turned / turned.length()
-  @still_ticks = if @top_speed() < creep { min(@still_ticks, ticks_to_rest - 1) + 1 } else { 0 }
+  Slab { ..@slab, center: @slab.center + @velocity * seconds, along: turned / turned.length() }
+}
+
+pub fn Body.move(edit self, seconds: F64) {
+  @slab = @slab_after(seconds)
+  shift = (@slab.center - @paused_at.center).length()
+  swing = (@slab.along - @paused_at.along).length() * @slab.radius()
+  if shift + swing > tremble {
+    (@paused_at, @still_ticks) = (@slab, 0)
+  } else if @still_ticks < ticks_to_rest {
+    @still_ticks += 1
+  }
 }
 
 pub fn Body.is_resting(self) -> Bool { @still_ticks >= ticks_to_rest }

@@ -16,7 +16,7 @@ const solving_passes = 10
 const rebound_passes = 3
 
 // Bodies that are this close stay in touch even if they're still.
-const least_margin = 0.1
+const least_margin = 0.05
 
 // What a tape can run into. Tapes are numbered from 0, in the order that they were posted.
 pub type Obstacle = tape(Int) | fixture(Fixture)
@@ -59,7 +59,7 @@ pub fn Pile.tick(edit self) -> List<Blow> {
 }
 
 fn advance(edit bodies: [Body], first_tape: Int, edit touches: [Touch], earlier: [Touch]) {
-  for i in first_tape..bodies.size { bodies[i].velocity.y += gravity * tick_seconds }
+  for edit tape in bodies[first_tape..] { tape.velocity.y += gravity * tick_seconds }
   for edit touch in touches {
     if earlier.first_where(other => touch.continues(other)) is some(other) {
       touch.resume(edit bodies, other)
@@ -70,34 +70,38 @@ fn advance(edit bodies: [Body], first_tape: Int, edit touches: [Touch], earlier:
     for edit touch in touches { touch.keep_apart(edit bodies, tick_seconds) }
   }
 
-  for i in first_tape..bodies.size { bodies[i].move(tick_seconds) }
+  for edit tape in bodies[first_tape..] { tape.move(tick_seconds) }
   for _ in 0..rebound_passes {
     for edit touch in touches { touch.rebound(edit bodies) }
   }
 }
 
-// A touch's second body is always a tape.
+// A touch's second body is always a tape. A pair counts only if it would end the tick in contact,
+// or a corner that's about to miss another by a hair would glance off thin air.
 fn Pile.find_touches(self) -> List<Touch> {
+  ahead = @bodies.map(body => body.slab_after(tick_seconds))
   var touches = List<Touch>()
   for second in @fixtures.size..@bodies.size {
     for first in 0..second {
-      (a, b) = (@bodies[first], @bodies[second])
-      margin = least_margin + (a.top_speed() + b.top_speed()) * tick_seconds
-      if are_far_apart(a.slab, b.slab, margin) { continue }
-
-      material = @obstacle_at(first).material()
-      feel = Feel { grip: material.grip, bounce: material.bounce }
-      for meeting in meetings(a.slab, b.slab, margin) {
-        touches.push(Touch(@bodies, first, second, meeting, feel))
-      }
+      if are_close(ahead[first], ahead[second]) { touches.append(@touches_between(first, second)) }
     }
   }
 
   touches
 }
 
-// A quick test that rules out most pairs.
-fn are_far_apart(a: Slab, b: Slab, margin: F64) -> Bool { a.gap_along(b, a.across()) > margin }
+// The first test is quick, and rules out most pairs.
+fn are_close(a: Slab, b: Slab) -> Bool {
+  a.gap_along(b, a.across()) <= least_margin and a.gap_to(b) <= least_margin
+}
+
+fn Pile.touches_between(self, first: Int, second: Int) -> List<Touch> {
+  (a, b) = (@bodies[first], @bodies[second])
+  margin = least_margin + (a.top_speed() + b.top_speed()) * tick_seconds
+  material = @obstacle_at(first).material()
+  feel = Feel { grip: material.grip, bounce: material.bounce }
+  meetings(a.slab, b.slab, margin).map(meeting => Touch(@bodies, first, second, meeting, feel))
+}
 
 fn Pile.obstacle_at(self, position: Int) -> Obstacle {
   if position < @fixtures.size {

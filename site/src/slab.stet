@@ -33,6 +33,9 @@ pub fn Slab.across(self) -> Vector { quarter_turn(@along) }
 
 pub fn Slab.degrees(self) -> F64 { @along.y.atan2(@along.x).to_degrees() }
 
+// The distance from the center to a corner.
+pub fn Slab.radius(self) -> F64 { vector(@half_length, @half_thickness).length() }
+
 // How far the slab extends from its center along a unit vector.
 pub fn Slab.reach(self, toward: Vector) -> F64 {
   @half_length * @along.dot(toward).abs() + @half_thickness * @along.cross(toward).abs()
@@ -43,12 +46,17 @@ pub fn Slab.corners(self) -> [Vector; 4] {
   [@center - end - side, @center + end - side, @center + end + side, @center - end + side]
 }
 
-// A point that's inside the slab is its own nearest point.
-pub fn Slab.nearest_point(self, point: Vector) -> Vector {
+// A spot is a place on the slab, measured along and across it, which stays put as the slab moves.
+pub fn Slab.nearest_spot(self, point: Vector) -> Vector {
   offset = point - @center
-  lengthwise = max(-@half_length, min(@along.dot(offset), @half_length))
-  crosswise = max(-@half_thickness, min(@along.cross(offset), @half_thickness))
-  @center + @along * lengthwise + @across() * crosswise
+  vector(
+    max(-@half_length, min(@along.dot(offset), @half_length)),
+    max(-@half_thickness, min(@along.cross(offset), @half_thickness)),
+  )
+}
+
+pub fn Slab.point_at(self, spot: Vector) -> Vector {
+  @center + @along * spot.x + @across() * spot.y
 }
 
 // How far a point is from the slab, which is zero for a point inside it.

@@ -23,6 +23,8 @@ pub type Touch {
   pub readonly meeting: Meeting,
   pub readonly approach: F64 = 0.0,
   feel: Feel,
+  first_spot: Vector,
+  second_spot: Vector,
   first_arm: Vector,
   second_arm: Vector,
   press_give: F64,
@@ -41,6 +43,8 @@ pub fn Touch.new(bodies: [Body], first: Int, second: Int, meeting: Meeting, feel
     meeting,
     approach: (a.velocity_at(first_arm) - b.velocity_at(second_arm)).dot(normal),
     feel,
+    first_spot: a.slab.nearest_spot(meeting.point),
+    second_spot: b.slab.nearest_spot(meeting.point),
     first_arm,
     second_arm,
     press_give: a.give_at(first_arm, normal) + b.give_at(second_arm, normal),
@@ -51,10 +55,12 @@ pub fn Touch.new(bodies: [Body], first: Int, second: Int, meeting: Meeting, feel
 // A touch is found a little before the bodies meet, so it may not have pushed at all.
 pub fn Touch.is_pressing(self) -> Bool { @press > 0.0 }
 
-// Where the touch is now that the bodies have moved, which is the nearest point on both of them.
+// Where the touch is now that the bodies have moved. A corner of one has slid along a side of the
+// other, so the corner's spot is the one that's still on both.
 pub fn Touch.point_on(self, bodies: [Body]) -> Vector {
   (a, b) = (bodies[@first].slab, bodies[@second].slab)
-  a.nearest_point(b.nearest_point(a.nearest_point(@meeting.point)))
+  (on_a, on_b) = (a.point_at(@first_spot), b.point_at(@second_spot))
+  if b.distance_to(on_a) < a.distance_to(on_b) { on_a } else { on_b }
 }
 
 // Whether this is the same touch as one from the tick before.

@@ -1,0 +1,41 @@
+// The record of one tape's fall, from the moment that it leaves the hand until the pile is still.
+import ./flap { Flap }
+import ./frame { Contact, Frame }
+import ./pile { Pile, tick_ms, tick_seconds }
+import ./throw { Throw }
+
+// A pile is nearly always still within three seconds. This only makes sure that a drop ends.
+pub const most_ticks = 3000
+
+// There's a frame for each tick, so a contact's time is its frame's position times `tick_ms`.
+pub type Drop { pub readonly throw: Throw, pub readonly frames: List<Frame> }
+  claim @frames.size >= 1
+
+// Posts a tape into the pile, and runs the pile until it settles.
+pub fn Drop.record(edit pile: Pile, throw: Throw) -> Drop {
+  claim pile.tapes().size == old pile.tapes().size + 1
+  claim every frame in result.frames { frame.tapes.size == pile.tapes().size }
+
+  pile.add(throw.tape())
+  var flap = Flap {}
+  var frames: List<Frame> = [frame_of(pile, flap, [])]
+  for _ in 0..most_ticks {
+    var contacts = pile.tick().map(blow => Contact.blow(blow))
+    if flap.swing(tick_seconds) is some(speed) { contacts.push(:flap_shut(speed)) }
+    frames.push(frame_of(pile, flap, contacts))
+    if pile.is_settled() { break }
+  }
+
+  Drop { throw, frames }
+}
+
+fn frame_of(pile: Pile, flap: Flap, contacts: [Contact]) -> Frame {
+  Frame(pile.tapes().map(tape => tape.slab), flap.opening, contacts)
+}
+
+pub fn Drop.duration_ms(self) -> Int { (@frames.size - 1) * tick_ms }
+
+// Before the drop this gives its first frame, and after it its last.
+pub fn Drop.frame_at(self, ms: Int) -> read Frame {
+  @frames[(ms / tick_ms).clamp(0, @frames.size - 1)]
+}

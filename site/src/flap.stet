@@ -1,0 +1,22 @@
+// The sprung flap over the slot, which a tape pushes open and which snaps shut behind it.
+import ./bin
+import ./slab { vector }
+
+// In radians a second, each second.
+const spring = 420.0
+
+// The middle of the flap's lower edge, which is what strikes the frame.
+pub const lip = vector(0.0, bin.flap_space.half_thickness)
+
+// `opening` is in radians, and is zero when the flap is shut.
+pub data Flap { opening: F64 = 1.2, closing_speed: F64 = 0.0 }
+
+// If the flap strikes its frame, this returns the speed of its lip.
+pub fn Flap.swing(edit self, seconds: F64) -> F64? {
+  if @opening <= 0.0 { return none }
+  @closing_speed += spring * seconds
+  @opening -= @closing_speed * seconds
+  if @opening > 0.0 { return none }
+  @opening = 0.0
+  @closing_speed * 2.0 * bin.flap_space.half_thickness
+}

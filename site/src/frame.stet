@@ -1,0 +1,66 @@
+// One instant in the bin: where everything is, and what has just hit what. The pictures and the
+// sounds are both made from frames, so they can't disagree.
+import ./bin { Material }
+import ./flap
+import ./pile { Blow }
+import ./slab { Slab, Vector }
+
+// Two things are in contact at a point if each is within 3 mm of it. They met at some moment in the
+// tick, and a corner that only grazed another may have slid that far by the end of it.
+const touching_distance = 0.3
+
+// A tape that closes on something more slowly than this, in centimeters a second, is only leaning.
+pub const least_audible_speed = 4.0
+
+pub type Contact = flap_shut(speed: F64) | blow(Blow)
+
+pub fn Contact.point(self) -> Vector {
+  match self {
+    :flap_shut(_) => flap.lip
+    :blow(blow) => blow.point
+  }
+}
+
+pub fn Contact.speed(self) -> F64 {
+  match self {
+    :flap_shut(speed) => speed
+    :blow(blow) => blow.speed
+  }
+}
+
+pub fn Contact.material(self) -> Material {
+  match self {
+    :flap_shut(_) => :flap
+    :blow(blow) => blow.obstacle.material()
+  }
+}
+
+pub type Frame {
+  pub readonly tapes: List<Slab>,
+  pub readonly flap_opening: F64,
+  pub readonly contacts: List<Contact>,
+}
+  // No frame can hold a contact between things that aren't touching in it, at that very point.
+  claim every contact in @contacts { is_real(contact, @tapes, @flap_opening) }
+
+// The physics proposes contacts, and the frame keeps those that are real and can be heard.
+pub fn Frame.new(take tapes: List<Slab>, flap_opening: F64, proposed: [Contact]) -> Frame {
+  claim result.tapes.size == tapes.size
+
+  contacts = proposed.filter(
+    contact => contact.speed() >= least_audible_speed and is_real(contact, tapes, flap_opening)
+  )
+  Frame { tapes, flap_opening, contacts }
+}
+
+fn is_real(contact: Contact, tapes: [Slab], flap_opening: F64) -> Bool {
+  :blow(blow) = contact else return flap_opening == 0.0
+  is_on_tape(blow.point, tapes, blow.tape) and match blow.obstacle {
+    :tape(other) => other != blow.tape and is_on_tape(blow.point, tapes, other)
+    :fixture(fixture) => fixture.slab.distance_to(blow.point) <= touching_distance
+  }
+}
+
+fn is_on_tape(point: Vector, tapes: [Slab], number: Int) -> Bool {
+  tapes.get(number) is some(tape) and tape.distance_to(point) <= touching_distance
+}
