@@ -2,7 +2,7 @@
 import ./slab { Slab }
 
 pub const half_width = 29.0
-pub const floor_depth = 46.0
+pub const floor_depth = 38.0
 pub const lid_depth = -12.0
 
 // The space that the flap swings through. A tape that's just been posted lies wholly inside it.

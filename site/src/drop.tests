@@ -15,7 +15,7 @@ test "the flap shuts once, and then nothing sounds until the tape lands" {
   heard = contacts_of(Drop.record(edit pile, Throw {}))
   expect heard.count(((_, contact)) => contact.material() == :flap) == 1
   expect heard[0].0 == 75 and heard[0].1.material() == :flap
-  expect heard[1].0 == 600 and heard[1].1.material() == :floor
+  expect heard[1].0 == 545 and heard[1].1.material() == :floor
 }
 
 test "a drop's frames run from the slot to where the tape rests" {

@@ -20,10 +20,10 @@ test "a level tape falls for as long as Galileo says, and lies flat on the floor
   var pile = Pile(bin.shell())
   (tick, blow) = settle(edit pile, Throw {})[0]
 
-  // It falls 44.4 cm, and the square root of 2 × 44.4 / 245 is 0.602.
-  expect tick * tick_ms == 600
-  expect blow.obstacle.material() == :floor and blow.point.y.is_near(46.0, 0.05)
-  expect pile.tapes()[0].slab.center.y.is_near(44.4, 0.05)
+  // It falls 36.4 cm, and the square root of 2 × 36.4 / 245 is 0.545.
+  expect tick * tick_ms == 545
+  expect blow.obstacle.material() == :floor and blow.point.y.is_near(38.0, 0.05)
+  expect pile.tapes()[0].slab.center.y.is_near(36.4, 0.05)
   expect pile.tapes()[0].slab.degrees().is_near(0.0, 0.1)
 }
 

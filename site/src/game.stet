@@ -1,0 +1,66 @@
+// One night at the slot: twenty tapes, and the rules for posting them.
+import ./bin { Fixture }
+import ./body { Body }
+import ./drop { Drop }
+import ./pile { Pile }
+import ./throw { Throw }
+
+pub const tape_count = 20
+
+// A drop is large and never changes, so copies of a game share it.
+pub type Game {
+  pub readonly in_hand: Int,
+  pub readonly pile: Pile,
+  pub readonly drops: List<Frozen<Drop>>,
+}
+  // Tapes in hand and tapes in the bin always add up to twenty.
+  claim 0 <= @in_hand and @in_hand + @pile.tapes().size == 20
+  // Each tape in the bin has its drop, and no frame of the replay shows a tape too many or too few.
+  claim @drops.size == @pile.tapes().size
+  claim every number, drop in @drops {
+    every frame in drop.frames { frame.tapes.size == number + 1 }
+  }
+
+pub fn Game.new(take fixtures: List<Fixture>) -> Game {
+  claim result.in_hand == 20 and not result.is_over()
+
+  Game { in_hand: tape_count, pile: Pile(fixtures), drops: [] }
+}
+
+pub fn Game.in_bin(self) -> Int { @pile.tapes().size }
+
+// The number of a tape that has jammed the slot, if any has.
+pub fn Game.jammed_by(self) -> Int? {
+  // The slot is declared jammed only when a resting tape blocks its flap, and then it always is.
+  claim if result is some(number) {
+    @pile.tapes().get(number) is some(tape)
+      and tape.is_resting()
+      and tape.slab.overlaps(bin.flap_space)
+  }
+
+  claim (result is none) == not @pile.tapes().any(tape => blocks_flap(tape))
+
+  for number, tape in @pile.tapes() {
+    if blocks_flap(tape) { return number }
+  }
+
+  none
+}
+
+fn blocks_flap(tape: Body) -> Bool { tape.is_resting() and tape.slab.overlaps(bin.flap_space) }
+
+pub fn Game.is_over(self) -> Bool { @in_hand == 0 or @jammed_by() is not none }
+
+// Returns false if the night is already over.
+pub fn Game.post(edit self, throw: Throw) -> Bool {
+  claim result == (old @in_hand > 0 and (old self).jammed_by() is none)
+  claim if result { @in_hand == old @in_hand - 1 } else { identical(self, old self) }
+
+  // What has been heard is never rewritten, so the replay is of what really happened.
+  claim every number, drop in old @drops { identical(@drops[number], drop) }
+
+  if @is_over() { return false }
+  @drops.push(Frozen.of(Drop.record(edit @pile, throw)))
+  @in_hand -= 1
+  true
+}
