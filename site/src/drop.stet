@@ -11,6 +11,9 @@ pub const most_ticks = 3000
 pub type Drop { pub readonly throw: Throw, pub readonly frames: List<Frame> }
   claim @frames.size >= 1
 
+// A contact, and how many milliseconds into its drop it came.
+pub data Cue { ms: Int, contact: Contact }
+
 // Posts a tape into the pile, and runs the pile until it settles.
 pub fn Drop.record(edit pile: Pile, throw: Throw) -> Drop {
   claim pile.tapes().size == old pile.tapes().size + 1
@@ -38,4 +41,31 @@ pub fn Drop.duration_ms(self) -> Int { (@frames.size - 1) * tick_ms }
 // Before the drop this gives its first frame, and after it its last.
 pub fn Drop.frame_at(self, ms: Int) -> read Frame {
   @frames[(ms / tick_ms).clamp(0, @frames.size - 1)]
+}
+
+// All that there is to hear from a moment in the drop onward.
+pub fn Drop.cues(self, from_ms: Int = 0) -> List<Cue> {
+  // Every sound is a contact in the frame that's shown at its time.
+  claim every cue in result {
+    cue.ms >= from_ms
+      and cue.ms % tick_ms == 0
+      and @frames.get(cue.ms / tick_ms) is some(frame)
+      and frame.contacts.has(cue.contact)
+  }
+
+  // No contact is left out.
+  claim every tick, frame in @frames {
+    every contact in frame.contacts {
+      tick * tick_ms < from_ms or result.has(Cue { ms: tick * tick_ms, contact })
+    }
+  }
+
+  var cues = List<Cue>()
+  for tick, frame in @frames {
+    ms = tick * tick_ms
+    if ms < from_ms { continue }
+    for contact in frame.contacts { cues.push(Cue { ms, contact }) }
+  }
+
+  cues
 }

@@ -1,21 +1,19 @@
 import ./bin
 import ./slab { Slab }
 
-fn contacts_of(drop: Drop) -> List<(Int, Contact)> {
-  var found = List<(Int, Contact)>()
-  for tick, frame in drop.frames {
-    for contact in frame.contacts { found.push((tick * tick_ms, contact)) }
-  }
-
-  found
-}
-
 test "the flap shuts once, and then nothing sounds until the tape lands" {
   var pile = Pile(bin.shell())
-  heard = contacts_of(Drop.record(edit pile, Throw {}))
-  expect heard.count(((_, contact)) => contact.material() == :flap) == 1
-  expect heard[0].0 == 75 and heard[0].1.material() == :flap
-  expect heard[1].0 == 545 and heard[1].1.material() == :floor
+  heard = Drop.record(edit pile, Throw {}).cues()
+  expect heard.count(cue => cue.contact.material() == :flap) == 1
+  expect heard[0].ms == 75 and heard[0].contact.material() == :flap
+  expect heard[1].ms == 545 and heard[1].contact.material() == :floor
+}
+
+test "listening from partway leaves out only what came before" {
+  var pile = Pile(bin.shell())
+  drop = Drop.record(edit pile, Throw {})
+  expect drop.cues(from_ms: 545) == drop.cues()[1..]
+  expect drop.cues(from_ms: drop.duration_ms() + 1).is_empty()
 }
 
 test "a drop's frames run from the slot to where the tape rests" {
