@@ -1,10 +1,58 @@
-import test_tabs { css, open_tab }
+import test_tabs { css, open_tab, wait }
+import ./helpers { play }
+import ./page_helpers { Mute, counts, open_store, post }
+import ./throw { Throw }
 
-with test_tabs
+with test_tabs, Speaker = Mute {}
 
-test "twenty different tapes wait by the slot, with the first on top" {
+test "twenty different tapes are in hand, with the first held up to the slot" {
   tab = open_tab("/")
-  titles = tab.texts(css(".waiting .title"))
-  expect Set.of(titles).size == 20
-  expect titles.last() == "Laser Dentist"
+  expect counts(tab) == ["20", "00"]
+  expect tab.texts(css(".held .title")) == ["Laser Dentist"]
+  expect tab.count(css(".waiting")) == 19
+  expect Set.of(tab.texts(css(".title"))).size == 20
+}
+
+test "a posted tape leaves the hand, and the next is taken from the stack" {
+  tab = open_store()
+  post(tab, Throw {})
+  expect counts(tab) == ["19", "01"]
+  expect tab.texts(css(".held .title")) == ["Moth Cop"]
+  expect tab.count(css(".waiting")) == 18
+}
+
+test "the sliders tilt the tape in hand, and its path bends toward the low end" {
+  tab = open_tab("/")
+  tab.type("Tilt", "-12")
+  tab.type("Shove", "8")
+  expect tab.texts(css(".reading")) == ["12° left", "8 of 10"]
+  expect tab.attribute(css(".held-tape"), "transform") == "rotate(-12) scale(1.400)"
+
+  // After 0.42 s at 12 × 8 × 0.45 cm a second, it has gone 18.14 cm across and 21.61 cm down.
+  expect tab.count(css(".aim-dot[cx='-18.14'][cy='21.61']")) == 1
+}
+
+test "the speaker is given each drop's contacts, and nothing else" {
+  tab = open_store()
+  tab.type("Tilt", "5")
+  wait(5s)
+  expect Speaker.play.calls.is_empty()
+
+  throws = [Throw { tilt: -25, shove: 9 }, Throw { tilt: 3, shove: 2 }]
+  for throw in throws { post(tab, throw) }
+  wait(5s)
+  expect Speaker.play.calls.size == 2
+  for number, drop in play(:monday, throws).drops {
+    expect Speaker.play.calls[number].args.cues == drop.cues()
+    expect Speaker.play.calls[number].args.from_ms == -200
+  }
+}
+
+test "a tape can't be posted while the last is still falling" {
+  tab = open_tab("/")
+  tab.click("Post it")
+  wait(500ms)
+  tab.press_in("Listen…", "enter")
+  wait(3s)
+  expect counts(tab) == ["19", "01"] and Speaker.play.calls.size == 1
 }

@@ -25,6 +25,10 @@ const titles: List<Text> = [
   "Be Kind",
 ]
 
-const colors: List<Literal> = ["#e8493f", "#f2b632", "#2fb3a6", "#ef6fb0", "#5b7cf0", "#f07f2e", "#9b6be0"]
+const colors: List<Literal> = [
+  "#e8493f", "#f2b632", "#2fb3a6", "#ef6fb0", "#5b7cf0", "#f07f2e", "#9b6be0",
+]
 
-pub fn film(number: Int) -> Film { Film { title: titles[number], color: colors[number % colors.size] } }
+pub fn film(number: Int) -> Film {
+  Film { title: titles[number], color: colors[number % colors.size] }
+}

@@ -13,7 +13,10 @@ pub view Storefront() {
     <rect fill="url(#dusk)" x="-300" y="-200" width="600" height="241"/>
     <Pavement/>
     <ellipse fill="url(#pink-glow)" cy="-24" rx="70" ry="44"/>
-    <path fill="url(#lamplight)" d="M -5 -13 H 5 L {bin.half_width + 6.0} 41 H {-bin.half_width - 6.0} Z"/>
+    <path
+      fill="url(#lamplight)"
+      d="M -5 -13 H 5 L {bin.half_width + 6.0} 41 H {-bin.half_width - 6.0} Z"
+    />
     <rect class="lamp" x="-5.5" y="-14.4" width="11" height="1.5" rx="0.7"/>
     <rect class="bulb" x="-4.5" y="-13.1" width="9" height="0.5" rx="0.25"/>
     <NeonSign/>
@@ -27,7 +30,12 @@ view Paints() {
       <rect x="0.15" y="0.15" width="11.7" height="3.7" rx="0.4" fill="#17414f"/>
       <rect x="-5.85" y="4.15" width="11.7" height="3.7" rx="0.4" fill="#153b4b"/>
       <rect x="6.15" y="4.15" width="11.7" height="3.7" rx="0.4" fill="#153b4b"/>
-      <path d="M 0.8 0.6 h 7 M 6.8 4.6 h 4.5" stroke="#fff" stroke-opacity="0.07" stroke-width="0.3"/>
+      <path
+        d="M 0.8 0.6 h 7 M 6.8 4.6 h 4.5"
+        stroke="#fff"
+        stroke-opacity="0.07"
+        stroke-width="0.3"
+      />
     </pattern>
     <radialGradient id="dusk" cx="0" cy="0" r="125" gradientUnits="userSpaceOnUse">
       <stop offset="0.2" stop-color="#0b0a18" stop-opacity="0"/>
@@ -56,7 +64,13 @@ view ShopWindow(x: F64) {
       for place in 0..31 {
         hue = (place * place * 37 + row * 91) % 360
         if hue % 7 != 0 {
-          <rect x={2.0 + F64(place) * 3.1} y={top} width="2.7" height="10.5" fill="hsl({hue} 38% 19%)"/>
+          <rect
+            x={2.0 + F64(place) * 3.1}
+            y={top}
+            width="2.7"
+            height="10.5"
+            fill="hsl({hue} 38% 19%)"
+          />
         }
       }
       <rect class="shelf" y={top + 10.5} width="100" height="0.9"/>
@@ -84,6 +98,8 @@ view NeonSign() {
 }
 
 view NeonWords() {
-  <text class="neon-name" y="-24" textLength="50" lengthAdjust="spacingAndGlyphs">"Night Return"</text>
+  <text class="neon-name" y="-24" textLength="50" lengthAdjust="spacingAndGlyphs">
+    "Night Return"
+  </text>
   <text class="neon-hours" y="-19" textLength="46">"VIDEO STORE CLOSED"</text>
 }

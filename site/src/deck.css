@@ -1,0 +1,36 @@
+.deck {
+  grid-area: deck;
+  display: flex;
+  flex-wrap: wrap;
+  align-items: center;
+  justify-content: center;
+  gap: 0.75rem 2rem;
+  padding: 0.85rem 1.25rem;
+  border-top: 1px solid #4a4764;
+  background: linear-gradient(#26243a, #15141f 35%, #0f0e17);
+}
+
+.display {
+  display: flex;
+  align-items: center;
+  gap: 1.25rem;
+  margin: 0;
+  padding: 0.4rem 1rem;
+  border-radius: 0.35rem;
+  background: #03100f;
+  box-shadow: inset 0 2px 8px #000, 0 1px 0 #3c3a52;
+  color: var(--cyan);
+  font-family: var(--font-mono);
+  text-align: center;
+}
+
+dt, label { font: 600 0.68rem var(--font-mono); letter-spacing: 0.12em; text-transform: uppercase; white-space: nowrap }
+dt { color: #4fb9b3 }
+dd { margin: 0; font-size: 2rem; line-height: 1.1; text-shadow: 0 0 0.6rem #1fd8cc99 }
+
+.dial { display: grid; grid-template-columns: auto 1fr; align-items: baseline; gap: 0.2rem 1rem; flex: 0 1 13rem }
+.dial label { color: #b4b1cc }
+.dial input { grid-column: span 2; width: 100%; height: 1.75rem; margin: 0 }
+.reading { color: var(--amber); font: 0.9rem var(--font-mono); text-align: end; white-space: nowrap }
+
+.post { min-width: 9rem; min-height: 3rem; font-size: 1.1rem; font-weight: 700 }

@@ -1,0 +1,57 @@
+// The controls, which are dressed as the front of a video recorder.
+import ./session
+import ./throw { hardest_shove, steepest_tilt }
+
+pub view Deck() {
+  <section class="deck" aria-label="Controls">
+    <Display in_hand={session.visit.game.in_hand} in_bin={session.visit.game.in_bin()}/>
+    <AimControls/>
+  </section>
+}
+
+view Display(in_hand: Int, in_bin: Int) {
+  <dl class="display">
+    <div><dt>"In hand"</dt><dd id="in-hand">{in_hand.zero_pad(2)}</dd></div>
+    <div><dt>"In bin"</dt><dd id="in-bin">{in_bin.zero_pad(2)}</dd></div>
+  </dl>
+}
+
+fn describe_tilt(degrees: Int) -> Text {
+  if degrees == 0 { "level" } else if degrees < 0 { "{-degrees}° left" } else { "{degrees}° right" }
+}
+
+view AimControls() {
+  live tilt: Int = session.aim.tilt
+  live shove: Int = session.aim.shove
+
+  <div class="dial">
+    <label for="tilt">"Tilt"</label>
+    <span id="tilt-reading" class="reading">{describe_tilt(@tilt)}</span>
+    <input
+      id="tilt"
+      type="range"
+      min={-steepest_tilt}
+      max={steepest_tilt}
+      aria-valuetext={describe_tilt(@tilt)}
+      value={@tilt}
+      on.input={session.set_tilt(value)}
+    />
+  </div>
+  <div class="dial">
+    <label for="shove">"Shove"</label>
+    <span id="shove-reading" class="reading">"{@shove} of {hardest_shove}"</span>
+    <input
+      id="shove"
+      type="range"
+      min="1"
+      max={hardest_shove}
+      value={@shove}
+      on.input={session.set_shove(value)}
+    />
+  </div>
+
+  // A disabled button would lose the focus after every tape, so this only says that it's disabled.
+  <button class="primary post" aria-disabled={not session.can_post} on.click={session.post()}>
+    if session.can_post { "Post it" } else { "Listen…" }
+  </button>
+}

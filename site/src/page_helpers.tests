@@ -1,0 +1,30 @@
+import test_tabs { BrowserTab, becomes_true, css, open_tab }
+import ./drop { Cue }
+import ./speaker { Speaker }
+import ./throw { Throw }
+
+// A speaker that makes no sound. A test reads what it was given from the port's calls.
+pub data Mute {}
+
+pub Mute is Speaker {
+  fn play(self, _cues: [Cue], _from_ms: Int) {}
+  fn hush(self) {}
+}
+
+// A low frame rate gets through a whole night quickly.
+pub fn open_store() -> BrowserTab {
+  tab = open_tab("/")
+  tab.set_frame_rate(10)
+  tab
+}
+
+// What the display says is in hand, and in the bin.
+pub fn counts(tab: BrowserTab) -> List<Text> { tab.texts(css("#in-hand, #in-bin")) }
+
+// Posts a tape, and waits until it has come to rest.
+pub fn post(tab: BrowserTab, throw: Throw) {
+  tab.type("Tilt", "{throw.tilt}")
+  tab.type("Shove", "{throw.shove}")
+  tab.click("Post it")
+  expect becomes_true(16s, () => not tab.is_visible("Listen…"))
+}

@@ -1,0 +1,62 @@
+// The one way that the page makes a sound. It's a port, so that a test can listen in.
+import browser
+import ./drop { Cue }
+import ./synth
+
+pub port Speaker {
+  // Plays a drop's cues, starting now from `from_ms` in that drop. Earlier sounds ring on.
+  play(cues: [Cue], from_ms: Int)
+
+  // Cuts off everything that's playing or still to come.
+  hush()
+}
+
+// Everything plays through `gate`, so closing that silences it all.
+data Output { context: AudioContext, gate: GainNode }
+
+var output: Output? = none
+
+pub data WebAudio {}
+
+pub WebAudio is Speaker {
+  fn play(self, cues: [Cue], from_ms: Int) { start_playing(cues, from_ms) }
+  fn hush(self) { close_gate() }
+}
+
+fn start_playing(cues: [Cue], from_ms: Int) {
+  // A browser allows sound only after a click or a key press, so this waits for the first tape.
+  if @output is none and window.supports("AudioContext") { @output = output_of(AudioContext()) }
+  Output { context, gate } = @output else return
+  sound = synth.render(cues, from_ms: from_ms)
+  if sound.left.is_empty() { return }
+
+  buffer = context.create_buffer(2, sound.left.size, synth.sample_rate)
+  buffer.copy_to_channel(sound.left, 0)
+  buffer.copy_to_channel(sound.right, 1)
+  source = AudioBufferSourceNode(context, buffer: buffer)
+  source.connect(gate)
+  source.start()
+  wake(context)
+}
+
+// A phone suspends a page's sound for a call, or when it's locked, and doesn't bring it back.
+action wake(context: AudioContext) {
+  restart if running
+
+  if context.state != :running {
+    await context.resume() catch _ {}
+  }
+}
+
+// The gate closes over a few milliseconds, since a sudden stop would click.
+fn close_gate() {
+  Output { context, gate } = @output else return
+  gate.gain.set_target_at_time(0.0, context.current_time, 0.005)
+  @output = output_of(context)
+}
+
+fn output_of(context: AudioContext) -> Output {
+  gate = GainNode(context)
+  gate.connect(context.destination)
+  Output { context, gate }
+}

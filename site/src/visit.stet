@@ -1,0 +1,56 @@
+// A visit to the store: a game, and what the player is doing in it just now.
+import ./drop { Drop }
+import ./game { Game }
+import ./night { Night }
+import ./throw { Throw }
+
+// The hand takes this long to push a tape through the flap. A drop's clock starts when it lets go.
+pub const shove_ms = 200
+
+// While listening, `ms` is the time in the latest drop.
+pub type Phase = aiming | listening(ms: Int) | looking
+
+pub type Visit { pub readonly night: Night, pub readonly game: Game, pub readonly phase: Phase }
+  // The wall stays solid until the night is over, and a tape is offered only if the slot can take
+  // it.
+  claim match @phase {
+    :aiming => not @game.is_over()
+    :listening(_) => @game.drops.size > 0
+    :looking => @game.is_over()
+  }
+
+pub fn Visit.new(night: Night, is_mirrored: Bool) -> Visit {
+  Visit { night, game: Game(night.fixtures(is_mirrored)), phase: :aiming }
+}
+
+// Returns false if the last tape is still falling, or the night is over.
+pub fn Visit.post(edit self, throw: Throw) -> Bool {
+  claim result == (old @phase == :aiming)
+  claim if result { @game.in_hand == old @game.in_hand - 1 } else { identical(self, old self) }
+
+  if @phase != :aiming { return false }
+  _ = @game.post(throw)
+  @phase = :listening(-shove_ms)
+  true
+}
+
+pub fn Visit.latest_drop(self) -> Frozen<Drop>? { @game.drops.last() }
+
+// The whole drop is known as soon as it's posted, but the player learns its outcome only at its
+// end.
+pub fn Visit.listen_until(edit self, ms: Int) {
+  claim identical(@game, old @game)
+  claim if old @phase is :listening(_) and @latest_drop() is some(drop) {
+    (@phase is :listening(_)) == (ms < drop.duration_ms())
+  }
+
+  if @phase is not :listening(_) { return }
+  drop = @latest_drop() else return
+  @phase = if ms < drop.duration_ms() {
+    :listening(ms)
+  } else if @game.is_over() {
+    :looking
+  } else {
+    :aiming
+  }
+}
