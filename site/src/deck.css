@@ -34,3 +34,7 @@ dd { margin: 0; font-size: 2rem; line-height: 1.1; text-shadow: 0 0 0.6rem #1fd8
 .reading { color: var(--amber); font: 0.9rem var(--font-mono); text-align: end; white-space: nowrap }
 
 .post { min-width: 9rem; min-height: 3rem; font-size: 1.1rem; font-weight: 700 }
+
+.transport { display: flex; gap: 0.4rem }
+.transport button { width: 3rem; height: 3rem }
+.scrubber { flex-basis: 24rem }

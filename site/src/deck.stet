@@ -1,11 +1,19 @@
 // The controls, which are dressed as the front of a video recorder.
+import icons { Icon }
+import ./films { film }
+import ./replay
 import ./session
 import ./throw { hardest_shove, steepest_tilt }
 
 pub view Deck() {
   <section class="deck" aria-label="Controls">
-    <Display in_hand={session.visit.game.in_hand} in_bin={session.visit.game.in_bin()}/>
-    <AimControls/>
+    if session.visit.phase == :looking {
+      <Display in_hand={replay.in_hand} in_bin={replay.in_bin}/>
+      <ReplayControls/>
+    } else {
+      <Display in_hand={session.visit.game.in_hand} in_bin={session.visit.game.in_bin()}/>
+      <AimControls/>
+    }
   </section>
 }
 
@@ -54,4 +62,37 @@ view AimControls() {
   <button class="primary post" aria-disabled={not session.can_post} on.click={session.post()}>
     if session.can_post { "Post it" } else { "Listen…" }
   </button>
+}
+
+view ReplayControls() {
+  live title = film(max(replay.in_bin - 1, 0)).title
+
+  <div class="transport">
+    <button class="icon" aria-label="Previous tape" on.click={replay.skip_tapes(-1)}>
+      <Icon name={icons.skip_back}/>
+    </button>
+    <button
+      class="icon"
+      aria-label={if replay.mode == :paused { "Play" } else { "Pause" }}
+      on.click={replay.play_or_pause()}
+    >
+      <Icon name={if replay.mode == :paused { icons.play } else { icons.pause }}/>
+    </button>
+    <button class="icon" aria-label="Next tape" on.click={replay.skip_tapes(1)}>
+      <Icon name={icons.skip_forward}/>
+    </button>
+  </div>
+  <div class="dial scrubber">
+    <label for="position">"Replay"</label>
+    <span class="reading">"{replay.in_bin}. {@title}"</span>
+    <input
+      id="position"
+      type="range"
+      min="0"
+      max={replay.end_ms}
+      aria-valuetext="Tape {replay.in_bin}"
+      value={replay.position_ms}
+      on.input={replay.seek(value)}
+    />
+  </div>
 }

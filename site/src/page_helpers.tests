@@ -28,3 +28,8 @@ pub fn post(tab: BrowserTab, throw: Throw) {
   tab.click("Post it")
   expect becomes_true(16s, () => not tab.is_visible("Listen…"))
 }
+
+// On Monday, ten level tapes make a stack that reaches the flap.
+pub fn jam_the_slot(tab: BrowserTab) {
+  for _ in 0..10 { post(tab, Throw {}) }
+}

@@ -1,4 +1,5 @@
 // The page's state, and what the player can do to it.
+import ./replay
 import ./speaker { Speaker }
 import ./throw { Shove, Throw, Tilt }
 import ./visit { Visit, shove_ms }
@@ -23,9 +24,17 @@ pub action post() {
   drop = @visit.latest_drop() else return
   Speaker.play(drop.cues(), -shove_ms)
 
+  await follow_clock(shove_ms + drop.duration_ms(), ms => @visit.listen_until(ms - shove_ms))
+  if @visit.phase == :looking { replay.begin() }
+}
+
+// Calls `show` at each frame with the milliseconds that have passed, and last of all with `length`.
+// A hidden tab has no frames, but its sound plays on, so this catches up when it's shown again.
+pub fn follow_clock(length: Int, show: fn(Int)) {
   started = await Window.next_frame()
-  while @visit.phase is :listening(_) {
-    now = await Window.next_frame()
-    @visit.listen_until((now - started).to_int_clamped(0, 1_000_000) - shove_ms)
+  loop {
+    passed = (await Window.next_frame() - started).to_int_clamped(0, max(length, 0))
+    show(passed)
+    if passed >= length { return }
   }
 }

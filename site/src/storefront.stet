@@ -15,10 +15,10 @@ pub view Storefront() {
     <ellipse fill="url(#pink-glow)" cy="-24" rx="70" ry="44"/>
     <path
       fill="url(#lamplight)"
-      d="M -5 -13 H 5 L {bin.half_width + 6.0} 41 H {-bin.half_width - 6.0} Z"
+      d="M -5 -14 H 5 L {bin.half_width + 6.0} 41 H {-bin.half_width - 6.0} Z"
     />
-    <rect class="lamp" x="-5.5" y="-14.4" width="11" height="1.5" rx="0.7"/>
-    <rect class="bulb" x="-4.5" y="-13.1" width="9" height="0.5" rx="0.25"/>
+    <rect class="lamp" x="-5.5" y="-15.4" width="11" height="1.5" rx="0.7"/>
+    <rect class="bulb" x="-4.5" y="-14.1" width="9" height="0.5" rx="0.25"/>
     <NeonSign/>
   </svg>
 }

@@ -1,19 +1,28 @@
 // Everything in the street that moves, in one picture over the storefront.
+import ./bin_view { Cutaway }
+import ./replay
 import ./session
 import ./slot_view { AimPath, HeldTape, Slot, flap_opening_at }
 import ./storefront { Storefront, view_box }
 import ./tape_view { Stack }
 
 pub view Street() {
+  live description = if session.visit.phase == :looking {
+    "The pile of tapes, seen through the wall"
+  } else {
+    "A slot in a tiled wall, with a bin hidden behind it"
+  }
+
   <div class="street">
     <Storefront/>
-    <svg id="wall" viewBox={view_box} role="img" aria-label="A slot in a tiled wall">
+    <svg id="wall" viewBox={view_box} role="img" aria-label={@description}>
       match session.visit.phase {
         :aiming => <Aiming/>
         :listening(ms) => <Listening ms={ms}/>
-        :looking => <Stack count={session.visit.game.in_hand}/>
+        :looking => <Looking/>
       }
     </svg>
+    if session.visit.phase == :looking { <OnScreenDisplay/> }
   </div>
 }
 
@@ -32,4 +41,32 @@ view Listening(ms: Int) {
   if ms < 0 {
     <HeldTape number={session.visit.game.in_bin() - 1} throw={drop.throw} ms={ms}/>
   }
+}
+
+view Looking() {
+  playhead = replay.playhead else return
+
+  <Stack count={replay.in_hand}/>
+
+  // The cutaway fades in over this.
+  <Slot flap_opening={0.0}/>
+  <Cutaway
+    fixtures={session.visit.game.pile.fixtures}
+    drop={session.visit.game.drops[playhead.number]}
+    ms={playhead.ms}
+    blocker={if replay.is_at_end { session.visit.game.jammed_by() } else { none }}
+    shows_contacts={replay.mode != :rewinding and not replay.is_at_end}
+  />
+}
+
+// The words that a video recorder puts in the corner of the picture.
+view OnScreenDisplay() {
+  <p class="on-screen">
+    match replay.mode {
+      :playing => "Play"
+      :rewinding => "Rewind"
+      :paused if not replay.is_at_end => "Pause"
+      :paused => if session.visit.game.jammed_by() is none { "All in" } else { "Jammed" }
+    }
+  </p>
 }

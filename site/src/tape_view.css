@@ -1,4 +1,4 @@
-.case { fill: #16141d; stroke: #4a4660; stroke-width: 0.1 }
+.case { fill: #16141d; stroke: #5d5878; stroke-width: 0.1 }
 .label { fill: var(--paper) }
 .gloss { fill: #fff; opacity: 0.13 }
 .shadow { fill: #000; opacity: 0.5 }

@@ -1,0 +1,124 @@
+// Draws the inside of the bin, as it's seen once the wall has turned transparent.
+import ./bin { Fixture, flap_space, floor_depth, half_width, lid_depth }
+import ./drop { Cue, Drop }
+import ./pile { tick_ms }
+import ./slab { Slab }
+import ./tape_view { Spine, placement }
+
+// A contact's ring spreads for this long.
+const ring_ms = 400
+
+// `blocker` is the number of a tape to point out as the one that jammed the slot.
+pub view Cutaway(
+  fixtures: [Fixture],
+  drop: Frozen<Drop>,
+  ms: Int,
+  blocker: Int?,
+  shows_contacts: Bool,
+) {
+  live tapes = drop.frame_at(ms).tapes
+
+  <g class="cutaway">
+    <Interior/>
+    for i, fixture in fixtures[bin.shell().size..] key i {
+      <Clutter fixture={fixture}/>
+    }
+    <Outline class="flap-space" class.blocked={blocker is not none} slab={flap_space}/>
+    <text class="flap-name" y="-3.8">"FLAP"</text>
+    if shows_contacts { <polyline class="trail" points={trail_of(drop, ms)}/> }
+    for number, tape in @tapes key number {
+      <g class="piled" transform={placement(tape)}><Spine number={number}/></g>
+    }
+    if blocker is some(number) and @tapes.get(number) is some(tape) {
+      <Outline class="blocker" slab={tape}/>
+    }
+    <Ghost/>
+    if shows_contacts {
+      for i, cue in drop.cues() key i {
+        if 0 <= ms - cue.ms < ring_ms { <Ring cue={cue} age={F64(ms - cue.ms) / F64(ring_ms)}/> }
+      }
+    }
+  </g>
+}
+
+const inside = Slab.level(-half_width, lid_depth, half_width, floor_depth)
+
+view Interior() {
+  <linearGradient id="interior" x2="0" y2="1">
+    <stop offset="0" stop-color="#6c7fa8"/>
+    <stop offset="1" stop-color="#333f68"/>
+  </linearGradient>
+  <Outline
+    class="steel"
+    slab={Slab {
+      ..inside,
+      half_length: inside.half_length + 1.2,
+      half_thickness: inside.half_thickness + 1.2,
+    }}
+  />
+  <Outline fill="url(#interior)" slab={inside}/>
+  for rib in -2..=2 {
+    <path class="rib" d="M {F64(rib) * half_width / 2.5} {lid_depth} V {floor_depth}"/>
+  }
+}
+
+// What's left of the wall: a trace of its tiles, like a reflection in glass.
+view Ghost() {
+  <Outline class="ghost-tiles" fill="url(#tiles)" slab={inside}/>
+}
+
+view Clutter(fixture: Fixture) {
+  live slab = fixture.slab
+
+  if fixture.material == :carton {
+    <Outline class="carton" slab={@slab}/>
+    <g transform={placement(@slab)}>
+      <rect class="packing-tape" x="-1" y={-@slab.half_thickness} width="2" height="3"/>
+      <text class="stencil" y="1.6">
+        if @slab.half_length > 6.0 { "POPCORN" } else { "STOCK" }
+      </text>
+    </g>
+  } else {
+    <Outline class="steel panel" slab={@slab}/>
+  }
+}
+
+view Outline(slab: Slab, ...rect) {
+  <rect
+    ...
+    transform={placement(slab)}
+    x={-slab.half_length}
+    y={-slab.half_thickness}
+    width={2.0 * slab.half_length}
+    height={2.0 * slab.half_thickness}
+  />
+}
+
+// Marks where a sound came from. A harder blow spreads further.
+view Ring(cue: Cue, age: F64) {
+  live point = cue.contact.point()
+  live reach = if cue.contact is :flap_shut(_) {
+    2.0
+  } else {
+    1.0 + min(cue.contact.speed(), 150.0) / 25.0
+  }
+
+  <circle
+    class="ring ring-{cue.contact.material().name}"
+    cx={@point.x.to_fixed(2)}
+    cy={@point.y.to_fixed(2)}
+    r={(0.3 + @reach * age.sqrt()).to_fixed(2)}
+    opacity={(1.0 - age).to_fixed(2)}
+  />
+}
+
+// The path of the newest tape so far.
+fn trail_of(drop: Drop, until_ms: Int) -> Text {
+  var points = ""
+  for ms in 0..=until_ms by 4 * tick_ms {
+    tape = drop.frame_at(ms).tapes.last() else continue
+    points.add("{tape.center.x.to_fixed(1)},{tape.center.y.to_fixed(1)} ")
+  }
+
+  points
+}

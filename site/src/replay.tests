@@ -1,0 +1,98 @@
+import test_tabs { BrowserTab, becomes_true, css, role, wait }
+import ./helpers { play }
+import ./page_helpers { Mute, counts, jam_the_slot, open_store, post }
+import ./throw { Throw }
+
+with test_tabs, Speaker = Mute {}
+
+fn on_screen(tab: BrowserTab) -> Text { tab.texts(css(".on-screen")).join("") }
+
+test "the bin stays hidden until the tape that jams it has come to rest" {
+  tab = open_store()
+  for _ in 0..9 { post(tab, Throw {}) }
+  tab.click("Post it")
+  wait(500ms)
+  expect tab.count(css(".piled")) == 0 and on_screen(tab) == ""
+
+  wait(1s)
+  expect on_screen(tab) == "Jammed" and counts(tab) == ["10", "10"]
+  expect tab.count(css(".piled")) == 10 and tab.count(css(".waiting")) == 10
+  expect not tab.is_visible("Post it")
+}
+
+// The tenth tape's middle is 9.5 × 3.2 cm above a floor that's 38 cm down, give or take the squash.
+test "the tape that blocks the flap is pointed out where it lies" {
+  tab = open_store()
+  jam_the_slot(tab)
+  placed = tab.attribute(css(".blocker"), "transform") else ""
+  expect placed.contains(" 7.6") or placed.contains(" 7.7")
+  expect tab.count(css(".piled[transform='{placed}']", showing: "Night Fax")) == 1
+}
+
+test "the replay winds back, and plays every drop with the sounds that it had" {
+  tab = open_store()
+  jam_the_slot(tab)
+  expect becomes_true(3s, () => on_screen(tab) == "Rewind")
+  expect becomes_true(2s, () => on_screen(tab) == "Play")
+  for in_bin in 1..=10 {
+    expect becomes_true(2s, () => tab.count(css(".piled")) == in_bin)
+    expect counts(tab) == ["{20 - in_bin}", in_bin.zero_pad(2)]
+    expect tab.count(css(".waiting")) == 20 - in_bin
+  }
+
+  expect becomes_true(2s, () => on_screen(tab) == "Jammed")
+  wait(5s)
+  played = Speaker.play.calls
+  expect played.size == 20
+  for number in 0..10 {
+    expect played[10 + number].args.cues == played[number].args.cues
+    expect played[10 + number].args.from_ms == 0
+  }
+}
+
+test "scrubbing shows a tape in the air, and rings where it lands" {
+  tab = open_store()
+  jam_the_slot(tab)
+
+  // In 0.4 s it falls 19.6 cm, and stepping by ticks makes that 19.845.
+  tab.type("Replay", "400")
+  expect tab.attribute(css(".piled"), "transform") == "translate(0.00 19.85) rotate(0.0)"
+  expect tab.count(css(".ring-floor")) == 0 and tab.count(css(".blocker")) == 0
+
+  tab.type("Replay", "560")
+  expect tab.count(css(".ring-floor[cy='38.00']")) == 2
+  expect tab.count(css(".ring-floor[cx='-9.50']")) == 1
+    and tab.count(css(".ring-floor[cx='9.50']")) == 1
+
+  // The replay doesn't start by itself once the player has taken over.
+  wait(10s)
+  expect on_screen(tab) == "Pause" and Speaker.play.calls.size == 10
+}
+
+test "pausing cuts off the sound, and playing takes it up from the same moment" {
+  tab = open_store()
+  jam_the_slot(tab)
+  tab.type("Replay", "300")
+  tab.click(role(:button, "Play"))
+  expect Speaker.play.calls[10].args.from_ms == 300
+  expect Speaker.play.calls[10].args.cues == play(:monday, [Throw {}]).drops[0].cues()[1..]
+
+  hushes = Speaker.hush.calls.size
+  tab.click(role(:button, "Pause"))
+  position = tab.value("Replay")
+  wait(3s)
+  expect Speaker.hush.calls.size == hushes + 1 and tab.value("Replay") == position
+}
+
+test "the skip buttons step through the tapes, and stop at each end" {
+  tab = open_store()
+  jam_the_slot(tab)
+  tab.click("Next tape")
+  expect on_screen(tab) == "Jammed"
+  tab.click("Previous tape")
+  expect tab.texts(css(".reading")) == ["9. Turbo Vicar"] and on_screen(tab) == "Play"
+  for _ in 0..12 { tab.click("Previous tape") }
+  expect tab.texts(css(".reading")) == ["1. Laser Dentist"]
+  tab.click("Next tape")
+  expect tab.texts(css(".reading")) == ["2. Moth Cop"]
+}

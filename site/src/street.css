@@ -1,0 +1,11 @@
+.on-screen {
+  position: absolute;
+  top: 1rem;
+  left: 1.25rem;
+  margin: 0;
+  color: #fff;
+  font: 700 1.5rem var(--font-mono);
+  letter-spacing: 0.1em;
+  text-transform: uppercase;
+  text-shadow: 2px 0 #ff3d9699, -2px 0 #19c9d699, 0 2px 6px #000;
+}
