@@ -1,4 +1,4 @@
-import test_tabs { css, open_tab, wait }
+import test_tabs { BrowserTab, css, open_tab, wait }
 import ./helpers { play }
 import ./page_helpers { Mute, counts, open_store, post }
 import ./throw { Throw }
@@ -55,4 +55,46 @@ test "a tape can't be posted while the last is still falling" {
   tab.press_in("Listen…", "enter")
   wait(3s)
   expect counts(tab) == ["19", "01"] and Speaker.play.calls.size == 1
+}
+
+fn captions(tab: BrowserTab) -> List<Text> { tab.texts(css(".caption")) }
+
+// The flap shuts at 0.075 s. The first tape falls 36.4 cm in 0.545 s, and the second 33.2 cm in
+// 0.52.
+test "a caption comes when its sound does, and stays until the next tape" {
+  tab = open_tab("/")
+  tab.click("Post it")
+  wait(700ms)
+  expect captions(tab).is_empty()
+  wait(100ms)
+  expect captions(tab) == ["0.47 s: floor booms, middle"]
+  wait(5s)
+  expect captions(tab).first() == "0.47 s: floor booms, middle"
+
+  tab.click("Post it")
+  expect captions(tab).is_empty()
+  wait(800ms)
+  expect captions(tab).first() == "0.45 s: plastic clacks, middle"
+}
+
+test "captions can be turned off, for playing by ear alone" {
+  tab = open_store()
+  post(tab, Throw {})
+  tab.click("Show captions")
+  expect captions(tab).is_empty()
+  tab.click("Show captions")
+  expect not captions(tab).is_empty()
+}
+
+test "the meters jump on the side that's struck, and are dark in silence" {
+  tab = open_tab("/")
+  tab.type("Tilt", "-30")
+  tab.type("Shove", "10")
+  tab.click("Post it")
+  wait(200ms)
+  expect tab.count(css(".meter .lit")) == 0
+  wait(200ms)
+  expect tab.count(css("#left-meter .lit")) >= 7 and tab.count(css("#right-meter .lit")) <= 1
+  wait(5s)
+  expect tab.count(css(".meter .lit")) == 0
 }

@@ -25,6 +25,7 @@
 }
 
 dt, label { font: 600 0.68rem var(--font-mono); letter-spacing: 0.12em; text-transform: uppercase; white-space: nowrap }
+dl { margin: 0 }
 dt { color: #4fb9b3 }
 dd { margin: 0; font-size: 2rem; line-height: 1.1; text-shadow: 0 0 0.6rem #1fd8cc99 }
 
@@ -38,3 +39,13 @@ dd { margin: 0; font-size: 2rem; line-height: 1.1; text-shadow: 0 0 0.6rem #1fd8
 .transport { display: flex; gap: 0.4rem }
 .transport button { width: 3rem; height: 3rem }
 .scrubber { flex-basis: 24rem }
+
+.meters { display: grid; gap: 0.3rem }
+.meter { display: flex; align-items: center; gap: 2px; color: #4fb9b3; font-size: 0.68rem }
+.meter b { width: 0.9rem; text-align: start }
+.meter i { width: 0.4rem; height: 0.8rem; background: #0d2b29 }
+.meter i.lit { background: var(--cyan); box-shadow: 0 0 0.4rem #1fd8cc99 }
+.meter i.lit:nth-last-child(-n + 2) { background: var(--pink); box-shadow: 0 0 0.4rem #ff3d9699 }
+
+.subtitles { width: 3rem; height: 3rem }
+.subtitles[aria-pressed="true"] { color: var(--cyan) }

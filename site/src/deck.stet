@@ -1,6 +1,7 @@
 // The controls, which are dressed as the front of a video recorder.
 import icons { Icon }
 import ./films { film }
+import ./meter { Levels, levels_at }
 import ./replay
 import ./session
 import ./throw { hardest_shove, steepest_tilt }
@@ -14,14 +15,44 @@ pub view Deck() {
       <Display in_hand={session.visit.game.in_hand} in_bin={session.visit.game.in_bin()}/>
       <AimControls/>
     }
+    <button
+      class="icon subtitles"
+      aria-label="Show captions"
+      title="Captions"
+      aria-pressed={session.shows_captions}
+      on.click={session.toggle_captions()}
+    >
+      <Icon name={if session.shows_captions { icons.captions } else { icons.captions_off }}/>
+    </button>
   </section>
 }
 
 view Display(in_hand: Int, in_bin: Int) {
-  <dl class="display">
-    <div><dt>"In hand"</dt><dd id="in-hand">{in_hand.zero_pad(2)}</dd></div>
-    <div><dt>"In bin"</dt><dd id="in-bin">{in_bin.zero_pad(2)}</dd></div>
-  </dl>
+  <div class="display">
+    <dl><dt>"In hand"</dt><dd id="in-hand">{in_hand.zero_pad(2)}</dd></dl>
+    <dl><dt>"In bin"</dt><dd id="in-bin">{in_bin.zero_pad(2)}</dd></dl>
+    <Meters/>
+  </div>
+}
+
+view Meters() {
+  live levels = if session.is_sounding and session.playhead is some(playhead) {
+    levels_at(session.visit.game.drops[playhead.number].cues(), playhead.ms)
+  } else {
+    Levels {}
+  }
+
+  <div class="meters" aria-hidden="true">
+    <Meter id="left-meter" ear="L" level={@levels.left}/>
+    <Meter id="right-meter" ear="R" level={@levels.right}/>
+  </div>
+}
+
+view Meter(ear: Str, level: Int, ...div) {
+  <div class="meter" ...>
+    <b>{ear}</b>
+    for segment in 0..meter.segments { <i class.lit={segment < level}></i> }
+  </div>
 }
 
 fn describe_tilt(degrees: Int) -> Text {

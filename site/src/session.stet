@@ -2,12 +2,25 @@
 import ./replay
 import ./speaker { Speaker }
 import ./throw { Shove, Throw, Tilt }
+import ./timeline { Playhead }
 import ./visit { Visit, shove_ms }
 
 pub var visit = Visit(:monday, false)
 pub var aim = Throw {}
+pub var shows_captions = true
 
 pub live can_post = @visit.phase == :aiming
+
+// The drop that's being heard or was heard last, and how far it has got.
+pub live playhead: Playhead? = match @visit.phase {
+  :looking => replay.playhead
+  :listening(ms) => Playhead { number: @visit.game.drops.size - 1, ms }
+  :aiming => timeline.locate(@visit.game.drops, timeline.end_of(@visit.game.drops))
+}
+
+pub live is_sounding = @visit.phase is :listening(_) or replay.mode == :playing
+
+pub fn toggle_captions() { @shows_captions = not @shows_captions }
 
 pub fn set_tilt(degrees: Int) {
   @aim.tilt = degrees.clamp(-throw.steepest_tilt, throw.steepest_tilt)

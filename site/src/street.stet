@@ -1,5 +1,6 @@
 // Everything in the street that moves, in one picture over the storefront.
 import ./bin_view { Cutaway }
+import ./caption_view { Captions }
 import ./replay
 import ./session
 import ./slot_view { AimPath, HeldTape, Slot, flap_opening_at }
@@ -23,6 +24,17 @@ pub view Street() {
       }
     </svg>
     if session.visit.phase == :looking { <OnScreenDisplay/> }
+    <div class="captions" role="log" aria-label="Captions">
+      if session.shows_captions
+          and replay.mode != :rewinding
+          and session.playhead is some(playhead) {
+        <Captions
+          key={playhead.number}
+          drop={session.visit.game.drops[playhead.number]}
+          ms={playhead.ms}
+        />
+      }
+    </div>
   </div>
 }
 

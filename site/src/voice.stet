@@ -46,17 +46,20 @@ const hardest_blow = 150.0
 
 const speed_of_sound = 34_300.0
 
+fn strength_of(contact: Contact) -> F64 { min(contact.speed() / hardest_blow, 1.0) }
+
+pub fn loudness_of(contact: Contact) -> F64 { strength_of(contact).pow(0.75) }
+
 pub fn Voice.of(contact: Contact) -> Voice {
-  strength = min(contact.speed() / hardest_blow, 1.0)
   modes = match contact {
     :flap_shut(_) => ring(:flap, tuning: 1.0, place: 0.5)
     :blow(blow) => struck_modes(blow) + striking_modes(blow) + [hollow_at(blow.point.y)]
   }
 
   // A soft blow is duller as well as quieter, and cardboard soaks up the top of any blow.
-  brightness =
-    (1200.0 + 6000.0 * strength) * (if contact.material() == :carton { 0.12 } else { 1.0 })
-  loudness = strength.pow(0.75)
+  brightness = (1200.0 + 6000.0 * strength_of(contact))
+    * (if contact.material() == :carton { 0.12 } else { 1.0 })
+  loudness = loudness_of(contact)
   Voice {
     modes: modes.map(mode => Mode {
       ..mode,

@@ -1,0 +1,77 @@
+// Puts a drop's sounds into words, for anyone who can't hear them or is still learning to. A
+// caption says only what an ear could tell: when, what, and roughly where.
+import ./bin { Material }
+import ./drop { Cue }
+
+// Contacts on one material that come this close together are heard as one sound.
+const blend_ms = 30
+
+// After the first sound, one that's gentler than this isn't worth a caption.
+const least_notable_speed = 20.0
+const most_captions = 4
+
+pub table Place | label: Str {
+  far_left      | "far left"
+  left          | "left"
+  middle        | "middle"
+  right         | "right"
+  far_right     | "far right"
+}
+
+// `ms` is the time in the drop, and `delay_ms` is how long that is after the flap shut.
+pub data Caption { ms: Int, delay_ms: Int, material: Material, place: Place }
+
+table sound_of(material: Material) -> Str {
+  :flap   => "flap snaps"
+  :wall   => "steel rings"
+  :floor  => "floor booms"
+  :carton => "cardboard thuds"
+  :case   => "plastic clacks"
+}
+
+pub fn Caption.words(self) -> Text {
+  "{(F64(@delay_ms) / 1000.0).to_fixed(2)} s: {sound_of(@material)}, {@place.label}"
+}
+
+pub fn captions_of(cues: [Cue]) -> List<Caption> {
+  shut_ms = cues.first_where(cue => cue.contact is :flap_shut(_))?.ms else 0
+  var captions = List<Caption>()
+  for sound in blended(cues.filter(cue => cue.contact is :blow(_))) {
+    place = place_at(sound.moment / sound.speed)
+    is_new = not captions.any(other => other.material == sound.material and other.place == place)
+    if captions.is_empty() or (is_new and sound.speed >= least_notable_speed) {
+      captions.push(Caption {
+        ms: sound.ms,
+        delay_ms: max(sound.ms - shut_ms, 0),
+        material: sound.material,
+        place,
+      })
+    }
+  }
+
+  captions.truncate(most_captions)
+  captions
+}
+
+// `speed` adds up the contacts' speeds, and `moment` each speed times its x. So a sound is placed
+// nearest to its hardest contact, and a tape that lands flat is heard at its middle.
+data Sound { ms: Int, material: Material, speed: F64 = 0.0, moment: F64 = 0.0 }
+
+fn blended(cues: [Cue]) -> List<Sound> {
+  var sounds = List<Sound>()
+  for cue in cues {
+    material = cue.contact.material()
+    found = sounds.find_where(sound => sound.material == material and cue.ms - sound.ms <= blend_ms)
+    if found is none { sounds.push(Sound { ms: cue.ms, material }) }
+    edit sound = sounds[found else (sounds.size - 1)]
+    sound.speed += cue.contact.speed()
+    sound.moment += cue.contact.speed() * cue.contact.point().x
+  }
+
+  sounds
+}
+
+// The bin is cut into fifths.
+fn place_at(x: F64) -> Place {
+  Place.all[((x / bin.half_width + 1.0) * 2.5).floor().to_int_clamped(0, 4)]
+}

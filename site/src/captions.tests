@@ -1,0 +1,50 @@
+import ./bin { Fixture }
+import ./pile { Blow, Obstacle }
+import ./slab { Slab, vector }
+
+const flap = Cue { ms: 75, contact: :flap_shut(400.0) }
+
+fn hit(ms: Int, material: Material, x: F64, speed: F64 = 100.0) -> Cue {
+  fixture = Fixture { slab: Slab.level(0.0, 0.0, 1.0, 1.0), material }
+  obstacle: Obstacle = if material == :case { :tape(0) } else { :fixture(fixture) }
+  Cue { ms, contact: :blow(Blow { tape: 1, obstacle, point: vector(x, 20.0), speed }) }
+}
+
+fn words_for(cues: [Cue]) -> List<Text> { captions_of(cues).map(caption => caption.words()) }
+
+test "each sound is timed from the flap, and placed in its fifth of the bin" {
+  cues = [
+    flap,
+    hit(205, :wall, -29.0),
+    hit(495, :carton, -7.0),
+    hit(505, :case, 7.0),
+    hit(875, :floor, 29.0),
+  ]
+  expect words_for(cues) == [
+    "0.13 s: steel rings, far left",
+    "0.42 s: cardboard thuds, left",
+    "0.43 s: plastic clacks, right",
+    "0.80 s: floor booms, far right",
+  ]
+  expect words_for(cues + [hit(900, :case, 0.0)]) == words_for(cues)
+}
+
+test "the two ends of a flat landing are one sound, in the middle" {
+  expect words_for([flap, hit(545, :floor, -9.5), hit(550, :floor, 9.5)])
+    == ["0.47 s: floor booms, middle"]
+}
+
+test "repeats and gentle taps go without saying, unless a tap is the first sound" {
+  cues = [
+    flap,
+    hit(275, :case, 0.0, speed: 6.0),
+    hit(400, :case, 1.0),
+    hit(500, :wall, 29.0, speed: 6.0),
+  ]
+  expect words_for(cues) == ["0.20 s: plastic clacks, middle"]
+}
+
+test "a tape that lands before the flap has shut leaves no silence" {
+  expect words_for([hit(40, :case, 0.0), flap]) == ["0.00 s: plastic clacks, middle"]
+  expect words_for([flap]).is_empty()
+}
