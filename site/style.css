@@ -17,8 +17,13 @@ body { background: var(--night) }
 
 main {
   display: grid;
-  grid-template: "street" minmax(22rem, 1fr) "deck" auto / minmax(0, 1fr);
-  height: 100dvh;
+  grid-template: "street" clamp(19rem, 100dvh - 13rem, 126vw) "deck" auto "paper" auto / minmax(0, 1fr);
+  background: var(--night);
+  outline: none;
+}
+
+@media (min-width: 60rem) and (min-aspect-ratio: 4 / 3) {
+  main { grid-template: "street" minmax(0, 1fr) "deck" auto / minmax(0, 1fr); height: max(100dvh, 26rem) }
 }
 
 /* Each layer of the street is a picture of its own, so the still ones are never painted again. */

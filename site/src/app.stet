@@ -1,5 +1,7 @@
 // The Night Return Slot: post videotapes into a bin that you can't see, and judge the pile by ear.
+import widgets/dialog
 import ./deck { Deck }
+import ./notice { Paper }
 import ./speaker { Speaker, WebAudio }
 import ./street { Street }
 
@@ -10,5 +12,7 @@ view Page() {
     <h1 class="sr-only">"The Night Return Slot"</h1>
     <Street/>
     <Deck/>
+    <Paper/>
+    <dialog.ConfirmDialog/>
   </main>
 }

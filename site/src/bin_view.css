@@ -1,7 +1,8 @@
 .cutaway { animation: turn-transparent 1.6s ease-in-out both }
 @keyframes turn-transparent { from { opacity: 0 } }
 
-.steel { fill: #a3adc4; stroke: #c3cce0; stroke-width: 0.15 }
+.casing { fill: none; stroke: #a3adc4; stroke-width: 1.2; stroke-linejoin: round }
+.panel { fill: #a3adc4 }
 .rib { stroke: #fff; stroke-opacity: 0.045; stroke-width: 1.6 }
 .ghost-tiles { opacity: 0.1 }
 

@@ -32,7 +32,7 @@ pub view Cutaway(
     if blocker is some(number) and @tapes.get(number) is some(tape) {
       <Outline class="blocker" slab={tape}/>
     }
-    <Ghost/>
+    <Front/>
     if shows_contacts {
       for i, cue in drop.cues() key i {
         if 0 <= ms - cue.ms < ring_ms { <Ring cue={cue} age={F64(ms - cue.ms) / F64(ring_ms)}/> }
@@ -48,22 +48,18 @@ view Interior() {
     <stop offset="0" stop-color="#6c7fa8"/>
     <stop offset="1" stop-color="#333f68"/>
   </linearGradient>
-  <Outline
-    class="steel"
-    slab={Slab {
-      ..inside,
-      half_length: inside.half_length + 1.2,
-      half_thickness: inside.half_thickness + 1.2,
-    }}
-  />
   <Outline fill="url(#interior)" slab={inside}/>
   for rib in -2..=2 {
     <path class="rib" d="M {F64(rib) * half_width / 2.5} {lid_depth} V {floor_depth}"/>
   }
 }
 
-// What's left of the wall: a trace of its tiles, like a reflection in glass.
-view Ghost() {
+// The bin's steel shell, and a trace of the wall's tiles, like a reflection in glass.
+view Front() {
+  <Outline
+    class="casing"
+    slab={Slab.level(-half_width - 0.6, lid_depth - 0.6, half_width + 0.6, floor_depth + 0.6)}
+  />
   <Outline class="ghost-tiles" fill="url(#tiles)" slab={inside}/>
 }
 
@@ -79,7 +75,7 @@ view Clutter(fixture: Fixture) {
       </text>
     </g>
   } else {
-    <Outline class="steel panel" slab={@slab}/>
+    <Outline class="panel" slab={@slab}/>
   }
 }
 

@@ -4,7 +4,7 @@
   flex-wrap: wrap;
   align-items: center;
   justify-content: center;
-  gap: 0.75rem 2rem;
+  gap: 0.75rem clamp(1rem, 2.2vw, 2rem);
   padding: 0.85rem 1.25rem;
   border-top: 1px solid #4a4764;
   background: linear-gradient(#26243a, #15141f 35%, #0f0e17);
@@ -29,7 +29,7 @@ dl { margin: 0 }
 dt { color: #4fb9b3 }
 dd { margin: 0; font-size: 2rem; line-height: 1.1; text-shadow: 0 0 0.6rem #1fd8cc99 }
 
-.dial { display: grid; grid-template-columns: auto 1fr; align-items: baseline; gap: 0.2rem 1rem; flex: 0 1 13rem }
+.dial { display: grid; grid-template-columns: auto 1fr; align-items: baseline; gap: 0.2rem 1rem; flex: 1 1 9.5rem; max-width: 13rem }
 .dial label { color: #b4b1cc }
 .dial input { grid-column: span 2; width: 100%; height: 1.75rem; margin: 0 }
 .reading { color: var(--amber); font: 0.9rem var(--font-mono); text-align: end; white-space: nowrap }
@@ -38,7 +38,7 @@ dd { margin: 0; font-size: 2rem; line-height: 1.1; text-shadow: 0 0 0.6rem #1fd8
 
 .transport { display: flex; gap: 0.4rem }
 .transport button { width: 3rem; height: 3rem }
-.scrubber { flex-basis: 24rem }
+.scrubber { flex-basis: 16rem; max-width: 26rem }
 
 .meters { display: grid; gap: 0.3rem }
 .meter { display: flex; align-items: center; gap: 2px; color: #4fb9b3; font-size: 0.68rem }
@@ -49,3 +49,16 @@ dd { margin: 0; font-size: 2rem; line-height: 1.1; text-shadow: 0 0 0.6rem #1fd8
 
 .subtitles { width: 3rem; height: 3rem }
 .subtitles[aria-pressed="true"] { color: var(--cyan) }
+
+button.icon { border: 1px solid #4a4764; background: #22203a }
+button.icon :global(svg) { width: 1.4rem; height: 1.4rem }
+
+@media (max-width: 50rem) {
+  .deck { display: grid; grid-template-columns: 1fr 1fr; gap: 0.6rem 1.1rem; padding: 0.7rem 0.9rem }
+  .display { grid-area: 1 / 1 / 2 / 3; justify-content: space-evenly; gap: 0.75rem; margin-right: 3.6rem }
+  .subtitles { grid-area: 1 / 2; justify-self: end }
+  dd { font-size: 1.5rem }
+  .dial { max-width: none }
+  .post, .transport, .scrubber { grid-column: span 2 }
+  .transport button { flex: 1 }
+}

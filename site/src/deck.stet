@@ -90,7 +90,12 @@ view AimControls() {
   </div>
 
   // A disabled button would lose the focus after every tape, so this only says that it's disabled.
-  <button class="primary post" aria-disabled={not session.can_post} on.click={session.post()}>
+  <button
+    id="post"
+    class="primary post"
+    aria-disabled={not session.can_post}
+    on.click={session.post()}
+  >
     if session.can_post { "Post it" } else { "Listen…" }
   </button>
 }

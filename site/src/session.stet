@@ -1,5 +1,9 @@
 // The page's state, and what the player can do to it.
+import storage
+import widgets/dialog
+import ./night { Night }
 import ./replay
+import ./scores { Scores }
 import ./speaker { Speaker }
 import ./throw { Shove, Throw, Tilt }
 import ./timeline { Playhead }
@@ -9,6 +13,7 @@ pub var visit = Visit(:monday, false)
 pub var aim = Throw {}
 pub var shows_captions = true
 
+pub live scores = storage.slot("scores", Scores {})
 pub live can_post = @visit.phase == :aiming
 
 // The drop that's being heard or was heard last, and how far it has got.
@@ -38,7 +43,37 @@ pub action post() {
   Speaker.play(drop.cues(), -shove_ms)
 
   await follow_clock(shove_ms + drop.duration_ms(), ms => @visit.listen_until(ms - shove_ms))
-  if @visit.phase == :looking { replay.begin() }
+  if @visit.phase == :looking { end_night() }
+}
+
+fn end_night() {
+  (night, returned) = (@visit.night, @visit.game.in_bin())
+  @scores.change(it => it.note(night, returned))
+  replay.begin()
+}
+
+// Starts a night afresh. If one is under way, this asks first.
+pub action choose_night(night: Night) {
+  skip if running
+
+  if @visit.game.in_bin() > 0 and @visit.phase != :looking {
+    detail = "You'll start again with twenty tapes, and won't see this pile."
+    if not await dialog.confirm(
+      "Walk away?",
+      detail: detail,
+      accept: "Walk away",
+      decline: "Stay",
+    ) {
+      return
+    }
+  }
+
+  post.stop()
+  replay.pause()
+  @visit = Visit(night, Random.below(2) == 1)
+  @aim = Throw {}
+  Window.focus("post")
+  Window.scroll_into_view("wall")
 }
 
 // Calls `show` at each frame with the milliseconds that have passed, and last of all with `length`.

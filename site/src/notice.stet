@@ -1,0 +1,88 @@
+// The paper beside the slot: a notice while the night lasts, and a receipt when it's over.
+import icons { Icon }
+import ./films { film }
+import ./game { Game, tape_count }
+import ./night { Night }
+import ./scores { fee_for_a_tape, late_fee }
+import ./session
+
+pub view Paper() {
+  <aside aria-label="Tonight">
+    <div class="sheet" class.receipt={session.visit.phase == :looking} aria-live="polite">
+      if session.visit.phase == :looking {
+        <Receipt night={session.visit.night} game={session.visit.game}/>
+      } else {
+        <Notice night={session.visit.night}/>
+      }
+    </div>
+    <NightPicker/>
+  </aside>
+}
+
+view Notice(night: Night) {
+  <h2>"{night.label} night"</h2>
+  <p class="rumor">{night.rumor}</p>
+  <p><b>"Get all twenty tapes in before the pile blocks the flap."</b></p>
+  <ul>
+    <li>
+      <Icon name={icons.hand_grab}/>
+      <span>"Dip one end of a tape to send it that way, and shove harder to send it further."</span>
+    </li>
+    <li>
+      <Icon name={icons.headphones}/>
+      <span>
+        "Listen, on headphones if you can. Steel rings, cases clack, and a longer silence is a deeper hole."
+      </span>
+    </li>
+  </ul>
+}
+
+fn verdict(game: Game) -> Text {
+  number = game.jammed_by() else return "Every tape is back, and the flap swings free."
+  title = film(number).title
+  if game.in_hand == 0 {
+    "Every tape is back. {title} is blocking the flap, but that's the next customer's problem."
+  } else {
+    "{title} came to rest against the flap."
+  }
+}
+
+view Receipt(night: Night, game: Game) {
+  <h2>
+    if game.in_hand == 0 { "All returned" } else { "Slot jammed" }
+  </h2>
+  <p class="verdict">{verdict(game)}</p>
+  <dl>
+    <div><dt>"Returned"</dt><dd>"{game.in_bin()} of {tape_count}"</dd></div>
+    <div><dt>"Late"</dt><dd>"{game.in_hand} × ${fee_for_a_tape}"</dd></div>
+    <div class="total"><dt>"You owe"</dt><dd>"${late_fee(game.in_hand)}"</dd></div>
+  </dl>
+  <div class="choices">
+    <button on.click={session.choose_night(night)}>"Try again"</button>
+    if night.next() is some(next) {
+      <button on.click={session.choose_night(next)}>"On to {next.label}"</button>
+    }
+  </div>
+}
+
+view NightPicker() {
+  <nav aria-label="Nights">
+    for night in Night.all {
+      best = session.scores.value.best_on(night)
+      <button
+        class="plain night"
+        class.cleared={best == tape_count}
+        aria-label={
+          if best is some(count) { "{night.label}, best {count}" } else { "{night.label}" }
+        }
+        aria-current={night == session.visit.night}
+        on.click={session.choose_night(night)}
+      >
+        <span>{night.label.first_bytes(3)}</span>
+        <b>
+          if best is some(count) { "{count}" } else { "–" }
+        </b>
+      </button>
+    }
+  </nav>
+}
