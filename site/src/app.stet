@@ -1,6 +1,7 @@
 // The Night Return Slot: post videotapes into a bin that you can't see, and judge the pile by ear.
 import widgets/dialog
 import ./deck { Deck }
+import ./keys
 import ./notice { Paper }
 import ./speaker { Speaker, WebAudio }
 import ./street { Street }
@@ -8,7 +9,7 @@ import ./street { Street }
 with Speaker = WebAudio {}
 
 view Page() {
-  <main class="dark">
+  <main class="dark" on.keydown={keys.press(event)}>
     <h1 class="sr-only">"The Night Return Slot"</h1>
     <Street/>
     <Deck/>

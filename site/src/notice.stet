@@ -1,5 +1,6 @@
 // The paper beside the slot: a notice while the night lasts, and a receipt when it's over.
 import icons { Icon }
+import widgets/shortcuts { KeyCaps }
 import ./films { film }
 import ./game { Game, tape_count }
 import ./night { Night }
@@ -26,7 +27,9 @@ view Notice(night: Night) {
   <ul>
     <li>
       <Icon name={icons.hand_grab}/>
-      <span>"Dip one end of a tape to send it that way, and shove harder to send it further."</span>
+      <span>
+        "Drag the tape sideways to tilt it that way, and down to shove it further. Let go to post it."
+      </span>
     </li>
     <li>
       <Icon name={icons.headphones}/>
@@ -35,6 +38,11 @@ view Notice(night: Night) {
       </span>
     </li>
   </ul>
+  <p class="keys">
+    <span><KeyCaps keys="left"/><KeyCaps keys="right"/>"tilt"</span>
+    <span><KeyCaps keys="up"/><KeyCaps keys="down"/>"shove"</span>
+    <span><KeyCaps keys="space"/>"post"</span>
+  </p>
 }
 
 fn verdict(game: Game) -> Text {

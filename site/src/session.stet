@@ -1,11 +1,12 @@
 // The page's state, and what the player can do to it.
 import storage
 import widgets/dialog
+import ./grip
 import ./night { Night }
 import ./replay
 import ./scores { Scores }
 import ./speaker { Speaker }
-import ./throw { Shove, Throw, Tilt }
+import ./throw { Throw }
 import ./timeline { Playhead }
 import ./visit { Visit, shove_ms }
 
@@ -39,6 +40,7 @@ pub action post() {
   skip if running
 
   if not @visit.post(@aim) { return }
+  grip.forget()
   drop = @visit.latest_drop() else return
   Speaker.play(drop.cues(), -shove_ms)
 
@@ -56,24 +58,21 @@ fn end_night() {
 pub action choose_night(night: Night) {
   skip if running
 
-  if @visit.game.in_bin() > 0 and @visit.phase != :looking {
-    detail = "You'll start again with twenty tapes, and won't see this pile."
-    if not await dialog.confirm(
-      "Walk away?",
-      detail: detail,
-      accept: "Walk away",
-      decline: "Stay",
-    ) {
-      return
-    }
-  }
+  is_under_way = @visit.game.in_bin() > 0 and @visit.phase != :looking
+  if is_under_way and not await will_walk_away() { return }
 
   post.stop()
   replay.pause()
+  grip.forget()
   @visit = Visit(night, Random.below(2) == 1)
   @aim = Throw {}
   Window.focus("post")
   Window.scroll_into_view("wall")
+}
+
+fn will_walk_away() -> Bool {
+  detail = "You'll start again with twenty tapes, and won't see this pile."
+  await dialog.confirm("Walk away?", detail: detail, accept: "Walk away", decline: "Stay")
 }
 
 // Calls `show` at each frame with the milliseconds that have passed, and last of all with `length`.

@@ -19,3 +19,6 @@
   gap: 0.25rem 0.4rem;
   pointer-events: none;
 }
+
+/* Not every browser lets a shape inside a picture keep a finger from scrolling the page. */
+.in-play { touch-action: pinch-zoom }

@@ -1,6 +1,7 @@
 // Everything in the street that moves, in one picture over the storefront.
 import ./bin_view { Cutaway }
 import ./caption_view { Captions }
+import ./grip { Grip }
 import ./replay
 import ./session
 import ./slot_view { AimPath, HeldTape, Slot, flap_opening_at }
@@ -14,7 +15,7 @@ pub view Street() {
     "A slot in a tiled wall, with a bin hidden behind it"
   }
 
-  <div class="street">
+  <div class="street" class.in-play={session.visit.phase != :looking}>
     <Storefront/>
     <svg id="wall" viewBox={view_box} role="img" aria-label={@description}>
       match session.visit.phase {
@@ -22,20 +23,23 @@ pub view Street() {
         :listening(ms) => <Listening ms={ms}/>
         :looking => <Looking/>
       }
+      if session.visit.phase != :looking { <Grip/> }
     </svg>
     if session.visit.phase == :looking { <OnScreenDisplay/> }
     <div class="captions" role="log" aria-label="Captions">
-      if session.shows_captions
-          and replay.mode != :rewinding
-          and session.playhead is some(playhead) {
-        <Captions
-          key={playhead.number}
-          drop={session.visit.game.drops[playhead.number]}
-          ms={playhead.ms}
-        />
-      }
+      if session.shows_captions and replay.mode != :rewinding { <LatestCaptions/> }
     </div>
   </div>
+}
+
+view LatestCaptions() {
+  playhead = session.playhead else return
+
+  <Captions
+    key={playhead.number}
+    drop={session.visit.game.drops[playhead.number]}
+    ms={playhead.ms}
+  />
 }
 
 view Aiming() {

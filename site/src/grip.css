@@ -1,0 +1,2 @@
+#grip { fill: transparent; cursor: grab }
+#grip.holding { cursor: grabbing }

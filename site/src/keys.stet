@@ -1,0 +1,50 @@
+// The keyboard's shortcuts.
+import browser
+import widgets/shortcuts { Command }
+import ./grip
+import ./replay
+import ./session
+
+type Action = tilt(degrees: Int) | shove(steps: Int) | post | put_down | play | skip(tapes: Int)
+
+const aiming: List<Command<Action>> = [
+  Command { id: :tilt(-2), label: "Tilt left", keys: "left" },
+  Command { id: :tilt(2), label: "Tilt right", keys: "right" },
+  Command { id: :shove(1), label: "Shove harder", keys: "up" },
+  Command { id: :shove(-1), label: "Shove more gently", keys: "down" },
+  Command { id: :post, label: "Post the tape", keys: "space" },
+  Command { id: :put_down, label: "Cancel the drag", keys: "escape" },
+]
+
+const looking: List<Command<Action>> = [
+  Command { id: :skip(-1), label: "Previous tape", keys: "left" },
+  Command { id: :skip(1), label: "Next tape", keys: "right" },
+  Command { id: :play, label: "Play or pause", keys: "space" },
+]
+
+var listener = shortcuts.Listener()
+
+pub fn press(event: KeyEvent) {
+  if belongs_to_focus(event.key) { return }
+  commands = if session.visit.phase == :looking { looking } else { aiming }
+  chosen = @listener.press(event, commands) else return
+  match chosen {
+    :tilt(degrees) => session.set_tilt(session.aim.tilt + degrees)
+    :shove(steps) => session.set_shove(session.aim.shove + steps)
+    :put_down => grip.cancel()
+    :skip(tapes) => replay.skip_tapes(tapes)
+
+    // A key that's held down would otherwise post every tape.
+    :post => if not event.repeat { session.post() }
+    :play => if not event.repeat { replay.play_or_pause() }
+  }
+}
+
+// A button that has the focus keeps the space bar, and a slider keeps the arrows.
+fn belongs_to_focus(key: Str) -> Bool {
+  match document.active_element?.tag_name else "" {
+    "BUTTON" => key == " "
+    "INPUT" => key.starts_with("Arrow")
+    else => false
+  }
+}

@@ -1,0 +1,47 @@
+import test_tabs { css, open_tab, wait }
+import ./page_helpers { Mute, counts, jam_the_slot, open_store }
+import ./speaker { Speaker }
+
+with test_tabs, Speaker = Mute {}
+
+test "the arrows aim, within the limits, and the space bar posts" {
+  tab = open_tab("/")
+  for key in ["left", "left", "left", "right", "up", "up", "down"] { tab.press(key) }
+  expect tab.texts(css(".reading")) == ["4° left", "6 of 10"]
+  for _ in 0..20 {
+    tab.press("right")
+    tab.press("down")
+  }
+
+  expect tab.texts(css(".reading")) == ["30° right", "1 of 10"]
+  tab.press("space")
+  expect counts(tab) == ["19", "01"]
+}
+
+test "holding the space bar posts one tape" {
+  tab = open_tab("/")
+  tab.key_down("space")
+  wait(3s)
+  tab.key_repeat("space")
+  expect counts(tab) == ["19", "01"]
+}
+
+test "a control that has the focus keeps its own keys" {
+  tab = open_tab("/")
+  tab.press_in("Show captions", "space")
+  expect tab.attribute("Show captions", "aria-pressed") == "false" and counts(tab) == ["20", "00"]
+  tab.press_in("Shove", "right")
+  expect tab.texts(css(".reading")) == ["level", "6 of 10"]
+  tab.press("space")
+  expect counts(tab) == ["19", "01"]
+}
+
+test "once the wall is clear, the same keys work the replay" {
+  tab = open_store()
+  jam_the_slot(tab)
+  tab.press("left")
+  tab.press("left")
+  tab.press("right")
+  tab.press("space")
+  expect tab.texts(css(".reading, .on-screen")) == ["Pause", "9. Turbo Vicar"]
+}
