@@ -31,3 +31,8 @@ pub fn shell() -> List<Fixture> {
     Fixture { slab: Slab.level(left, top, right, lid_depth), material: :wall },
   ]
 }
+
+// The fixtures that aren't part of the shell.
+pub fn clutter_in(fixtures: [Fixture]) -> List<Fixture> {
+  fixtures.filter(fixture => not shell().has(fixture))
+}

@@ -20,7 +20,7 @@ pub view Cutaway(
 
   <g class="cutaway">
     <Interior/>
-    for i, fixture in fixtures[bin.shell().size..] key i {
+    for i, fixture in bin.clutter_in(fixtures) key i {
       <Clutter fixture={fixture}/>
     }
     <Outline class="flap-space" class.blocked={blocker is not none} slab={flap_space}/>

@@ -5,11 +5,16 @@ import ./slab { vector }
 // In radians a second, each second.
 const spring = 420.0
 
+// How far a tape pushes it open, in radians.
+const widest = 1.2
+
+pub const seconds_to_shut = (2.0 * widest / spring).sqrt()
+
 // The middle of the flap's lower edge, which is what strikes the frame.
 pub const lip = vector(0.0, bin.flap_space.half_thickness)
 
 // `opening` is in radians, and is zero when the flap is shut.
-pub data Flap { opening: F64 = 1.2, closing_speed: F64 = 0.0 }
+pub data Flap { opening: F64 = widest, closing_speed: F64 = 0.0 }
 
 // If the flap strikes its frame, this returns the speed of its lip.
 pub fn Flap.swing(edit self, seconds: F64) -> F64? {

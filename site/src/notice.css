@@ -20,6 +20,7 @@ p { margin: 0.6rem 0 0 }
 ul { display: grid; gap: 0.55rem; margin: 0.7rem 0 0; padding: 0; list-style: none }
 li { display: grid; grid-template-columns: 1.2rem 1fr; gap: 0.5rem; margin: 0 }
 li :global(svg) { width: 1.2rem; height: 1.2rem; color: #9c1f57 }
+.wipe { color: #9c1f57; font: inherit; text-decoration: underline }
 
 .keys { display: flex; flex-wrap: wrap; gap: 0.3rem 0.7rem; margin-top: 0.8rem; font-size: 0.8rem }
 .keys span { display: flex; align-items: center; gap: 0.2rem }
@@ -29,6 +30,7 @@ li :global(svg) { width: 1.2rem; height: 1.2rem; color: #9c1f57 }
 .receipt { background: #f7f5ef; font-family: var(--font-mono); font-size: 0.85rem; rotate: -1deg; animation: print 0.9s steps(9) both }
 .receipt h2 { font: 700 1.3rem var(--font-mono); letter-spacing: 0.08em; text-align: center; text-transform: uppercase }
 .verdict { text-align: center }
+.chalk-score { margin: 0 0 0.9rem; text-align: center }
 @keyframes print { from { clip-path: inset(-2rem -2rem 100%) } to { clip-path: inset(-2rem) } }
 
 dl { display: grid; gap: 0.3rem; margin: 0.9rem 0; padding: 0.75rem 0; border-block: 2px dashed #8c8794 }

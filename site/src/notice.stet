@@ -1,6 +1,7 @@
 // The paper beside the slot: a notice while the night lasts, and a receipt when it's over.
 import icons { Icon }
 import widgets/shortcuts { KeyCaps }
+import ./chalk
 import ./films { film }
 import ./game { Game, tape_count }
 import ./night { Night }
@@ -37,6 +38,15 @@ view Notice(night: Night) {
         "Listen, on headphones if you can. Steel rings, cases clack, and a longer silence is a deeper hole."
       </span>
     </li>
+    <li>
+      <Icon name={icons.pencil_line}/>
+      <span>
+        "Chalk your guess at the top of the pile on the wall. "
+        if not chalk.drawn.is_empty() {
+          <button class="link wipe" on.click={chalk.wipe()}>"Wipe it off"</button>
+        }
+      </span>
+    </li>
   </ul>
   <p class="keys">
     <span><KeyCaps keys="left"/><KeyCaps keys="right"/>"tilt"</span>
@@ -65,6 +75,14 @@ view Receipt(night: Night, game: Game) {
     <div><dt>"Late"</dt><dd>"{game.in_hand} × ${fee_for_a_tape}"</dd></div>
     <div class="total"><dt>"You owe"</dt><dd>"${late_fee(game.in_hand)}"</dd></div>
   </dl>
+  if not chalk.drawn.is_empty() {
+    <p class="chalk-score">
+      match chalk.drawn.average_miss(game.pile) {
+        some(miss) => "Your chalk line was out by {miss.to_fixed(1)} cm on average."
+        none => "Chalk at least half way across to have your line marked."
+      }
+    </p>
+  }
   <div class="choices">
     <button on.click={session.choose_night(night)}>"Try again"</button>
     if night.next() is some(next) {

@@ -44,7 +44,7 @@ test "returning all twenty costs nothing, and shows the pile too" {
 }
 
 test "a twentieth tape that jams the slot is still returned" {
-  throws = winning_throws(:friday)[..19] + [Throw { tilt: -30, shove: 1 }]
+  throws = winning_throws(:friday)[..19] + [Throw {}]
   expect verdict(play(:friday, throws)).starts_with("Every tape is back. Be Kind is blocking")
 }
 

@@ -12,8 +12,9 @@ pub const tick_seconds = F64(tick_ms) / 1000.0
 // speed, and the ear has time to tell one depth from another.
 pub const gravity = 245.0
 
-const solving_passes = 10
-const rebound_passes = 3
+// Each sweep goes through the touches and back again, since going just one way favors one side.
+const solving_sweeps = 6
+const rebound_sweeps = 4
 
 // Bodies that are this close stay in touch even if they're still.
 const least_margin = 0.05
@@ -66,13 +67,15 @@ fn advance(edit bodies: [Body], first_tape: Int, edit touches: [Touch], earlier:
     }
   }
 
-  for _ in 0..solving_passes {
-    for edit touch in touches { touch.keep_apart(edit bodies, tick_seconds) }
+  for _ in 0..solving_sweeps {
+    for i in 0..touches.size { touches[i].keep_apart(edit bodies, tick_seconds) }
+    for i in reverse 0..touches.size { touches[i].keep_apart(edit bodies, tick_seconds) }
   }
 
   for edit tape in bodies[first_tape..] { tape.move(tick_seconds) }
-  for _ in 0..rebound_passes {
-    for edit touch in touches { touch.rebound(edit bodies) }
+  for _ in 0..rebound_sweeps {
+    for i in 0..touches.size { touches[i].rebound(edit bodies) }
+    for i in reverse 0..touches.size { touches[i].rebound(edit bodies) }
   }
 }
 

@@ -39,6 +39,12 @@ test "each tape on a growing stack lands sooner than the last" {
   }
 }
 
+test "a stack of level tapes leans neither way" {
+  var pile = Pile(bin.shell())
+  for _ in 0..10 { _ = settle(edit pile, Throw {}) }
+  expect pile.tapes().all(tape => tape.slab.center.x.abs() < 0.15)
+}
+
 test "a hard shove rings the wall on the side that's dipped" {
   side = each(-1, 1)
   var pile = Pile(bin.shell())

@@ -1,6 +1,7 @@
 // The page's state, and what the player can do to it.
 import storage
 import widgets/dialog
+import ./chalk
 import ./grip
 import ./night { Night }
 import ./replay
@@ -63,6 +64,7 @@ pub action choose_night(night: Night) {
 
   post.stop()
   replay.pause()
+  chalk.wipe()
   grip.forget()
   @visit = Visit(night, Random.below(2) == 1)
   @aim = Throw {}

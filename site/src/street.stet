@@ -1,6 +1,7 @@
 // Everything in the street that moves, in one picture over the storefront.
 import ./bin_view { Cutaway }
 import ./caption_view { Captions }
+import ./chalk { ChalkLine, Chalkboard, Misses, Ruler }
 import ./grip { Grip }
 import ./replay
 import ./session
@@ -18,12 +19,17 @@ pub view Street() {
   <div class="street" class.in-play={session.visit.phase != :looking}>
     <Storefront/>
     <svg id="wall" viewBox={view_box} role="img" aria-label={@description}>
+      <Ruler/>
       match session.visit.phase {
         :aiming => <Aiming/>
         :listening(ms) => <Listening ms={ms}/>
         :looking => <Looking/>
       }
-      if session.visit.phase != :looking { <Grip/> }
+      <ChalkLine/>
+      if session.visit.phase != :looking {
+        <Chalkboard/>
+        <Grip/>
+      }
     </svg>
     if session.visit.phase == :looking { <OnScreenDisplay/> }
     <div class="captions" role="log" aria-label="Captions">
@@ -73,6 +79,7 @@ view Looking() {
     blocker={if replay.is_at_end { session.visit.game.jammed_by() } else { none }}
     shows_contacts={replay.mode != :rewinding and not replay.is_at_end}
   />
+  if replay.is_at_end { <Misses pile={session.visit.game.pile}/> }
 }
 
 // The words that a video recorder puts in the corner of the picture.

@@ -1,0 +1,87 @@
+// Chalking on the wall, to keep track of what's been heard.
+import ./bin { floor_depth, half_width }
+import ./pile { Pile }
+import ./sketch { Sketch, depth_after }
+import ./slab { Vector, vector }
+
+// The wall takes chalk from level with the top of the flap down to the bin's floor.
+const top = -bin.flap_space.half_thickness
+
+// Which pointer is drawing, and where it has got to.
+data Stick { pointer: Int, at: Vector }
+
+pub var drawn = Sketch()
+var stick: Stick? = none
+
+pub fn wipe() { (@drawn, @stick) = (Sketch(), none) }
+
+fn point_of(event: PointerEvent) -> Vector {
+  vector(event.x, event.y) * (2.0 * half_width / event.width) + vector(-half_width, top)
+}
+
+fn put_down(event: PointerEvent) {
+  if event.button != 0 or @stick is not none { return }
+  @stick = Stick { pointer: event.id, at: point_of(event) }
+  draw(event)
+}
+
+fn draw(event: PointerEvent) {
+  last = @stick else return
+  if last.pointer != event.id { return }
+  @drawn.draw(last.at, point_of(event))
+  @stick = Stick { pointer: event.id, at: point_of(event) }
+}
+
+fn lift(event: PointerEvent) {
+  if @stick?.pointer == event.id { @stick = none }
+}
+
+pub view Chalkboard() {
+  <rect
+    id="chalkboard"
+    x={-half_width}
+    y={top}
+    width={2.0 * half_width}
+    height={floor_depth - top}
+    on.pointerdown={put_down(event)}
+    on.pointermove={draw(event)}
+    on.pointerup={lift(event)}
+    on.pointercancel={lift(event)}
+  />
+}
+
+// An earlier customer has marked where the bin is, and how long a silence each depth makes.
+pub view Ruler() {
+  <g class="ruler">
+    <path class="bounds" d="M {-half_width} {top} V {floor_depth} H {half_width} V {top}"/>
+    for hundredths in [10, 20, 30, 40, 47] {
+      seconds = F64(hundredths) / 100.0
+      depth = depth_after(seconds)
+      <path
+        class="notch"
+        d="M {-half_width} {depth.to_fixed(1)} h 2.5 M {half_width} {depth.to_fixed(1)} h -2.5"
+      />
+      <text x={0.7 - half_width} y={(depth - 0.7).to_fixed(1)}>"{seconds} s"</text>
+    }
+  </g>
+}
+
+// Each point is a short dash, so that even a single one shows.
+fn points_of(stroke: [Vector]) -> Text {
+  stroke
+    .map(point => "{point.x - 0.3},{point.y.to_fixed(1)} {point.x + 0.3},{point.y.to_fixed(1)}")
+    .join(" ")
+}
+
+pub view ChalkLine() {
+  for i, stroke in @drawn.strokes() key i {
+    <polyline class="chalk-line" points={points_of(stroke)}/>
+  }
+}
+
+// Joins the chalk to the real top of the pile.
+pub view Misses(pile: Pile) {
+  for i, miss in @drawn.misses(pile) key i {
+    <path class="miss" d="M {miss.guess.x} {miss.guess.y.to_fixed(1)} V {miss.truth.to_fixed(1)}"/>
+  }
+}

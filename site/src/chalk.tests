@@ -1,0 +1,45 @@
+import test_tabs { BrowserTab, css, open_tab }
+import ./page_helpers { Mute, counts, jam_the_slot, open_store }
+import ./speaker { Speaker }
+
+with test_tabs, Speaker = Mute {}
+
+const wall = css("#wall")
+
+fn chalk_across(tab: BrowserTab, from: F64, to: F64, depth: F64) {
+  tab.point_at(wall, from, depth)
+  tab.pointer_down()
+  tab.point_at(wall, to, depth)
+  tab.pointer_up()
+}
+
+test "chalk goes where the pointer does while it's down, and can be wiped off" {
+  tab = open_tab("/")
+  chalk_across(tab, 10.0, 12.0, 20.0)
+  tab.point_at(wall, -20.0, 30.0)
+  expect tab.attribute(css(".chalk-line"), "points") == "9.7,20.0 10.3,20.0 11.7,20.0 12.3,20.0"
+  expect counts(tab) == ["20", "00"]
+  tab.click("Wipe it off")
+  expect tab.count(css(".chalk-line")) == 0
+}
+
+// The stack is 32 cm tall under 9 of the 29 columns, and 9 × 32 / 29 is 9.9.
+test "the receipt marks the chalk line, which is gone by the next try" {
+  tab = open_store()
+  chalk_across(tab, -28.0, 28.0, 37.99)
+  jam_the_slot(tab)
+  expect tab.texts(css(".chalk-score")) == ["Your chalk line was out by 9.9 cm on average."]
+  expect tab.count(css(".miss")) == 29 and tab.count(css(".miss[d$='V 38.0']")) == 20
+
+  // It's too late to improve the guess.
+  chalk_across(tab, -8.0, 8.0, 10.0)
+  expect tab.texts(css(".chalk-score")) == ["Your chalk line was out by 9.9 cm on average."]
+  tab.click("Try again")
+  expect tab.count(css(".chalk-line")) == 0
+}
+
+test "the ruler's last mark is on the floor, at the silence of an empty bin" {
+  tab = open_tab("/")
+  expect tab.texts(css(".ruler text")) == ["0.1 s", "0.2 s", "0.3 s", "0.4 s", "0.47 s"]
+  expect tab.count(css(".notch[d^='M -29 38.1 ']")) == 1
+}
