@@ -1,4 +1,5 @@
 import ./bin
+import ./helpers { play, throws_of }
 import ./slab { Slab }
 
 test "the flap shuts once, and then nothing sounds until the tape lands" {
@@ -32,16 +33,23 @@ fn jolt(before: Slab, now: Slab, after: Slab) -> F64 {
   ((after.center - now.center) - (now.center - before.center)).length() / tick_seconds
 }
 
-test "no tape is jolted in silence" (throws: [Throw; 8]) {
-  var pile = Pile(bin.shell())
-  for throw in throws {
-    frames = Drop.record(edit pile, throw).frames
-    for tick in 1..frames.size - 1 {
-      for i, tape in frames[tick].tapes {
-        if jolt(frames[tick - 1].tapes[i], tape, frames[tick + 1].tapes[i]) > 20.0 {
-          expect frames[tick].contacts.size + frames[tick + 1].contacts.size > 0
-        }
+fn expect_every_jolt_heard(drop: Drop) {
+  frames = drop.frames
+  for tick in 1..frames.size - 1 {
+    for i, tape in frames[tick].tapes {
+      if jolt(frames[tick - 1].tapes[i], tape, frames[tick + 1].tapes[i]) > 20.0 {
+        expect frames[tick].contacts.size + frames[tick + 1].contacts.size > 0
       }
     }
   }
+}
+
+test "no tape is jolted in silence" (throws: [Throw; 8]) {
+  var pile = Pile(bin.shell())
+  for throw in throws { expect_every_jolt_heard(Drop.record(edit pile, throw)) }
+}
+
+test "a tape that's wedged against the carton doesn't shoot out by itself" {
+  throws = throws_of("0,10 30,10 -30,1 -30,10 -30,10 0,1 -30,1 30,1")
+  for drop in play(:tuesday, throws, is_mirrored: true).drops { expect_every_jolt_heard(drop) }
 }

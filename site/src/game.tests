@@ -1,4 +1,4 @@
-import ./helpers { play, winning_throws }
+import ./helpers { play, throws_of, winning_throws }
 import ./night { Night }
 import ./slab { Slab }
 
@@ -20,6 +20,18 @@ test "a tape that's falling past the flap isn't a jam" {
   _ = pile.tick()
   expect pile.tapes()[0].slab.overlaps(bin.flap_space)
   expect not blocks_flap(pile.tapes()[0])
+}
+
+// Each of these once ended with a tape that had only paused on its way past the flap.
+test "a tape that jams the slot would have stayed there" {
+  (night, written) = each(
+    (Night.thursday, "28,3 2,1 30,1 -21,2 6,8 21,9 -1,3 -7,6 22,6 18,6 -8,5 -29,4 0,9"),
+    (Night.friday, "11,7 5,3 15,1 -12,1 7,5 7,2 4,7 -19,10 25,10 18,1 -28,2 -19,7 -16,6"),
+  )
+  game = play(night, throws_of(written))
+  var pile = copy game.pile
+  for _ in 0..1000 { _ = pile.tick() }
+  expect pile.tapes().any(tape => blocks_flap(tape)) == (game.jammed_by() is not none)
 }
 
 test "every night can be won, and there's no twenty-first tape" {

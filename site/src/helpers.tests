@@ -14,17 +14,21 @@ pub fn play(night: Night, throws: [Throw], is_mirrored: Bool = false) -> Game {
 pub fn winning_throws(night: Night) -> List<Throw> {
   written = match night {
     :monday => "-28,1 30,6 -25,8 26,3 -29,2 21,5 11,8 -16,6 13,7 -12,8 "
-      + "-18,3 6,8 10,10 -16,9 14,8 4,6 -22,7 -12,10 16,8 30,1"
+      + "-18,3 6,8 10,10 -16,9 14,8 12,5 -22,7 -12,10 16,8 6,10"
     :tuesday => "27,7 29,6 21,1 13,7 -7,2 29,8 17,1 25,5 -27,9 -22,1 "
       + "19,5 -26,4 12,9 -13,9 19,7 -16,7 -3,1 18,7 -13,9 16,1"
     :wednesday => "7,10 -4,10 -22,10 18,5 -24,8 9,8 -4,6 29,9 17,6 -16,6 "
-      + "16,7 -16,4 19,2 -11,10 4,8 28,4 -22,5 18,8 -2,9 -23,5"
-    :thursday => "23,3 24,8 23,4 26,8 -1,7 17,7 -13,10 -22,9 24,4 -28,9 "
+      + "16,7 -16,4 12,3 -11,10 -6,1 28,4 -22,5 18,8 -12,2 -23,5"
+    :thursday => "23,3 24,8 23,4 26,8 -1,7 17,7 -13,10 -22,9 24,4 -24,7 "
       + "-10,3 24,7 -20,8 30,10 -26,9 -28,8 -26,10 20,7 -16,9 -23,10"
-    :friday => "16,7 -27,1 19,2 -29,7 -5,10 13,7 25,5 -19,4 24,4 -17,3 "
+    :friday => "16,7 0,1 19,2 2,6 -5,10 13,7 25,5 -19,4 24,4 -17,3 "
       + "22,6 -27,4 21,5 -17,7 -18,7 24,5 -3,1 24,5 -18,6 -30,2"
   }
 
+  throws_of(written)
+}
+
+pub fn throws_of(written: Str) -> List<Throw> {
   written.words().list().map(word => parse_throw(word) else panic("{word} isn't a throw"))
 }
 

@@ -19,6 +19,13 @@ const rebound_sweeps = 4
 // Bodies that are this close stay in touch even if they're still.
 const least_margin = 0.05
 
+// Surfaces grip better the longer they lie together. After this many ticks with no new tape, the
+// grip doubles over a second, so a tape that's barely sliding stops and doesn't creep on.
+const ticks_before_bedding_in = 400
+
+// A jam ends the night, so a tape that's in the flap's way gets this long in which to topple clear.
+const ticks_of_grace = 400
+
 // What a tape can run into. Tapes are numbered from 0, in the order that they were posted.
 pub type Obstacle = tape(Int) | fixture(Fixture)
 
@@ -30,6 +37,8 @@ pub type Pile {
   pub readonly fixtures: List<Fixture>,
   bodies: List<Body>,
   touches: List<Touch> = [],
+  undisturbed_ticks: Int = 0,
+  blocked_ticks: Int = 0,
 }
   claim @fixtures.size <= @bodies.size
 
@@ -41,12 +50,16 @@ pub fn Pile.new(take fixtures: List<Fixture>) -> Pile {
 
 pub fn Pile.tapes(self) -> [Body] { @bodies[@fixtures.size..] }
 
-pub fn Pile.is_settled(self) -> Bool { @tapes().all(tape => tape.is_resting()) }
+pub fn Pile.is_settled(self) -> Bool {
+  @tapes().all(tape => tape.is_resting())
+    and (@blocked_ticks == 0 or @blocked_ticks >= ticks_of_grace)
+}
 
 pub fn Pile.add(edit self, tape: Body) {
   claim @tapes().size == old @tapes().size + 1
 
   @bodies.push(tape)
+  @undisturbed_ticks = 0
 }
 
 // Moves everything on by one tick, and returns the blows that were struck in it.
@@ -56,6 +69,9 @@ pub fn Pile.tick(edit self) -> List<Blow> {
   var touches = @find_touches()
   advance(edit @bodies, @fixtures.size, edit touches, @touches)
   @touches = touches
+  @undisturbed_ticks += 1
+  is_blocked = @tapes().any(tape => tape.slab.overlaps(bin.flap_space))
+  @blocked_ticks = if is_blocked { @blocked_ticks + 1 } else { 0 }
   @touches.filter(touch => touch.is_pressing()).map(touch => @blow_of(touch))
 }
 
@@ -102,7 +118,8 @@ fn Pile.touches_between(self, first: Int, second: Int) -> List<Touch> {
   (a, b) = (@bodies[first], @bodies[second])
   margin = least_margin + (a.top_speed() + b.top_speed()) * tick_seconds
   material = @obstacle_at(first).material()
-  feel = Feel { grip: material.grip, bounce: material.bounce }
+  bedding_in = F64(max(@undisturbed_ticks - ticks_before_bedding_in, 0)) * tick_seconds
+  feel = Feel { grip: material.grip * min(1.0 + bedding_in, 2.0), bounce: material.bounce }
   meetings(a.slab, b.slab, margin).map(meeting => Touch(@bodies, first, second, meeting, feel))
 }
 

@@ -11,7 +11,9 @@ test "the bin stays hidden until the tape that jams it has come to rest" {
   tab = open_store()
   for _ in 0..9 { post(tab, Throw {}) }
   tab.click("Post it")
-  wait(500ms)
+
+  // It lands at once, but the pile is given two seconds in which to topple.
+  wait(2s)
   expect tab.count(css(".piled")) == 0 and on_screen(tab) == ""
 
   wait(1s)
@@ -40,7 +42,7 @@ test "the replay winds back, and plays every drop with the sounds that it had" {
     expect tab.count(css(".waiting")) == 20 - in_bin
   }
 
-  expect becomes_true(2s, () => on_screen(tab) == "Jammed")
+  expect becomes_true(3s, () => on_screen(tab) == "Jammed")
   wait(5s)
   played = Speaker.play.calls
   expect played.size == 20

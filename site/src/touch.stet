@@ -8,6 +8,10 @@ import ./slab { Vector, quarter_turn }
 const allowed_overlap = 0.02
 const recovery = 0.15
 
+// Cases flex, so they may sink this much further for each unit of press. Without that, a tape
+// that's wedged between two others would be pushed on harder and harder, until it shot out.
+const flex = 0.0005
+
 // A slower approach than this, in centimeters a second, doesn't bounce.
 const least_bouncing_speed = 15.0
 
@@ -81,7 +85,7 @@ pub fn Touch.resume(edit self, edit bodies: [Body], earlier: Touch) {
 // Lets the bodies close what gap is left in the coming `seconds`, and no more.
 pub fn Touch.keep_apart(edit self, edit bodies: [Body], seconds: F64) {
   gap = @meeting.gap
-  room = if gap > 0.0 { gap } else { min(gap + allowed_overlap, 0.0) * recovery }
+  room = if gap > 0.0 { gap } else { min(gap + allowed_overlap + flex * @press, 0.0) * recovery }
   @part_at(edit bodies, -room / seconds)
   @resist_sliding(edit bodies)
 }
