@@ -17,7 +17,7 @@ body { background: var(--night) }
 
 main {
   display: grid;
-  grid-template: "street" clamp(19rem, 100dvh - 13rem, 126vw) "deck" auto "paper" auto / minmax(0, 1fr);
+  grid-template: "street" clamp(19rem, 100dvh - 15rem, 126vw) "deck" auto "paper" auto / minmax(0, 1fr);
   background: var(--night);
   outline: none;
 }

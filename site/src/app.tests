@@ -98,3 +98,28 @@ test "the meters jump on the side that's struck, and are dark in silence" {
   wait(5s)
   expect tab.count(css(".meter .lit")) == 0
 }
+
+test "a tape that was posted just before the tab was hidden has landed when it's shown again" {
+  tab = open_tab("/")
+  tab.click("Post it")
+  wait(100ms)
+  tab.hide()
+  wait(1m)
+  tab.show()
+  wait(100ms)
+  expect tab.is_visible("Post it") and counts(tab) == ["19", "01"]
+}
+
+test "on a phone, the slot and the button are both on the first screen" {
+  tab = open_tab("/")
+  tab.resize(360, 640)
+  expect tab.is_visible("Drag the tape, let go, and listen.")
+  expect not tab.overflows_horizontally(css("html"))
+  button = tab.bounding_box("Post it")
+  expect button.y + button.height <= 640.0
+}
+
+test "clicking and typing at random breaks nothing" {
+  set_time_limit(120s)
+  open_tab("/").run_random_steps(80)
+}

@@ -66,11 +66,9 @@ pub view Ruler() {
   </g>
 }
 
-// Each point is a short dash, so that even a single one shows.
+// The first point comes twice, so that even a single one shows as a dot.
 fn points_of(stroke: [Vector]) -> Text {
-  stroke
-    .map(point => "{point.x - 0.3},{point.y.to_fixed(1)} {point.x + 0.3},{point.y.to_fixed(1)}")
-    .join(" ")
+  (stroke[..1] + stroke).map(point => "{point.x},{point.y.to_fixed(1)}").join(" ")
 }
 
 pub view ChalkLine() {

@@ -17,7 +17,7 @@ test "chalk goes where the pointer does while it's down, and can be wiped off" {
   tab = open_tab("/")
   chalk_across(tab, 10.0, 12.0, 20.0)
   tab.point_at(wall, -20.0, 30.0)
-  expect tab.attribute(css(".chalk-line"), "points") == "9.7,20.0 10.3,20.0 11.7,20.0 12.3,20.0"
+  expect tab.attribute(css(".chalk-line"), "points") == "10,20.0 10,20.0 12,20.0"
   expect counts(tab) == ["20", "00"]
   tab.click("Wipe it off")
   expect tab.count(css(".chalk-line")) == 0
@@ -28,12 +28,12 @@ test "the receipt marks the chalk line, which is gone by the next try" {
   tab = open_store()
   chalk_across(tab, -28.0, 28.0, 37.99)
   jam_the_slot(tab)
-  expect tab.texts(css(".chalk-score")) == ["Your chalk line was out by 9.9 cm on average."]
+  expect tab.texts(css(".chalk-score")) == ["On average, your chalk was 9.9 cm out."]
   expect tab.count(css(".miss")) == 29 and tab.count(css(".miss[d$='V 38.0']")) == 20
 
   // It's too late to improve the guess.
   chalk_across(tab, -8.0, 8.0, 10.0)
-  expect tab.texts(css(".chalk-score")) == ["Your chalk line was out by 9.9 cm on average."]
+  expect tab.texts(css(".chalk-score")) == ["On average, your chalk was 9.9 cm out."]
   tab.click("Try again")
   expect tab.count(css(".chalk-line")) == 0
 }

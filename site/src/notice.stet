@@ -41,7 +41,7 @@ view Notice(night: Night) {
     <li>
       <Icon name={icons.pencil_line}/>
       <span>
-        "Chalk your guess at the top of the pile on the wall. "
+        "Chalk on the wall where you think the top of the pile is. "
         if not chalk.drawn.is_empty() {
           <button class="link wipe" on.click={chalk.wipe()}>"Wipe it off"</button>
         }
@@ -78,7 +78,7 @@ view Receipt(night: Night, game: Game) {
   if not chalk.drawn.is_empty() {
     <p class="chalk-score">
       match chalk.drawn.average_miss(game.pile) {
-        some(miss) => "Your chalk line was out by {miss.to_fixed(1)} cm on average."
+        some(miss) => "On average, your chalk was {miss.to_fixed(1)} cm out."
         none => "Chalk at least half way across to have your line marked."
       }
     </p>

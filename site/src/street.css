@@ -1,14 +1,6 @@
-.on-screen {
-  position: absolute;
-  top: 1rem;
-  left: 1.25rem;
-  margin: 0;
-  color: #fff;
-  font: 700 1.5rem var(--font-mono);
-  letter-spacing: 0.1em;
-  text-transform: uppercase;
-  text-shadow: 2px 0 #ff3d9699, -2px 0 #19c9d699, 0 2px 6px #000;
-}
+.on-screen { fill: #fff; font: 700 3px var(--font-mono); letter-spacing: 0.25px; text-transform: uppercase; text-rendering: geometricPrecision }
+
+.hint { margin: 0 0 0.1rem; color: var(--amber); font: 0.95rem var(--font-mono) }
 
 .captions {
   position: absolute;

@@ -31,9 +31,11 @@ pub view Street() {
         <Grip/>
       }
     </svg>
-    if session.visit.phase == :looking { <OnScreenDisplay/> }
     <div class="captions" role="log" aria-label="Captions">
       if session.shows_captions and replay.mode != :rewinding { <LatestCaptions/> }
+      if session.visit.game.drops.is_empty() {
+        <p class="hint">"Drag the tape, let go, and listen."</p>
+      }
     </div>
   </div>
 }
@@ -80,16 +82,17 @@ view Looking() {
     shows_contacts={replay.mode != :rewinding and not replay.is_at_end}
   />
   if replay.is_at_end { <Misses pile={session.visit.game.pile}/> }
+  <OnScreenDisplay/>
 }
 
 // The words that a video recorder puts in the corner of the picture.
 view OnScreenDisplay() {
-  <p class="on-screen">
+  <text class="on-screen" x="-27.3" y="-8">
     match replay.mode {
       :playing => "Play"
       :rewinding => "Rewind"
       :paused if not replay.is_at_end => "Pause"
       :paused => if session.visit.game.jammed_by() is none { "All in" } else { "Jammed" }
     }
-  </p>
+  </text>
 }

@@ -24,7 +24,7 @@ pub view Spine(number: Int) {
 
 // The tapes that are waiting their turn, in an untidy stack on the pavement. The next is on top.
 pub view Stack(count: Int) {
-  <g transform="translate(-49 44)">
+  <g transform="translate(-49 42.4)">
     if count > 0 { <ellipse class="shadow" cy="0.2" rx="13" ry="1.2"/> }
     for height in 0..count {
       x = F64(height * height * 7 % 11) * 0.26 - 1.3
