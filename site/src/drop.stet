@@ -19,6 +19,10 @@ pub fn Drop.record(edit pile: Pile, throw: Throw) -> Drop {
   claim pile.tapes().size == old pile.tapes().size + 1
   claim every frame in result.frames { frame.tapes.size == pile.tapes().size }
 
+  // The replay ends on the very pile that the jam is judged by.
+  claim result.frames.last() is some(last)
+    and identical(last.tapes, pile.tapes().map(tape => tape.slab))
+
   pile.add(throw.tape())
   var flap = Flap {}
   var frames: List<Frame> = [frame_of(pile, flap, [])]
@@ -50,13 +54,14 @@ pub fn Drop.cues(self, from_ms: Int = 0) -> List<Cue> {
     cue.ms >= from_ms
       and cue.ms % tick_ms == 0
       and @frames.get(cue.ms / tick_ms) is some(frame)
-      and frame.contacts.has(cue.contact)
+      and any contact in frame.contacts { identical(contact, cue.contact) }
   }
 
   // No contact is left out.
   claim every tick, frame in @frames {
     every contact in frame.contacts {
-      tick * tick_ms < from_ms or result.has(Cue { ms: tick * tick_ms, contact })
+      tick * tick_ms < from_ms
+        or any cue in result { cue.ms == tick * tick_ms and identical(cue.contact, contact) }
     }
   }
 

@@ -45,7 +45,7 @@ pub type Frame {
 
 // The physics proposes contacts, and the frame keeps those that are real and can be heard.
 pub fn Frame.new(take tapes: List<Slab>, flap_opening: F64, proposed: [Contact]) -> Frame {
-  claim result.tapes.size == tapes.size
+  claim identical(result.tapes, tapes)
 
   contacts = proposed.filter(
     contact => contact.speed() >= least_audible_speed and is_real(contact, tapes, flap_opening)

@@ -38,9 +38,16 @@ pub fn Game.jammed_by(self) -> Int? {
       and tape.slab.overlaps(bin.flap_space)
   }
 
-  claim (result is none) == not @pile.tapes().any(tape => blocks_flap(tape))
+  claim if result is none {
+    every tape in @pile.tapes() {
+      not (tape.is_resting() and tape.slab.overlaps(bin.flap_space))
+    }
+  }
 
-  for number, tape in @pile.tapes() {
+  tapes = @pile.tapes()
+  for number, tape in tapes {
+    invariant every earlier in tapes[..number] { not blocks_flap(earlier) }
+
     if blocks_flap(tape) { return number }
   }
 
