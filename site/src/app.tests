@@ -123,3 +123,18 @@ test "clicking and typing at random breaks nothing" {
   set_time_limit(120s)
   open_tab("/").run_random_steps(80)
 }
+
+fn is_flap_shut(tab: BrowserTab) -> Bool {
+  tab.attribute(css(".flap"), "transform") == "translate(0 -6.5) scale(1 1.000)"
+}
+
+// The shove takes 200 ms, and the flap's snap comes 75 ms after it.
+test "the flap is pushed open by the tape, and is shut by the time that it's heard" {
+  tab = open_tab("/")
+  expect is_flap_shut(tab)
+  tab.click("Post it")
+  wait(230ms)
+  expect not is_flap_shut(tab)
+  wait(90ms)
+  expect is_flap_shut(tab) and tab.count(css(".held")) == 0
+}

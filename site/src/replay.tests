@@ -98,3 +98,16 @@ test "the skip buttons step through the tapes, and stop at each end" {
   tab.click("Next tape")
   expect tab.texts(css(".reading")) == ["2. Moth Cop"]
 }
+
+test "the last tape's fall is traced, and it isn't blamed for the jam until the end" {
+  tab = open_store()
+  jam_the_slot(tab)
+  tab.click("Previous tape")
+  tab.click("Next tape")
+  wait(1s)
+  expect tab.count(css(".piled")) == 10 and tab.count(css(".blocker, .blocked")) == 0
+  trail = tab.attribute(css(".trail"), "points") else ""
+  expect trail.starts_with("0.0,0.0 0.0,0.1 0.0,0.2 0.0,0.5 ")
+  wait(2s)
+  expect tab.count(css(".blocker, .blocked")) == 2
+}
