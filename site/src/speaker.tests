@@ -1,7 +1,8 @@
 import test_tabs { css, open_tab, role, wait }
 import ./page_helpers { counts, jam_the_slot, open_store }
 
-// This is the one test that has the real speaker, so it fails if the browser refuses any call.
+// This is the one page test that has the real speaker, so it fails if the browser refuses any call.
+// site/test/audio.mjs checks what comes out.
 test "the browser's audio takes every drop, and can be cut off" with test_tabs {
   tab = open_store()
   jam_the_slot(tab)

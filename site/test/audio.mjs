@@ -1,0 +1,118 @@
+#!/usr/bin/env node
+// Plays the built page in Chromium, and checks the samples that come out of its audio. The page
+// tests can't, since they see only what the speaker is given.
+import assert from "node:assert/strict"
+import { after, test } from "node:test"
+import { launch } from "./chromium.mjs"
+import { installRecorder } from "./recorder.mjs"
+
+const chromium = await launch(process.env.SITE)
+after(() => chromium.close())
+
+async function openStore() {
+  const run = await chromium.open(installRecorder)
+  const step = name => (...args) => run(`recorder.${name}(...${JSON.stringify(args)})`)
+  const steps = ["click", "slide", "wait", "interrupt", "state", "finish"]
+  return Object.fromEntries(steps.map(name => [name, step(name)]))
+}
+
+async function post(tab, tilt, shove) {
+  await tab.slide("Tilt", tilt)
+  await tab.slide("Shove", shove)
+  await tab.click("Post it")
+}
+
+const at = ms => ms * 48
+const during = (ear, from, to) => ear.subarray(at(from), to && at(to))
+const listen = async tab => (await tab.finish()).map(ear => Float32Array.from(ear))
+const peak = ear => ear.reduce((most, sample) => Math.max(most, Math.abs(sample)), 0)
+const energy = ear => ear.reduce((sum, sample) => sum + sample * sample, 0)
+const isSame = (a, b) => a.length === b.length && a.every((sample, i) => sample === b[i])
+
+// The first sample from this time on that isn't silent.
+function onset(ear, from = 0) {
+  const found = during(ear, from).findIndex(sample => sample !== 0)
+  return found < 0 ? "never" : at(from) + found
+}
+
+// The shove takes 200 ms. The flap shuts 75 ms after that, and a level tape lands 545 ms after it.
+test("there's silence until the flap shuts, and again until the tape lands", async () => {
+  const tab = await openStore()
+  await tab.slide("Tilt", 5)
+  await tab.wait(1000)
+  await post(tab, 0, 5)
+  await tab.wait(4000)
+  for (const ear of await listen(tab)) {
+    assert.equal(onset(ear), at(1275))
+    assert.equal(onset(ear, 1400), at(1745))
+    assert.ok(peak(during(ear, 1745, 1770)) > 0.3, "the landing is too quiet")
+    assert.equal(onset(ear, 4000), "never")
+  }
+})
+
+// The hardest shove at the steepest tilt strikes the wall 150 ms after the hand lets go.
+for (const [side, tilt] of [["left", -30], ["right", 30]]) {
+  test(`a knock on the ${side} wall is in the ${side} ear`, async () => {
+    const tab = await openStore()
+    await post(tab, tilt, 10)
+    await tab.wait(1000)
+    const [left, right] = (await listen(tab)).map(ear => during(ear, 350, 700))
+    const [near, far] = side === "left" ? [left, right] : [right, left]
+    assert.ok(energy(near) > 50 * energy(far), `${energy(near)} against ${energy(far)}`)
+  })
+}
+
+test("a tape rings on after the next has been posted", async () => {
+  const tab = await openStore()
+  await post(tab, 30, 10)
+  await tab.wait(3504)
+  await post(tab, 0, 5)
+  await tab.wait(200)
+  const [, right] = await listen(tab)
+  assert.ok(peak(during(right, 3600)) > 0.0002)
+})
+
+test("walking away cuts off the sound without a click, and the next tape is heard", async () => {
+  const tab = await openStore()
+  await post(tab, 30, 10)
+  await tab.wait(400)
+  await tab.click("Monday")
+  await tab.click("Walk away")
+  await tab.wait(4000)
+  await post(tab, 0, 5)
+  await tab.wait(1000)
+  const [left, right] = await listen(tab)
+  assert.ok(peak(during(right, 400, 402)) > 0.05, "the wall stopped ringing all at once")
+  for (const ear of [left, right]) {
+    assert.ok(peak(during(ear, 450, 4675)) < 0.0001, "the first tape can still be heard")
+    assert.ok(peak(during(ear, 5145, 5170)) > 0.3, "the next tape can't be heard")
+  }
+})
+
+test("the replay sounds as the drop did, from where it's scrubbed to until it's paused", async () => {
+  const tab = await openStore()
+  for (let count = 0; count < 10; count++) {
+    await post(tab, 0, 5)
+    await tab.wait(2400)
+  }
+
+  await tab.slide("Replay", 300)
+  await tab.click("Play")
+  await tab.wait(400)
+  await tab.click("Pause")
+  await tab.wait(2000)
+  for (const ear of await listen(tab)) {
+    assert.equal(onset(ear, 24_000), at(24_245))
+    assert.ok(isSame(during(ear, 24_245, 24_400), during(ear, 745, 900)), "it's another sound")
+    assert.ok(peak(during(ear, 24_450)) < 0.0001, "it plays on after the pause")
+  }
+})
+
+test("a tape wakes the audio after a phone has suspended it", async () => {
+  const tab = await openStore()
+  await post(tab, 0, 5)
+  await tab.wait(2400)
+  await tab.interrupt()
+  await post(tab, 0, 5)
+  assert.equal(await tab.state(), "running")
+})

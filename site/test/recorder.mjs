@@ -1,0 +1,69 @@
+// Runs in the tab, before the page does. It gives the page an AudioContext that's the browser's own
+// Web Audio, but plays into a recording. Both that and the page's frames keep a clock that moves only
+// in `wait`, so a test hears the same samples however slow the machine is.
+export function installRecorder() {
+  const samplesAMs = 48
+  const offline = OfflineAudioContext.prototype
+  const context = new OfflineAudioContext(2, 60_000 * samplesAMs, 1000 * samplesAMs)
+  let now = 0, recording = null, state = "running"
+
+  // The page may wake its context, but that mustn't move the clock.
+  Object.defineProperty(context, "state", { get: () => state })
+  context.resume = async () => { state = "running" }
+  window.AudioContext = function () { return context }
+
+  const nextRealFrame = requestAnimationFrame.bind(window)
+  window.requestAnimationFrame = callback => nextRealFrame(() => callback(now))
+
+  async function letPageCatchUp() {
+    for (let frame = 0; frame < 3; frame++) await new Promise(nextRealFrame)
+  }
+
+  async function find(search) {
+    for (let frame = 0; frame < 1200; frame++) {
+      if (search()) return search()
+      await new Promise(nextRealFrame)
+    }
+    throw new Error(`the page never showed ${search}`)
+  }
+
+  const playOn = () => recording ? offline.resume.call(context) : recording = context.startRendering()
+  const nameOf = element => element.ariaLabel ?? element.textContent
+  const named = (tag, name) => [...document.querySelectorAll(tag)].find(it => nameOf(it) === name)
+
+  window.recorder = {
+    async click(name) {
+      const button = await find(() => named("button", name))
+      button.click()
+      await letPageCatchUp()
+    },
+
+    async slide(name, value) {
+      const slider = await find(() => named("label", name)?.control)
+      slider.value = value
+      slider.dispatchEvent(new Event("input", { bubbles: true }))
+      await letPageCatchUp()
+    },
+
+    // Web Audio works in blocks of 128 samples, and 8 ms is just three of them. Half a block early
+    // is rounded up to the same block, whichever way the seconds are rounded.
+    async wait(ms) {
+      if (ms % 8 !== 0) throw new Error("a wait has to be a multiple of 8 ms")
+      now += ms
+      const paused = context.suspend((now * samplesAMs - 64) / context.sampleRate)
+      playOn()
+      await paused
+      await letPageCatchUp()
+    },
+
+    interrupt() { state = "suspended" },
+    state: () => state,
+
+    // Ends the recording, and gives each ear's samples up to now.
+    async finish() {
+      playOn()
+      const buffer = await recording
+      return [0, 1].map(ear => [...buffer.getChannelData(ear).subarray(0, now * samplesAMs)])
+    },
+  }
+}
