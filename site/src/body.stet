@@ -8,15 +8,18 @@ const ticks_to_rest = 40
 
 // `spin` is in radians a second, clockwise. The two `ease` fields are the inverses of the mass and
 // of the moment of inertia, so both are zero for a body that's bolted down.
-pub data Body {
-  slab: Slab,
-  velocity: Vector = vector(0.0, 0.0),
+pub type Body {
+  pub readonly slab: Slab,
+  pub velocity: Vector = vector(0.0, 0.0),
   spin: F64 = 0.0,
   ease_of_moving: F64 = 0.0,
   ease_of_turning: F64 = 0.0,
   paused_at: Slab,
   still_ticks: Int = 0,
 }
+  // A body is never more than 0.4 mm from where it paused.
+  claim identical(@slab, @paused_at) or stray(@paused_at, @slab) <= 0.04
+  claim @still_ticks >= 0
 
 pub fn Body.fixed(slab: Slab) -> Body { Body { slab, paused_at: slab } }
 
@@ -55,15 +58,27 @@ pub fn Body.slab_after(self, seconds: F64) -> Slab {
   Slab { ..@slab, center: @slab.center + @velocity * seconds, along: turned / turned.length() }
 }
 
+// No point of a slab is further than this from where it was.
+fn stray(from: Slab, to: Slab) -> F64 {
+  (to.center - from.center).length() + (to.along - from.along).length() * to.radius()
+}
+
 pub fn Body.move(edit self, seconds: F64) {
+  // A tick counts toward rest only if it's spent at the same pause, and then it counts once.
+  claim @still_ticks == 0
+    or (identical(@paused_at, old @paused_at) and @still_ticks <= old @still_ticks + 1)
+
   @slab = @slab_after(seconds)
-  shift = (@slab.center - @paused_at.center).length()
-  swing = (@slab.along - @paused_at.along).length() * @slab.radius()
-  if shift + swing > tremble {
+  if stray(@paused_at, @slab) <= tremble {
+    if @still_ticks < ticks_to_rest { @still_ticks += 1 }
+  } else {
     (@paused_at, @still_ticks) = (@slab, 0)
-  } else if @still_ticks < ticks_to_rest {
-    @still_ticks += 1
   }
 }
 
-pub fn Body.is_resting(self) -> Bool { @still_ticks >= ticks_to_rest }
+pub fn Body.is_resting(self) -> Bool {
+  // Forty ticks are a fifth of a second.
+  claim result == (@still_ticks >= 40)
+
+  @still_ticks >= ticks_to_rest
+}
