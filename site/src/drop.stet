@@ -1,6 +1,6 @@
 // The record of one tape's fall, from the moment that it leaves the hand until the pile is still.
 import ./flap { Flap }
-import ./frame { Contact, Frame }
+import ./frame { Contact, Frame, strikes_only }
 import ./pile { Pile, tick_ms, tick_seconds }
 import ./throw { Throw }
 
@@ -18,6 +18,8 @@ pub data Cue { ms: Int, contact: Contact }
 pub fn Drop.record(edit pile: Pile, throw: Throw) -> Drop {
   claim pile.tapes().size == old pile.tapes().size + 1
   claim every frame in result.frames { frame.tapes.size == pile.tapes().size }
+  claim identical(pile.fixtures, old pile.fixtures)
+  claim every frame in result.frames { strikes_only(frame, pile.fixtures) }
 
   // The replay ends on the very pile that the jam is judged by.
   claim result.frames.last() is some(last)

@@ -1,8 +1,8 @@
 // One instant in the bin: where everything is, and what has just hit what. The pictures and the
 // sounds are both made from frames, so they can't disagree.
-import ./bin { Material }
+import ./bin { Fixture, Material }
 import ./flap
-import ./pile { Blow }
+import ./pile { Blow, is_in_bin }
 import ./slab { Slab, Vector }
 
 // Two things are in contact at a point if each is within 3 mm of it. They met at some moment in the
@@ -41,11 +41,43 @@ pub type Frame {
   pub readonly contacts: List<Contact>,
 }
   // No frame can hold a contact between things that aren't touching in it, at that very point.
-  claim every contact in @contacts { is_real(contact, @tapes, @flap_opening) }
+  claim every contact in @contacts { is_touching(contact, @tapes, @flap_opening) }
+
+// A frame doesn't know the bin, so it's the game that claims this of each of its frames.
+pub spec fn strikes_only(frame: Frame, fixtures: [Fixture]) -> Bool {
+  every contact in frame.contacts {
+    if contact is :blow(blow) { is_in_bin(blow.obstacle, fixtures) }
+  }
+}
+
+// This shares no code and no limit with `is_real`, so that one slip can't change both.
+spec fn is_touching(contact: Contact, tapes: [Slab], flap_opening: F64) -> Bool {
+  match contact {
+    :flap_shut(_) => flap_opening == 0.0
+    :blow(Blow { tape, obstacle, point, .. }) => 0 <= tape < tapes.size
+      and tapes[tape].distance_to(point) <= 0.3
+      and match obstacle {
+        :tape(other) =>
+          0 <= other < tapes.size and other != tape and tapes[other].distance_to(point) <= 0.3
+        :fixture(fixture) => fixture.slab.distance_to(point) <= 0.3
+      }
+  }
+}
 
 // The physics proposes contacts, and the frame keeps those that are real and can be heard.
 pub fn Frame.new(take tapes: List<Slab>, flap_opening: F64, proposed: [Contact]) -> Frame {
-  claim identical(result.tapes, tapes)
+  claim identical(result.tapes, tapes) and identical(result.flap_opening, flap_opening)
+
+  // Nothing is added, and nothing that's real and can be heard is left out.
+  claim every kept in result.contacts {
+    any contact in proposed { identical(contact, kept) }
+  }
+
+  claim every contact in proposed {
+    if contact.speed() >= 4.0 and is_touching(contact, tapes, flap_opening) {
+      any kept in result.contacts { identical(contact, kept) }
+    }
+  }
 
   contacts = proposed.filter(
     contact => contact.speed() >= least_audible_speed and is_real(contact, tapes, flap_opening)

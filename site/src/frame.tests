@@ -26,6 +26,13 @@ test "a frame keeps a blow on a fixture only if the fixture is there" {
   expect not is_kept(:blow(Blow { ..blow, obstacle: :fixture(far) }))
 }
 
+test "a blow may be 3 mm from either tape, and no further" {
+  blow = Blow { tape: 1, obstacle: :tape(0), point: vector(12.0, 10.0), speed: 50.0 }
+  way = each(-1.0, 1.0)
+  expect is_kept(:blow(Blow { ..blow, point: vector(12.0, 10.0 + 0.29 * way) }))
+  expect not is_kept(:blow(Blow { ..blow, point: vector(12.0, 10.0 + 0.31 * way) }))
+}
+
 test "a flap that's still open makes no sound" {
   expect is_kept(:flap_shut(100.0))
   expect not is_kept(:flap_shut(100.0), flap_opening: 0.01)

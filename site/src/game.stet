@@ -2,6 +2,7 @@
 import ./bin { Fixture }
 import ./body { Body }
 import ./drop { Drop }
+import ./frame { strikes_only }
 import ./pile { Pile }
 import ./throw { Throw }
 
@@ -20,9 +21,14 @@ pub type Game {
   claim every number, drop in @drops {
     every frame in drop.frames { frame.tapes.size == number + 1 }
   }
+  // No tape is ever heard to strike a fixture that isn't in this bin.
+  claim every drop in @drops {
+    every frame in drop.frames { strikes_only(frame, @pile.fixtures) }
+  }
 
 pub fn Game.new(take fixtures: List<Fixture>) -> Game {
   claim result.in_hand == 20 and not result.is_over()
+  claim identical(result.pile.fixtures, fixtures)
 
   Game { in_hand: tape_count, pile: Pile(fixtures), drops: [] }
 }
@@ -62,6 +68,7 @@ pub fn Game.is_over(self) -> Bool { @in_hand == 0 or @jammed_by() is not none }
 pub fn Game.post(edit self, throw: Throw) -> Bool {
   claim result == (old @in_hand > 0 and (old self).jammed_by() is none)
   claim if result { @in_hand == old @in_hand - 1 } else { identical(self, old self) }
+  claim identical(@pile.fixtures, old @pile.fixtures)
 
   // What has been heard is never rewritten, so the replay is of what really happened.
   claim every number, drop in old @drops { identical(@drops[number], drop) }

@@ -29,6 +29,15 @@ const ticks_of_grace = 400
 // What a tape can run into. Tapes are numbered from 0, in the order that they were posted.
 pub type Obstacle = tape(Int) | fixture(Fixture)
 
+// Whether an obstacle, if it's a fixture, is one of these, in the same place and material.
+pub spec fn is_in_bin(obstacle: Obstacle, fixtures: [Fixture]) -> Bool {
+  if obstacle is :fixture(struck) {
+    any fixture in fixtures { identical(fixture, struck) }
+  } else {
+    true
+  }
+}
+
 // A tape pressed on something during a tick, having closed on it at `speed`.
 pub data Blow { tape: Int, obstacle: Obstacle, point: Vector, speed: F64 }
 
@@ -43,7 +52,7 @@ pub type Pile {
   claim @fixtures.size <= @bodies.size
 
 pub fn Pile.new(take fixtures: List<Fixture>) -> Pile {
-  claim result.tapes().is_empty()
+  claim result.tapes().is_empty() and identical(result.fixtures, fixtures)
 
   Pile { bodies: fixtures.map(fixture => Body.fixed(fixture.slab)), fixtures }
 }
@@ -56,7 +65,7 @@ pub fn Pile.is_settled(self) -> Bool {
 }
 
 pub fn Pile.add(edit self, tape: Body) {
-  claim @tapes().size == old @tapes().size + 1
+  claim @tapes().size == old @tapes().size + 1 and identical(@fixtures, old @fixtures)
 
   @bodies.push(tape)
   @undisturbed_ticks = 0
@@ -64,7 +73,8 @@ pub fn Pile.add(edit self, tape: Body) {
 
 // Moves everything on by one tick, and returns the blows that were struck in it.
 pub fn Pile.tick(edit self) -> List<Blow> {
-  claim @tapes().size == old @tapes().size
+  claim @tapes().size == old @tapes().size and identical(@fixtures, old @fixtures)
+  claim every blow in result { is_in_bin(blow.obstacle, @fixtures) }
 
   var touches = @find_touches()
   advance(edit @bodies, @fixtures.size, edit touches, @touches)

@@ -18,6 +18,9 @@ pub type Visit { pub readonly night: Night, pub readonly game: Game, pub readonl
     :listening(_) => @game.drops.size > 0
     :looking => @game.is_over()
   }
+  // The bin that's heard is this night's, one way round or the other.
+  claim identical(@game.pile.fixtures, @night.fixtures(false))
+    or identical(@game.pile.fixtures, @night.fixtures(true))
 
 pub fn Visit.new(night: Night, is_mirrored: Bool) -> Visit {
   Visit { night, game: Game(night.fixtures(is_mirrored)), phase: :aiming }
@@ -27,6 +30,7 @@ pub fn Visit.new(night: Night, is_mirrored: Bool) -> Visit {
 pub fn Visit.post(edit self, throw: Throw) -> Bool {
   claim result == (old @phase == :aiming)
   claim if result { @game.in_hand == old @game.in_hand - 1 } else { identical(self, old self) }
+  claim identical(@game.pile.fixtures, old @game.pile.fixtures)
 
   if @phase != :aiming { return false }
   _ = @game.post(throw)
