@@ -8,6 +8,9 @@ import ./street { Street }
 
 with Speaker = WebAudio {}
 
+// No handler, action or task can give the speaker a sound that isn't in a drop.
+claim never uses Speaker.play except [speaker.play_drop]
+
 view Page() {
   <main class="dark" on.keydown={keys.press(event)}>
     <h1 class="sr-only">"The Night Return Slot"</h1>

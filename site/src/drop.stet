@@ -10,6 +10,12 @@ pub const most_ticks = 3000
 // There's a frame for each tick, so a contact's time is its frame's position times `tick_ms`.
 pub type Drop { pub readonly throw: Throw, pub readonly frames: List<Frame> }
   claim @frames.size >= 1
+  // The flap snaps only in a frame that follows one in which it was open.
+  claim every tick, frame in @frames {
+    every contact in frame.contacts {
+      if contact is :flap_shut(_) { tick > 0 and @frames[tick - 1].flap_opening != 0.0 }
+    }
+  }
 
 // A contact, and how many milliseconds into its drop it came.
 pub data Cue { ms: Int, contact: Contact }
@@ -29,6 +35,8 @@ pub fn Drop.record(edit pile: Pile, throw: Throw) -> Drop {
   var flap = Flap {}
   var frames: List<Frame> = [frame_of(pile, flap, [])]
   for _ in 0..most_ticks {
+    invariant frames.last() is some(last) and identical(last.flap_opening, flap.opening)
+
     var contacts = pile.tick().map(blow => Contact.blow(blow))
     if flap.swing(tick_seconds) is some(speed) { contacts.push(:flap_shut(speed)) }
     frames.push(frame_of(pile, flap, contacts))
@@ -66,6 +74,10 @@ pub fn Drop.cues(self, from_ms: Int = 0) -> List<Cue> {
         or any cue in result { cue.ms == tick * tick_ms and identical(cue.contact, contact) }
     }
   }
+
+  // None is heard twice.
+  claim result.size == range_list(0, @frames.size)
+    .sum(tick => if tick * tick_ms < from_ms { 0 } else { @frames[tick].contacts.size })
 
   var cues = List<Cue>()
   for tick, frame in @frames {

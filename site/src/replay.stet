@@ -48,7 +48,7 @@ action run() {
     from = @playhead else break
     drop = session.visit.game.drops[from.number]
     start = @position_ms
-    Speaker.play(drop.cues(from_ms: from.ms), from.ms)
+    speaker.play_drop(drop, from.ms)
     await session.follow_clock(drop.duration_ms() - from.ms, ms => @position_ms = start + ms)
     @position_ms = min(@position_ms + 1, @end_ms)
   }

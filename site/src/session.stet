@@ -6,7 +6,7 @@ import ./grip
 import ./night { Night }
 import ./replay
 import ./scores { Scores }
-import ./speaker { Speaker }
+import ./speaker
 import ./throw { Throw }
 import ./timeline { Playhead }
 import ./visit { Visit, shove_ms }
@@ -43,7 +43,7 @@ pub action post() {
   if not @visit.post(@aim) { return }
   grip.forget()
   drop = @visit.latest_drop() else return
-  Speaker.play(drop.cues(), -shove_ms)
+  speaker.play_drop(drop, -shove_ms)
 
   await follow_clock(shove_ms + drop.duration_ms(), ms => @visit.listen_until(ms - shove_ms))
   if @visit.phase == :looking { end_night() }

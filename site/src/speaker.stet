@@ -1,6 +1,6 @@
 // The one way that the page makes a sound. It's a port, so that a test can listen in.
 import browser
-import ./drop { Cue }
+import ./drop { Cue, Drop }
 import ./synth
 
 pub port Speaker {
@@ -9,6 +9,16 @@ pub port Speaker {
 
   // Cuts off everything that's playing or still to come.
   hush()
+}
+
+// Plays what's left of a drop, as if it were now `from_ms` in it.
+pub fn play_drop(drop: Drop, from_ms: Int) {
+  claim Speaker.play.calls.size == 1
+  claim before Speaker.play(cues, start) {
+    start == from_ms and identical(cues, drop.cues(from_ms: from_ms))
+  }
+
+  Speaker.play(drop.cues(from_ms: from_ms), from_ms)
 }
 
 // Everything plays through `gate`, so closing that silences it all.

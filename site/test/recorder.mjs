@@ -61,6 +61,7 @@ export function installRecorder() {
 
     // Ends the recording, and gives each ear's samples up to now.
     async finish() {
+      if (document.querySelector("audio, video")) throw new Error("a tag could play unrecorded")
       playOn()
       const buffer = await recording
       return [0, 1].map(ear => [...buffer.getChannelData(ear).subarray(0, now * samplesAMs)])
