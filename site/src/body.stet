@@ -4,7 +4,7 @@ import ./slab { Slab, Vector, quarter_turn, vector }
 // A body is at rest once no part of it has strayed further than this from where it paused, for this
 // many ticks. Going by speed wouldn't do, since a tall pile can tremble too finely to see.
 const tremble = 0.04
-const ticks_to_rest = 40
+pub const ticks_to_rest = 40
 
 // `spin` is in radians a second, clockwise. The two `ease` fields are the inverses of the mass and
 // of the moment of inertia, so both are zero for a body that's bolted down.
@@ -15,7 +15,7 @@ pub type Body {
   ease_of_moving: F64 = 0.0,
   ease_of_turning: F64 = 0.0,
   paused_at: Slab,
-  still_ticks: Int = 0,
+  pub readonly still_ticks: Int = 0,
 }
   // A body is never more than 0.4 mm from where it paused.
   claim identical(@slab, @paused_at) or stray(@paused_at, @slab) <= 0.04
@@ -74,6 +74,14 @@ pub fn Body.move(edit self, seconds: F64) {
   } else {
     (@paused_at, @still_ticks) = (@slab, 0)
   }
+}
+
+// Spends a tick exactly where it is.
+pub fn Body.stay(edit self) {
+  claim identical(@slab, old @slab)
+
+  (@velocity, @spin) = (vector(0.0, 0.0), 0.0)
+  if @still_ticks < ticks_to_rest { @still_ticks += 1 }
 }
 
 pub fn Body.is_resting(self) -> Bool {

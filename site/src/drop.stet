@@ -1,11 +1,8 @@
 // The record of one tape's fall, from the moment that it leaves the hand until the pile is still.
 import ./flap { Flap }
 import ./frame { Contact, Frame, strikes_only }
-import ./pile { Pile, tick_ms, tick_seconds }
+import ./pile { Pile, most_ticks_to_rest, tick_ms, tick_seconds }
 import ./throw { Throw }
-
-// A pile is nearly always still within three seconds. This only makes sure that a drop ends.
-pub const most_ticks = 3000
 
 // There's a frame for each tick, so a contact's time is its frame's position times `tick_ms`.
 pub type Drop { pub readonly throw: Throw, pub readonly frames: List<Frame> }
@@ -27,6 +24,9 @@ pub fn Drop.record(edit pile: Pile, throw: Throw) -> Drop {
   claim identical(pile.fixtures, old pile.fixtures)
   claim every frame in result.frames { strikes_only(frame, pile.fixtures) }
 
+  // No drop is cut short.
+  claim every tape in pile.tapes() { tape.is_resting() }
+
   // The replay ends on the very pile that the jam is judged by.
   claim result.frames.last() is some(last)
     and identical(last.tapes, pile.tapes().map(tape => tape.slab))
@@ -34,7 +34,8 @@ pub fn Drop.record(edit pile: Pile, throw: Throw) -> Drop {
   pile.add(throw.tape())
   var flap = Flap {}
   var frames: List<Frame> = [frame_of(pile, flap, [])]
-  for _ in 0..most_ticks {
+  for tick in 0..most_ticks_to_rest {
+    invariant pile.undisturbed_ticks == tick
     invariant frames.last() is some(last) and identical(last.flap_opening, flap.opening)
 
     var contacts = pile.tick().map(blow => Contact.blow(blow))

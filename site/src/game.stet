@@ -21,6 +21,12 @@ pub type Game {
   claim every number, drop in @drops {
     every frame in drop.frames { frame.tapes.size == number + 1 }
   }
+  // Between drops, every tape is at rest.
+  claim every tape in @pile.tapes() { tape.is_resting() }
+  // The replay ends on the very pile that the jam is judged by.
+  claim if @drops.last() is some(drop) {
+    drop.frames.last() is some(last) and identical(last.tapes, @pile.tapes().map(tape => tape.slab))
+  }
   // No tape is ever heard to strike a fixture that isn't in this bin.
   claim every drop in @drops {
     every frame in drop.frames { strikes_only(frame, @pile.fixtures) }
@@ -69,6 +75,11 @@ pub fn Game.post(edit self, throw: Throw) -> Bool {
   claim result == (old @in_hand > 0 and (old self).jammed_by() is none)
   claim if result { @in_hand == old @in_hand - 1 } else { identical(self, old self) }
   claim identical(@pile.fixtures, old @pile.fixtures)
+
+  // No tape is pushed into one that's in the flap's way, whether or not that one is moving.
+  claim if result {
+    every tape in (old @pile).tapes() { not tape.slab.overlaps(bin.flap_space) }
+  }
 
   // What has been heard is never rewritten, so the replay is of what really happened.
   claim every number, drop in old @drops { identical(@drops[number], drop) }

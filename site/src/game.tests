@@ -22,6 +22,33 @@ test "a tape that's falling past the flap isn't a jam" {
   expect not blocks_flap(pile.tapes()[0])
 }
 
+// The last drop was once cut short here, with no jam, and the next tape went in through this one.
+test "a tape that creeps on in the flap's way sticks there, and jams the slot" {
+  written = "7,6 27,3 16,6 -12,3 5,1 25,9 -29,5 18,10 -9,10 10,4 -1,3 13,8 23,9 -26,8 -9,5"
+  var game = play(:friday, throws_of(written), is_mirrored: true)
+  expect game.jammed_by() == 14 and not game.post(Throw {})
+
+  // It really has been still for a fifth of a second, and isn't only said to be.
+  drop = game.drops[14]
+  expect 15_000 < drop.duration_ms() <= 15_200
+  expect stayed_put(drop)
+}
+
+// Whether the pictures of a drop's last fifth of a second bear out that its tapes are at rest. Two
+// places that are each within 0.4 mm of a third can be 0.8 mm apart.
+fn stayed_put(drop: Drop) -> Bool {
+  last = drop.frame_at(drop.duration_ms())
+  for frame in drop.frames[drop.frames.size - 41..] {
+    for number, tape in frame.tapes {
+      for i, corner in tape.corners() {
+        if (corner - last.tapes[number].corners()[i]).length() > 0.08 { return false }
+      }
+    }
+  }
+
+  true
+}
+
 // Each of these once ended with a tape that had only paused on its way past the flap.
 test "a tape that jams the slot would have stayed there" {
   (night, written) = each(
@@ -69,7 +96,7 @@ test "whatever is thrown, the tapes stay solid and in the bin" (
     if not game.post(throw) { break }
     drop = game.drops[game.drops.size - 1]
     expect drop.frames.all(frame => frame.tapes.all(tape => is_inside_bin(tape)))
-    expect is_solid(game.pile)
+    expect is_solid(game.pile) and stayed_put(drop)
 
     // The next tape has room to go in, unless the slot is jammed.
     is_in_the_way =

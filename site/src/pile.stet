@@ -1,6 +1,6 @@
 // The tapes in the bin, and how they move from one tick to the next.
 import ./bin { Fixture, Material }
-import ./body { Body }
+import ./body { Body, ticks_to_rest }
 import ./collision { meetings }
 import ./slab { Slab, Vector }
 import ./touch { Feel, Touch }
@@ -22,6 +22,15 @@ const least_margin = 0.05
 // Surfaces grip better the longer they lie together. After this many ticks with no new tape, the
 // grip doubles over a second, so a tape that's barely sliding stops and doesn't creep on.
 const ticks_before_bedding_in = 400
+
+// A few piles would still creep on for minutes. So after 15 seconds a pile sticks, and stays as it
+// is until the next tape. If a tape is faster than a creep just then, it gets five more to land in.
+const ticks_before_sticking = 3000
+const ticks_before_all_stick = 4000
+const fastest_creep = 1.0
+
+// Every tape is at rest by this many ticks after the last was added.
+pub const most_ticks_to_rest = ticks_before_all_stick + ticks_to_rest
 
 // A jam ends the night, so a tape that's in the flap's way gets this long in which to topple clear.
 const ticks_of_grace = 400
@@ -46,10 +55,17 @@ pub type Pile {
   pub readonly fixtures: List<Fixture>,
   bodies: List<Body>,
   touches: List<Touch> = [],
-  undisturbed_ticks: Int = 0,
+  pub readonly undisturbed_ticks: Int = 0,
   blocked_ticks: Int = 0,
+  slow_ticks: Int = 0,
+  stuck_ticks: Int = 0,
 }
   claim @fixtures.size <= @bodies.size
+  // No pile moves for ever.
+  claim @stuck_ticks >= max(@undisturbed_ticks - ticks_before_all_stick, 0)
+  claim every tape in @bodies[@fixtures.size..] {
+    tape.still_ticks >= min(@stuck_ticks, ticks_to_rest)
+  }
 
 pub fn Pile.new(take fixtures: List<Fixture>) -> Pile {
   claim result.tapes().is_empty() and identical(result.fixtures, fixtures)
@@ -61,14 +77,22 @@ pub fn Pile.tapes(self) -> [Body] { @bodies[@fixtures.size..] }
 
 pub fn Pile.is_settled(self) -> Bool {
   @tapes().all(tape => tape.is_resting())
-    and (@blocked_ticks == 0 or @blocked_ticks >= ticks_of_grace)
+    and (@blocked_ticks == 0 or @blocked_ticks >= ticks_of_grace or @stuck_ticks > 0)
+}
+
+fn Pile.is_slower_than(self, speed: F64) -> Bool { @tapes().all(tape => tape.top_speed() < speed) }
+
+fn Pile.sticks(self) -> Bool {
+  @stuck_ticks > 0
+    or @undisturbed_ticks >= ticks_before_all_stick
+    or (@undisturbed_ticks >= ticks_before_sticking and @slow_ticks >= ticks_to_rest)
 }
 
 pub fn Pile.add(edit self, tape: Body) {
   claim @tapes().size == old @tapes().size + 1 and identical(@fixtures, old @fixtures)
 
   @bodies.push(tape)
-  @undisturbed_ticks = 0
+  (@undisturbed_ticks, @stuck_ticks) = (0, 0)
 }
 
 // Moves everything on by one tick, and returns the blows that were struck in it.
@@ -76,12 +100,22 @@ pub fn Pile.tick(edit self) -> List<Blow> {
   claim @tapes().size == old @tapes().size and identical(@fixtures, old @fixtures)
   claim every blow in result { is_in_bin(blow.obstacle, @fixtures) }
 
+  if @sticks() {
+    for edit tape in @bodies[@fixtures.size..] { tape.stay() }
+    @stuck_ticks += 1
+    @undisturbed_ticks += 1
+    return []
+  }
+
   var touches = @find_touches()
   advance(edit @bodies, @fixtures.size, edit touches, @touches)
   @touches = touches
   @undisturbed_ticks += 1
   is_blocked = @tapes().any(tape => tape.slab.overlaps(bin.flap_space))
   @blocked_ticks = if is_blocked { @blocked_ticks + 1 } else { 0 }
+
+  // One slow tick wouldn't do, since a tape is slow at the top of a bounce.
+  @slow_ticks = if @is_slower_than(fastest_creep) { @slow_ticks + 1 } else { 0 }
   @touches.filter(touch => touch.is_pressing()).map(touch => @blow_of(touch))
 }
 

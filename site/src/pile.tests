@@ -53,6 +53,36 @@ test "a hard shove rings the wall on the side that's dipped" {
   expect blow.point.x.is_near(bin.half_width * F64(side), 0.05)
 }
 
-test "any throw starts inside the flap's space" (throw: Throw) {
-  expect throw.slab().corners().all(corner => bin.flap_space.distance_to(corner) == 0.0)
+test "every throw starts inside the flap's space" {
+  for tilt in -30..=30 {
+    for shove in 1..=10 {
+      corners = Throw { tilt, shove }.tape().slab.corners()
+      expect corners.all(corner => bin.flap_space.distance_to(corner) == 0.0)
+    }
+  }
+}
+
+// A tape that's halfway to the floor, in a pile that has had no new tape for this many seconds.
+fn falling_after(seconds: Int) -> Pile {
+  var pile = Pile(bin.shell())
+  pile.add(Throw {}.tape())
+  for _ in 0..80 { _ = pile.tick() }
+  Pile { ..pile, undisturbed_ticks: seconds * 200 }
+}
+
+test "a tape that's falling when the pile is due to stick lands first" {
+  var pile = falling_after(15)
+  for _ in 0..400 { _ = pile.tick() }
+  expect pile.stuck_ticks > 0 and pile.is_settled()
+  expect pile.tapes()[0].slab.center.y.is_near(36.4, 0.05)
+}
+
+test "after twenty seconds anything sticks, silently, until the next tape frees it" {
+  var pile = falling_after(20)
+  stuck = copy pile.tapes()[0].slab
+  for _ in 0..40 { expect not pile.is_settled() and pile.tick().is_empty() }
+  expect pile.is_settled() and pile.tapes()[0].slab == stuck
+
+  _ = settle(edit pile, Throw {})
+  expect pile.tapes()[0].slab.center.y.is_near(36.4, 0.05)
 }
