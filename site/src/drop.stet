@@ -17,7 +17,7 @@ pub type Drop { pub readonly throw: Throw, pub readonly frames: List<Frame> }
 // A contact, and how many milliseconds into its drop it came.
 pub data Cue { ms: Int, contact: Contact }
 
-// Posts a tape into the pile, and runs the pile until it settles.
+// Posts a tape into the pile, and runs the pile until it settles with no tape about to slip.
 pub fn Drop.record(edit pile: Pile, throw: Throw) -> Drop {
   claim pile.tapes().size == old pile.tapes().size + 1
   claim every frame in result.frames { frame.tapes.size == pile.tapes().size }
@@ -26,13 +26,14 @@ pub fn Drop.record(edit pile: Pile, throw: Throw) -> Drop {
 
   // No drop is cut short.
   claim every tape in pile.tapes() { tape.is_resting() }
+  claim pile.ticks_until_one_slips() is none
 
   // The replay ends on the very pile that the jam is judged by.
   claim result.frames.last() is some(last)
     and identical(last.tapes, pile.tapes().map(tape => tape.slab))
 
   pile.add(throw.tape())
-  var flap = Flap {}
+  var flap = Flap {}, earliest_end = 0
   var frames: List<Frame> = [frame_of(pile, flap, [])]
   for tick in 0..most_ticks_to_rest {
     invariant pile.undisturbed_ticks == tick
@@ -41,7 +42,9 @@ pub fn Drop.record(edit pile: Pile, throw: Throw) -> Drop {
     var contacts = pile.tick().map(blow => Contact.blow(blow))
     if flap.swing(tick_seconds) is some(speed) { contacts.push(:flap_shut(speed)) }
     frames.push(frame_of(pile, flap, contacts))
-    if pile.is_settled() { break }
+    if tick < earliest_end or not pile.is_settled() { continue }
+    ticks_to_wait = pile.ticks_until_one_slips() else break
+    earliest_end = tick + ticks_to_wait
   }
 
   Drop { throw, frames }

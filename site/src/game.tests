@@ -61,6 +61,49 @@ test "a tape that jams the slot would have stayed there" {
   expect pile.tapes().any(tape => blocks_flap(tape)) == (game.jammed_by() is not none)
 }
 
+// Whether the tape that jammed the slot, if one did, is in the flap's way at every tick of the next
+// so many seconds. No pile moves after twenty.
+fn would_stay_jammed(game: Game, seconds: Int) -> Bool {
+  number = game.jammed_by() else return true
+  var pile = copy game.pile
+  for _ in 0..seconds * 200 {
+    _ = pile.tick()
+    if not pile.tapes()[number].slab.overlaps(bin.flap_space) { return false }
+  }
+
+  true
+}
+
+// The last tape is at rest against the flap after two seconds, and falls nearly five seconds later.
+test "a tape that's slipping too slowly to see is heard to fall, and isn't a jam" {
+  written = "-23,5 13,8 -1,8 -22,9 17,8 -1,5 -14,7 19,6 2,7 -21,6 14,7 2,8 -25,9 26,9 3,8"
+  var game = play(:friday, throws_of(written), is_mirrored: true)
+  expect game.drops[14].frame_at(6000).tapes[14].overlaps(bin.flap_space)
+  expect game.drops[14].cues().any(cue => cue.ms > 6500)
+  expect game.jammed_by() is none and game.post(Throw {})
+}
+
+// Random nights found these. Each last tape rests against the flap for over seven seconds.
+test "a tape that would slip out much later isn't a jam either" {
+  (night, written) = each(
+    (
+      Night.thursday,
+      "21,10 30,9 -27,2 -6,2 3,8 27,9 -3,6 -15,5 -21,2 -20,7 10,3 15,2 -28,6 -20,5 -25,2 20,10",
+    ),
+    (Night.friday, "-9,1 2,8 -5,1 10,2 -15,2 24,10 30,3 4,10 -29,7 9,10 23,3 -27,9 29,3 5,6"),
+  )
+  game = play(night, throws_of(written))
+  expect game.drops[game.drops.size - 1].duration_ms() > 9000
+  expect game.jammed_by() is none
+}
+
+test "a jam is declared after two seconds if the tape would only creep in the flap's way" {
+  written = "0,9 -14,7 9,8 -4,3 -17,5 4,2 30,1 8,1 26,4 -9,7 -2,10 -18,9 -25,2 6,2 27,8 -9,5"
+  game = play(:thursday, throws_of(written))
+  expect game.jammed_by() == 15 and game.drops[15].duration_ms() == 2000
+  expect would_stay_jammed(game, 20)
+}
+
 test "every night can be won, and there's no twenty-first tape" {
   night = each(Night.all)
   var game = play(night, winning_throws(night))
@@ -103,4 +146,6 @@ test "whatever is thrown, the tapes stay solid and in the bin" (
       drop.frame_at(drop.duration_ms()).tapes.any(tape => tape.overlaps(bin.flap_space))
     expect is_in_the_way == (game.jammed_by() is not none)
   }
+
+  expect would_stay_jammed(game, 5)
 }

@@ -35,6 +35,9 @@ pub const most_ticks_to_rest = ticks_before_all_stick + ticks_to_rest
 // A jam ends the night, so a tape that's in the flap's way gets this long in which to topple clear.
 const ticks_of_grace = 400
 
+// A pile in which nothing is faster than this, in centimeters a second, has stopped for good.
+const dead_still = 1e-6
+
 // What a tape can run into. Tapes are numbered from 0, in the order that they were posted.
 pub type Obstacle = tape(Int) | fixture(Fixture)
 
@@ -58,7 +61,7 @@ pub type Pile {
   pub readonly undisturbed_ticks: Int = 0,
   blocked_ticks: Int = 0,
   slow_ticks: Int = 0,
-  stuck_ticks: Int = 0,
+  pub readonly stuck_ticks: Int = 0,
 }
   claim @fixtures.size <= @bodies.size
   // No pile moves for ever.
@@ -79,6 +82,29 @@ pub fn Pile.is_settled(self) -> Bool {
   @tapes().all(tape => tape.is_resting())
     and (@blocked_ticks == 0 or @blocked_ticks >= ticks_of_grace or @stuck_ticks > 0)
 }
+
+// A tape can be at rest against the flap, yet be slipping too slowly to see, and fall many seconds
+// later. So this runs a copy of the pile on until it stops for good, and says in how many ticks a
+// tape that's now in the flap's way would be out of it. It's none if they would all stay.
+pub fn Pile.ticks_until_one_slips(self) -> Int? {
+  claim if @stuck_ticks > 0 { result is none }
+
+  in_the_way = @tapes().map(is_in_the_way)
+  if not in_the_way.has(true) { return none }
+
+  var future = copy self
+  for ticks in 1..=most_ticks_to_rest {
+    if future.stuck_ticks > 0 or future.is_slower_than(dead_still) { break }
+    _ = future.tick()
+    for number, tape in future.tapes() {
+      if in_the_way[number] and not is_in_the_way(tape) { return ticks }
+    }
+  }
+
+  none
+}
+
+fn is_in_the_way(tape: Body) -> Bool { tape.slab.overlaps(bin.flap_space) }
 
 fn Pile.is_slower_than(self, speed: F64) -> Bool { @tapes().all(tape => tape.top_speed() < speed) }
 
@@ -111,7 +137,7 @@ pub fn Pile.tick(edit self) -> List<Blow> {
   advance(edit @bodies, @fixtures.size, edit touches, @touches)
   @touches = touches
   @undisturbed_ticks += 1
-  is_blocked = @tapes().any(tape => tape.slab.overlaps(bin.flap_space))
+  is_blocked = @tapes().any(is_in_the_way)
   @blocked_ticks = if is_blocked { @blocked_ticks + 1 } else { 0 }
 
   // One slow tick wouldn't do, since a tape is slow at the top of a bounce.
