@@ -1,6 +1,6 @@
 import ./bin { Fixture, Material }
 import ./frame { Contact }
-import ./helpers { play }
+import ./helpers { play, winning_throws }
 import ./pile { Blow, Obstacle }
 import ./slab { Slab, vector }
 import ./throw { Throw }
@@ -97,4 +97,40 @@ test "the flap has died away long before a tape reaches the floor" {
   sound = render(play(:monday, [Throw {}]).drops[0].cues())
   expect onset(sound.left) == 75 * 48
   expect onset(sound.left[200 * 48..]) == (545 - 200) * 48
+}
+
+test "a sound that's due at the very start isn't left out" {
+  contact = blow_on(:case)
+  expect render([Cue { ms: 545, contact }], from_ms: 545) == sound_of(contact)
+}
+
+// Undoes the rounding of the peaks.
+fn unrounded(sample: F32) -> F64 { F64(sample) / (1.0 - F64(sample) * F64(sample)).sqrt() }
+
+fn add_to(edit total: List<F64>, samples: [F32], start: Int) {
+  total.grow_by(max(start + samples.size - total.size, 0), 0.0)
+  for i, sample in samples { total[start + i] += unrounded(sample) }
+}
+
+fn is_same_sound(samples: [F32], total: [F64]) -> Bool {
+  samples.size == total.size
+    and List
+      .filled_by(total.size, i => (unrounded(samples[i]) - total[i]).abs())
+      .all(error => error < 1e-4)
+}
+
+test "a busy drop sounds as each of its contacts would alone, added up at their times" {
+  drop =
+    play(:friday, winning_throws(:friday)).drops.max_by(it => it.cues().size) else panic("none")
+  expect drop.cues().size > 15
+
+  var left = List<F64>(), right = List<F64>()
+  for cue in drop.cues() {
+    alone = sound_of(cue.contact)
+    add_to(edit left, alone.left, (cue.ms + 200) * 48)
+    add_to(edit right, alone.right, (cue.ms + 200) * 48)
+  }
+
+  whole = render(drop.cues(), from_ms: -200)
+  expect is_same_sound(whole.left, left) and is_same_sound(whole.right, right)
 }
