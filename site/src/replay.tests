@@ -1,5 +1,6 @@
+import sim { always }
 import test_tabs { BrowserTab, becomes_true, css, role, wait }
-import ./helpers { play }
+import ./helpers { play, throws_of }
 import ./page_helpers { Mute, counts, jam_the_slot, open_store, post }
 import ./throw { Throw }
 
@@ -29,6 +30,46 @@ test "the tape that blocks the flap is pointed out where it lies" {
   placed = tab.attribute(css(".blocker"), "transform") else ""
   expect placed.contains(" 7.6") or placed.contains(" 7.7")
   expect tab.count(css(".piled[transform='{placed}']", showing: "Night Fax")) == 1
+}
+
+test "an earlier tape that's levered into the flap's way is the one that's blamed" {
+  written = "2,6 -11,2 -23,1 26,7 23,1 -1,10 9,9 3,1 24,10 -14,3 -6,2 12,2 -28,3 -22,6 -12,6 9,10"
+  tab = open_store()
+  for throw in throws_of(written) { post(tab, throw) }
+  expect counts(tab) == ["04", "16"]
+  expect tab.texts(css(".verdict")) == ["Jazzercise 3 came to rest against the flap."]
+  placed = tab.attribute(css(".blocker"), "transform") else ""
+  expect tab.count(css(".piled[transform='{placed}']", showing: "Jazzercise 3")) == 1
+}
+
+// Whether the display's two counts make twenty, and the picture agrees with them. A tape counts as
+// in the bin from the start of its shove.
+fn shows_twenty(tab: BrowserTab) -> Bool {
+  [some(unposted), some(posted)] = counts(tab).map(count => count.to_int()) else return false
+  held = if tab.is_visible("Post it") { tab.count(css(".held")) } else { 0 }
+  unposted + posted == 20
+    and tab.count(css(".waiting")) + held == unposted
+    and tab.count(css(".piled")) == (if on_screen(tab) == "" { 0 } else { posted })
+}
+
+test "the page shows twenty tapes at every moment of a night, its replay and the next" {
+  tab = open_store()
+  always(
+    () => shows_twenty(tab),
+    () => {
+      jam_the_slot(tab)
+      expect becomes_true(5s, () => on_screen(tab) == "Play")
+      wait(3s)
+      tab.click("Next tape")
+      tab.type("Replay", "0")
+      tab.click("Try again")
+      tab.click("Post it")
+      wait(300ms)
+      tab.click("Friday")
+      tab.click("Walk away")
+      post(tab, Throw {})
+    },
+  )
 }
 
 test "the replay winds back, and plays every drop with the sounds that it had" {
