@@ -1,5 +1,6 @@
 import ./bin
-import ./helpers { play, throws_of }
+import ./helpers { play, throws_of, winning_throws }
+import ./night { Night }
 import ./slab { Slab }
 
 test "the flap shuts once, and then nothing sounds until the tape lands" {
@@ -52,4 +53,15 @@ test "no tape is jolted in silence" (throws: [Throw; 8]) {
 test "a tape that's wedged against the carton doesn't shoot out by itself" {
   throws = throws_of("0,10 30,10 -30,1 -30,10 -30,10 0,1 -30,1 30,1")
   for drop in play(:tuesday, throws, is_mirrored: true).drops { expect_every_jolt_heard(drop) }
+}
+
+// Random nights found this. By the end of the tick, the two corners have slid 3.7 mm apart.
+test "a corner that only grazes another is heard" {
+  game = play(:friday, throws_of("23,3 -17,3 0,4 12,10 11,4 -29,2"), is_mirrored: true)
+  expect_every_jolt_heard(game.drops[5])
+}
+
+test "no tape is jolted in silence as a whole night's bin fills" {
+  night = each(Night.all)
+  for drop in play(night, winning_throws(night)).drops { expect_every_jolt_heard(drop) }
 }

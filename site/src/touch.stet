@@ -1,7 +1,7 @@
 // A point at which two bodies push on each other, and the impulses that keep them apart.
 import ./body { Body }
 import ./collision { Meeting }
-import ./slab { Vector, quarter_turn }
+import ./slab { Slab, Vector, quarter_turn }
 
 // Bodies may sink this far into each other, which keeps a resting pair in touch. Each tick takes
 // back a share of any overlap beyond it.
@@ -60,11 +60,16 @@ pub fn Touch.new(bodies: [Body], first: Int, second: Int, meeting: Meeting, feel
 pub fn Touch.is_pressing(self) -> Bool { @press > 0.0 }
 
 // Where the touch is now that the bodies have moved. A corner of one has slid along a side of the
-// other, so the corner's spot is the one that's still on both.
+// other, so the corner's spot is the one that's still on both. If it has slid off the end, the
+// touch is halfway between the two.
 pub fn Touch.point_on(self, bodies: [Body]) -> Vector {
   (a, b) = (bodies[@first].slab, bodies[@second].slab)
   (on_a, on_b) = (a.point_at(@first_spot), b.point_at(@second_spot))
-  if b.distance_to(on_a) < a.distance_to(on_b) { on_a } else { on_b }
+  if b.distance_to(on_a) < a.distance_to(on_b) { halfway(on_a, b) } else { halfway(on_b, a) }
+}
+
+fn halfway(point: Vector, slab: Slab) -> Vector {
+  point.mix(slab.point_at(slab.nearest_spot(point)), 0.5)
 }
 
 // Whether this is the same touch as one from the tick before.
