@@ -8,10 +8,10 @@ and synthesizes a sound for each contact.
 
 It's written in Stet, whose pages are experimental. It has been tried only in Chromium.
 
-    stet run --watch    # serves it at http://127.0.0.1:8080, and needs Node 22.15 or later
-    stet test           # runs the tests, some of them in Chromium
-    stet prove          # proves the claims
-    stet release        # writes the site to site/dist
+    stet run --watch       # serves it at http://127.0.0.1:8080, and needs Node 22.15 or later
+    stet test --scripts    # runs the tests, some of them in Chromium, and records the audio
+    stet prove             # proves the claims
+    stet release           # writes the site to site/dist
 
 ## How to play
 
@@ -32,33 +32,64 @@ can tell depths apart. A twentieth tape that jams the slot still counts as retur
 
 ## The rules that it keeps
 
-**Tapes in hand and tapes in the bin always add up to twenty.** This is proved of the game, and so
-is that no frame of the replay has a tape too many or too few. That the page shows those numbers,
-and that no tape passes through a wall or another tape, is only tested.
+The proofs are about the game, and not about what's drawn or what the browser plays. They rely on
+three measurements that are only tested: whether two shapes overlap, how far a point is from a
+shape, and how far a tape has moved. They don't rule out a panic.
 
-**The slot is declared jammed only when a resting tape blocks its flap.** It's proved that there's a
-jam just when a tape is at rest and overlaps the flap's space, that the slot takes a tape unless
-it's jammed or your hand is empty, and that the night isn't declared over before then or while the
-last drop is still playing. The physics, the test for overlap and the test for rest are only tested.
-A tape is at rest once it has stayed within 0.4 mm for a fifth of a second, and one that's in the
-flap's way also gets two seconds to topple clear. In 2,000 random nights, one pile was still creeping
-after 15 seconds, which is when a drop is cut short. A tape that's still moving then isn't a jam.
+### Tapes in hand and tapes in the bin always add up to twenty
 
-**Every sound comes from a real contact, at its time and position.** The physics proposes contacts,
-and each is checked as its frame is made: both things must be within 3 mm of the point, or for the
-flap's snap, the flap must be shut. It's proved that no frame holds a contact that fails the check,
-and that a drop's list of sounds has all of its frames' contacts, at their frames' times, and nothing
-else. The compiler lets only speaker.stet use the browser's audio. It's only tested that the page
-gives the speaker that list, that each sound starts on the right sample and on the right side, and
-that hard knocks aren't missed. Sliding and very gentle touches are silent.
+- **Proved:** that, and that no frame of the replay has a tape too many or too few.
+- **Only tested:** that the display and the picture agree with it, at every moment of a night and
+  its replay, and that no tape passes through a wall or another tape.
 
-It's also proved that a worse night never replaces your best. Tests show that each night can be won,
-and read back the captions, the meters, the receipt, the chalk and the replay. The sound has been
-measured, but nobody has yet tuned it by ear.
+### The slot is declared jammed only when a resting tape blocks its flap
+
+A tape is at rest once it has stayed within 0.4 mm of one place for a fifth of a second. One that's
+in the flap's way gets two seconds to topple clear, and longer if it's going to slip out later. It
+may still be creeping when it's declared a jam, so long as it would never leave the flap's way.
+
+A pile that's still creeping after 15 seconds sticks, and stays as it is until the next tape. If a
+tape is falling just then, the pile sticks once it has slowed, or at 20 seconds wherever it is.
+
+- **Proved:** every drop ends with every tape at rest, and the replay ends on that very pile. There's
+  a jam just when one of those tapes overlaps the flap's space, so the slot never takes a tape while
+  another is in the way. It takes one unless it's jammed or your hand is empty, and the night isn't
+  declared over before then, or while the last drop is still playing. A tape is at rest just when it
+  has counted 40 ticks within 0.4 mm of where it paused.
+- **Checked on every jam:** that the tape would have stayed. A copy of the pile is run on until it
+  sticks or is dead still, and it's proved that no drop ends if that finds a tape slipping out. When
+  the pile is creeping, this can hold up the last tape by nearly half a second.
+- **Only tested:** the physics, that a still tape counts one tick in every 5 ms, that the check above
+  is right, and that the page blames the right tape.
+
+In 6,000 random nights, run on for 20 seconds after the verdict, no jam cleared. Nine drops stuck at
+15 seconds, and none came near 20.
+
+### Every sound comes from a real contact, at its time and position
+
+- **Checked on every frame:** the physics proposes contacts, and a frame keeps one only if both things
+  are within 3 mm of its point, or for the flap's snap, if the flap is shut.
+- **Proved:** no frame holds a contact that fails that check, and none drops one that passes and is
+  hard enough to hear. A fixture that's struck is one of that night's bin, in its place and of its
+  material. The flap snaps only in the frame in which it shuts. A drop's list of sounds has all of
+  its frames' contacts, at their frames' times, and no more. The speaker is only ever given such a
+  list, and only speaker.stet can use Web Audio.
+- **Only tested:** that the page plays the drop that it's showing, that each sound starts on the right
+  sample and on the right side, that a drop sounds as its contacts would added up, and that hard
+  knocks aren't missed. site/test/audio.mjs records what comes out of the built page's audio in
+  Chromium, and checks its timing, its left and right, and that a pause or a new night silences it.
+
+Sliding and very gentle touches are silent. In one of those 6,000 nights, a wedged pile also gave a
+small jolt just before any sound. The sound has been measured, but nobody has yet tuned it by ear.
+
+### The rest
+
+It's proved that a worse night never replaces your best. Tests show that each night can be won, and
+read back the captions, the meters, the receipt, the chalk and the replay.
 
 ## The code
 
-It's all in site/src. The first three rows have no vars or views.
+It's all in site/src, apart from the audio's test in site/test. The first three rows have no vars or views.
 
 | Part | Files |
 |-|-|
