@@ -65,3 +65,10 @@ test "no tape is jolted in silence as a whole night's bin fills" {
   night = each(Night.all)
   for drop in play(night, winning_throws(night)).drops { expect_every_jolt_heard(drop) }
 }
+
+// The first tape ends up leaning on the left wall, and the second falls on the right.
+test "a leaning tape isn't heard to fall when the next one lands nowhere near it" {
+  drop = play(:friday, throws_of("-8,5 9,7"), is_mirrored: true).drops[1]
+  expect drop.frames.all(frame => frame.tapes[0].gap_to(frame.tapes[1]) > 5.0)
+  expect not drop.cues().any(cue => cue.contact is :blow(blow) and blow.tape == 0)
+}
