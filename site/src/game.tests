@@ -128,7 +128,24 @@ fn is_solid(pile: Pile) -> Bool {
   true
 }
 
-test "whatever is thrown, the tapes stay solid and in the bin" (
+// Whether the pile stays just as it was until the new tape is about to reach it. No corner goes 2
+// cm in one tick.
+fn waits_to_be_reached(drop: Drop) -> Bool {
+  newest = drop.frames[0].tapes.size - 1
+  piled = drop.frames[0].tapes[..newest]
+  for frame in drop.frames {
+    if frame.tapes[..newest] != piled { return false }
+    if frame.contacts.any(contact => contact is :blow(blow) and blow.tape != newest) {
+      return false
+    }
+
+    if piled.any(tape => tape.gap_to(frame.tapes[newest]) < 2.0) { break }
+  }
+
+  true
+}
+
+test "whatever is thrown, the tapes stay solid and in the bin, and move only once they're reached" (
   night: Night,
   is_mirrored: Bool,
   throws: [Throw; 20],
@@ -140,6 +157,7 @@ test "whatever is thrown, the tapes stay solid and in the bin" (
     drop = game.drops[game.drops.size - 1]
     expect drop.frames.all(frame => frame.tapes.all(tape => is_inside_bin(tape)))
     expect is_solid(game.pile) and stayed_put(drop)
+    expect waits_to_be_reached(drop)
 
     // The next tape has room to go in, unless the slot is jammed.
     is_in_the_way =
