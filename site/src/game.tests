@@ -22,14 +22,15 @@ test "a tape that's falling past the flap isn't a jam" {
   expect not blocks_flap(pile.tapes()[0])
 }
 
-// The last drop was once cut short here, with no jam, and the next tape went in through this one.
+// If this drop were cut short, there would be no jam, and the next tape would go in through this
+// one.
 test "a tape that creeps on in the flap's way sticks there, and jams the slot" {
-  written = "7,6 27,3 16,6 -12,3 5,1 25,9 -29,5 18,10 -9,10 10,4 -1,3 13,8 23,9 -26,8 -9,5"
-  var game = play(:friday, throws_of(written), is_mirrored: true)
-  expect game.jammed_by() == 14 and not game.post(Throw {})
+  written = "9,9 -1,8 13,7 6,8 23,8 -24,9 -7,2 -26,3 18,8 12,4 -8,5 18,10"
+  var game = play(:wednesday, throws_of(written), is_mirrored: true)
+  expect game.jammed_by() == 11 and not game.post(Throw {})
 
   // It really has been still for a fifth of a second, and isn't only said to be.
-  drop = game.drops[14]
+  drop = game.drops[11]
   expect 15_000 < drop.duration_ms() <= 15_200
   expect stayed_put(drop)
 }
@@ -90,7 +91,7 @@ test "a tape that would slip out much later isn't a jam either" {
       Night.thursday,
       "21,10 30,9 -27,2 -6,2 3,8 27,9 -3,6 -15,5 -21,2 -20,7 10,3 15,2 -28,6 -20,5 -25,2 20,10",
     ),
-    (Night.friday, "-9,1 2,8 -5,1 10,2 -15,2 24,10 30,3 4,10 -29,7 9,10 23,3 -27,9 29,3 5,6"),
+    (Night.monday, "1,1 21,4 -17,9 13,6 -10,1 -1,9 -11,3 15,6 -5,4 11,7 21,10 -22,1 8,10"),
   )
   game = play(night, throws_of(written))
   expect game.drops[game.drops.size - 1].duration_ms() > 9000

@@ -53,11 +53,13 @@ pub spec fn is_in_bin(obstacle: Obstacle, fixtures: [Fixture]) -> Bool {
 // A tape pressed on something during a tick, having closed on it at `speed`.
 pub data Blow { tape: Int, obstacle: Obstacle, point: Vector, speed: F64 }
 
-// `bodies` has the fixtures first, and then the tapes.
+// `bodies` has the fixtures first, and then the tapes. `is_reached` is whether the newest tape has
+// come to any of the others yet.
 pub type Pile {
   pub readonly fixtures: List<Fixture>,
   bodies: List<Body>,
   touches: List<Touch> = [],
+  is_reached: Bool = true,
   pub readonly undisturbed_ticks: Int = 0,
   blocked_ticks: Int = 0,
   slow_ticks: Int = 0,
@@ -118,7 +120,7 @@ pub fn Pile.add(edit self, tape: Body) {
   claim @tapes().size == old @tapes().size + 1 and identical(@fixtures, old @fixtures)
 
   @bodies.push(tape)
-  (@undisturbed_ticks, @stuck_ticks) = (0, 0)
+  (@undisturbed_ticks, @stuck_ticks, @is_reached) = (0, 0, false)
 }
 
 // Moves everything on by one tick, and returns the blows that were struck in it.
@@ -133,20 +135,28 @@ pub fn Pile.tick(edit self) -> List<Blow> {
     return []
   }
 
-  var touches = @find_touches()
-  advance(edit @bodies, @fixtures.size, edit touches, @touches)
-  @touches = touches
+  // The pile lies still until the new tape reaches it. A tape that slid off by itself any sooner
+  // would be heard as the new one's landing.
+  newest = @bodies.size - 1
+  @is_reached = @is_reached or @find_touches(newest).any(touch => touch.first >= @fixtures.size)
+  first_moving = if @is_reached { @fixtures.size } else { newest }
+
+  var touches = @find_touches(first_moving)
+  advance(edit @bodies, first_moving, edit touches, @touches)
+
+  // Tapes that are lying still keep their touches, which carry their weight.
+  @touches = @touches.filter(touch => touch.second < first_moving) + touches
   @undisturbed_ticks += 1
   is_blocked = @tapes().any(is_in_the_way)
   @blocked_ticks = if is_blocked { @blocked_ticks + 1 } else { 0 }
 
   // One slow tick wouldn't do, since a tape is slow at the top of a bounce.
   @slow_ticks = if @is_slower_than(fastest_creep) { @slow_ticks + 1 } else { 0 }
-  @touches.filter(touch => touch.is_pressing()).map(touch => @blow_of(touch))
+  touches.filter(touch => touch.is_pressing()).map(touch => @blow_of(touch))
 }
 
-fn advance(edit bodies: [Body], first_tape: Int, edit touches: [Touch], earlier: [Touch]) {
-  for edit tape in bodies[first_tape..] { tape.velocity.y += gravity * tick_seconds }
+fn advance(edit bodies: [Body], first_moving: Int, edit touches: [Touch], earlier: [Touch]) {
+  for edit tape in bodies[first_moving..] { tape.velocity.y += gravity * tick_seconds }
   for edit touch in touches {
     if earlier.first_where(other => touch.continues(other)) is some(other) {
       touch.resume(edit bodies, other)
@@ -158,19 +168,19 @@ fn advance(edit bodies: [Body], first_tape: Int, edit touches: [Touch], earlier:
     for i in reverse 0..touches.size { touches[i].keep_apart(edit bodies, tick_seconds) }
   }
 
-  for edit tape in bodies[first_tape..] { tape.move(tick_seconds) }
+  for edit tape in bodies[first_moving..] { tape.move(tick_seconds) }
   for _ in 0..rebound_sweeps {
     for i in 0..touches.size { touches[i].rebound(edit bodies) }
     for i in reverse 0..touches.size { touches[i].rebound(edit bodies) }
   }
 }
 
-// A touch's second body is always a tape. A pair counts only if it would end the tick in contact,
-// or a corner that's about to miss another by a hair would glance off thin air.
-fn Pile.find_touches(self) -> List<Touch> {
+// A touch's second body is always a moving tape. A pair counts only if it would end the tick in
+// contact, or a corner that's about to miss another by a hair would glance off thin air.
+fn Pile.find_touches(self, first_moving: Int) -> List<Touch> {
   ahead = @bodies.map(body => body.slab_after(tick_seconds))
   var touches = List<Touch>()
-  for second in @fixtures.size..@bodies.size {
+  for second in first_moving..@bodies.size {
     for first in 0..second {
       if are_close(ahead[first], ahead[second]) { touches.append(@touches_between(first, second)) }
     }
