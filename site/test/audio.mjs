@@ -116,3 +116,14 @@ test("a tape wakes the audio after a phone has suspended it", async () => {
   await post(tab, 0, 5)
   assert.equal(await tab.state(), "running")
 })
+
+test("a landing that was missed while the phone was locked isn't heard under the next tape", async () => {
+  const tab = await openStore()
+  await post(tab, 0, 5)
+  await tab.wait(600)
+  await tab.interrupt()
+  await tab.wait(3000)
+  await post(tab, 0, 5)
+  await tab.wait(1000)
+  for (const ear of await listen(tab)) assert.equal(onset(ear, 600), at(875))
+})

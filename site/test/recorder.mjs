@@ -1,15 +1,22 @@
 // Runs in the tab, before the page does. It gives the page an AudioContext that's the browser's own
 // Web Audio, but plays into a recording. Both that and the page's frames keep a clock that moves only
-// in `wait`, so a test hears the same samples however slow the machine is.
+// in `wait`, so a test hears the same samples however slow the machine is. As in a browser, the
+// audio's clock stands still while it's suspended, so that time is left out of the recording.
 export function installRecorder() {
   const samplesAMs = 48
   const offline = OfflineAudioContext.prototype
   const context = new OfflineAudioContext(2, 60_000 * samplesAMs, 1000 * samplesAMs)
-  let now = 0, recording = null, state = "running"
+  let now = 0, played = 0, recording = null, state = "running"
+
+  function become(next) {
+    if (state === next) return
+    state = next
+    context.dispatchEvent(new Event("statechange"))
+  }
 
   // The page may wake its context, but that mustn't move the clock.
   Object.defineProperty(context, "state", { get: () => state })
-  context.resume = async () => { state = "running" }
+  context.resume = async () => become("running")
   window.AudioContext = function () { return context }
 
   const nextRealFrame = requestAnimationFrame.bind(window)
@@ -50,13 +57,17 @@ export function installRecorder() {
     async wait(ms) {
       if (ms % 8 !== 0) throw new Error("a wait has to be a multiple of 8 ms")
       now += ms
-      const paused = context.suspend((now * samplesAMs - 64) / context.sampleRate)
-      playOn()
-      await paused
+      if (state === "running") {
+        played += ms
+        const paused = context.suspend((played * samplesAMs - 64) / context.sampleRate)
+        playOn()
+        await paused
+      }
+
       await letPageCatchUp()
     },
 
-    interrupt() { state = "suspended" },
+    interrupt: () => become("suspended"),
     state: () => state,
 
     // Ends the recording, and gives each ear's samples up to now.
@@ -64,7 +75,7 @@ export function installRecorder() {
       if (document.querySelector("audio, video")) throw new Error("a tag could play unrecorded")
       playOn()
       const buffer = await recording
-      return [0, 1].map(ear => [...buffer.getChannelData(ear).subarray(0, now * samplesAMs)])
+      return [0, 1].map(ear => [...buffer.getChannelData(ear).subarray(0, played * samplesAMs)])
     },
   }
 }
