@@ -12,7 +12,7 @@ after(() => chromium.close())
 async function openStore() {
   const run = await chromium.open(installRecorder)
   const step = name => (...args) => run(`recorder.${name}(...${JSON.stringify(args)})`)
-  const steps = ["click", "slide", "wait", "interrupt", "state", "finish"]
+  const steps = ["click", "slide", "wait", "interrupt", "takeCall", "hangUp", "state", "finish"]
   return Object.fromEntries(steps.map(name => [name, step(name)]))
 }
 
@@ -126,4 +126,34 @@ test("a landing that was missed while the phone was locked isn't heard under the
   await post(tab, 0, 5)
   await tab.wait(1000)
   for (const ear of await listen(tab)) assert.equal(onset(ear, 600), at(875))
+})
+
+// Posts a tape at 0, 3 and 6 seconds, with other steps at their own times, and listens until 8.
+async function threeTapes(steps = []) {
+  const tab = await openStore()
+  const posts = [0, 3000, 6000].map(ms => [ms, () => post(tab, 0, 5)])
+  let now = 0
+  for (const [ms, step] of [...posts, ...steps].sort(([a], [b]) => a - b)) {
+    if (ms > now) await tab.wait(ms - now)
+    now = ms
+    await step(tab)
+  }
+
+  await tab.wait(8000 - now)
+  return listen(tab)
+}
+
+test("whenever a call comes, each sound after it is on time or isn't heard at all", async () => {
+  const usual = await threeTapes()
+  const calls = [[96, 400], [600, 2000], [760, 1200], [600, 3400], [2800, 3400], [2800, 5000]]
+  for (const [from, to] of calls) {
+    const ears = await threeTapes([[from, tab => tab.takeCall()], [to, tab => tab.hangUp()]])
+    const nextTape = Math.ceil(to / 3000) * 3000
+    for (const [side, ear] of ears.entries()) {
+      const [heard, due] = [during(ear, from), during(usual[side], to)]
+      const isOnTime = (sample, i) => sample === 0 || Math.abs(sample - due[i]) < 0.001
+      assert.ok(heard.every(isOnTime), `a sound is out of time after a call from ${from} to ${to}`)
+      assert.ok(isSame(during(heard, nextTape - to), during(due, nextTape - to)), "a tape is lost")
+    }
+  }
 })

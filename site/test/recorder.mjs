@@ -14,11 +14,16 @@ export function installRecorder() {
     context.dispatchEvent(new Event("statechange"))
   }
 
-  // The page may wake its context, but that mustn't move the clock.
+  // The page may wake its context, but that mustn't move the clock. In a call, it has to wait.
+  let call = null, endCall = null
   Object.defineProperty(context, "state", { get: () => state })
-  context.resume = async () => become("running")
+  context.resume = async () => {
+    await call
+    become("running")
+  }
   window.AudioContext = function () { return context }
 
+  performance.now = () => now
   const nextRealFrame = requestAnimationFrame.bind(window)
   window.requestAnimationFrame = callback => nextRealFrame(() => callback(now))
 
@@ -69,6 +74,18 @@ export function installRecorder() {
 
     interrupt: () => become("suspended"),
     state: () => state,
+
+    takeCall() {
+      call = new Promise(resolve => endCall = resolve)
+      become("suspended")
+    },
+
+    // Some browsers bring the sound back by themselves.
+    async hangUp() {
+      become("running")
+      endCall()
+      await letPageCatchUp()
+    },
 
     // Ends the recording, and gives each ear's samples up to now.
     async finish() {
