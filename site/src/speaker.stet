@@ -45,22 +45,42 @@ fn start_playing(cues: [Cue], from_ms: Int) {
   buffer.copy_to_channel(sound.right, 1)
   source = AudioBufferSourceNode(context, buffer: buffer)
   source.connect(gate)
-  source.start()
-  wake(context)
+  start_on_time(context, source)
 }
 
-// A phone suspends a page's sound for a call, or when it's locked, and doesn't bring it back.
-action wake(context: AudioContext) {
+// A phone suspends a page's sound for a call, or when it's locked, and may not bring it back. The
+// game goes on meanwhile, so a sound that has had to wait joins in at the point that it has got to.
+action start_on_time(context: AudioContext, source: AudioBufferSourceNode) {
   restart if running
 
-  if context.state != :running {
-    await context.resume() catch _ {}
+  if context.state == :running {
+    source.start()
+    return
+  }
+
+  due = Clock.monotonic()
+  await context.resume() catch _ { return }
+  source.start(offset: (Clock.monotonic() - due).float_seconds())
+}
+
+// The audio's clock stops while it's suspended, so what was still to come would be played late.
+task discard_when_suspended {
+  run while @output is not none
+
+  context = @output?.context else return
+  loop {
+    _ = await context.next_statechange()
+    if context.state != :running and @output is some(output) {
+      output.gate.disconnect()
+      @output = output_of(context)
+    }
   }
 }
 
 // The gate closes over a few milliseconds, since a sudden stop would click.
 fn close_gate() {
   Output { context, gate } = @output else return
+  start_on_time.stop()
   gate.gain.set_target_at_time(0.0, context.current_time, 0.005)
   @output = output_of(context)
 }

@@ -29,6 +29,9 @@ const peak = ear => ear.reduce((most, sample) => Math.max(most, Math.abs(sample)
 const energy = ear => ear.reduce((sum, sample) => sum + sample * sample, 0)
 const isSame = (a, b) => a.length === b.length && a.every((sample, i) => sample === b[i])
 
+// A start that's given in seconds can be a hair off its sample, and the browser then interpolates.
+const isNear = (a, b) => a.length === b.length && a.every((it, i) => Math.abs(it - b[i]) < 1e-9)
+
 // The first sample from this time on that isn't silent.
 function onset(ear, from = 0) {
   const found = during(ear, from).findIndex(sample => sample !== 0)
@@ -153,7 +156,13 @@ test("whenever a call comes, each sound after it is on time or isn't heard at al
       const [heard, due] = [during(ear, from), during(usual[side], to)]
       const isOnTime = (sample, i) => sample === 0 || Math.abs(sample - due[i]) < 0.001
       assert.ok(heard.every(isOnTime), `a sound is out of time after a call from ${from} to ${to}`)
-      assert.ok(isSame(during(heard, nextTape - to), during(due, nextTape - to)), "a tape is lost")
+      assert.ok(isNear(during(heard, nextTape - to), during(due, nextTape - to)), "a tape is lost")
     }
   }
+})
+
+// The second tape lands on the first, 720 ms after it's posted. The call takes the first 400 of those.
+test("a tape that's posted during a call is heard to land if the call has ended by then", async () => {
+  const ears = await threeTapes([[2800, tab => tab.takeCall()], [3400, tab => tab.hangUp()]])
+  for (const ear of ears) assert.equal(onset(ear, 2800), at(2800 + 720 - 400))
 })
