@@ -152,3 +152,15 @@ test "the last tape's fall is traced, and it isn't blamed for the jam until the 
   wait(2s)
   expect tab.count(css(".blocker, .blocked")) == 2
 }
+
+test "with reduced motion, the first tape's sound waits for a hidden tab to be shown" {
+  tab = open_store()
+  tab.set_reduced_motion(true)
+  jam_the_slot(tab)
+  tab.hide()
+  wait(1m)
+  expect Speaker.play.calls.size == 10
+  tab.show()
+  wait(300ms)
+  expect Speaker.play.calls.size == 11 and counts(tab) == ["19", "01"]
+}
