@@ -164,3 +164,19 @@ test "with reduced motion, the first tape's sound waits for a hidden tab to be s
   wait(300ms)
   expect Speaker.play.calls.size == 11 and counts(tab) == ["19", "01"]
 }
+
+// The tab is hidden in the first look, in the rewind, and in the first and a later drop.
+test "however a replay is hidden, no drop's sound starts without its picture" {
+  set_time_limit(120s)
+  tab = open_store()
+  tab.set_reduced_motion(each(false, true))
+  jam_the_slot(tab)
+  wait(each(1s, 3s, 4s, 6s))
+  tab.hide()
+  started = Speaker.play.calls.size
+  wait(1m)
+  expect Speaker.play.calls.size == started
+
+  tab.show()
+  expect becomes_true(20s, () => Speaker.play.calls.size == 20 and on_screen(tab) == "Jammed")
+}
