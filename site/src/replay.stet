@@ -27,6 +27,9 @@ pub action begin() {
 
   (@mode, @position_ms) = (:paused, @end_ms)
   await sleep(first_look)
+
+  // A hidden tab has no frames, so this keeps the sound from starting without its picture.
+  _ = await Window.next_frame()
   if not Window.matches_media("(prefers-reduced-motion: reduce)") {
     @mode = :rewinding
     await session.follow_clock(
