@@ -1,4 +1,5 @@
-import test_tabs { css }
+import test_tabs { BrowserTab, becomes_true, css, wait }
+import ./helpers { play, throws_of }
 import ./page_helpers { Mute, counts, open_store, post }
 import ./speaker { Speaker }
 
@@ -11,4 +12,44 @@ test "a night that's under way is still there after a reload" {
   tab.reload()
   expect counts(tab) == ["17", "03"] and tab.is_visible("Friday night")
   expect tab.texts(css(".held .title")) == ["Dial M for Modem"]
+}
+
+// All the words and controls, and the chalk and the pile.
+fn all_shown(tab: BrowserTab) -> List<Text> {
+  var shown: List<Text> = [tab.screen()]
+  for (target, name) in [(".chalk-line", "points"), (".blocker", "transform")] {
+    if tab.count(css(target)) > 0 { shown.push(tab.attribute(css(target), name) else "") }
+  }
+
+  shown
+}
+
+fn expect_reload_changes_nothing(tab: BrowserTab) {
+  before = all_shown(tab)
+  tab.reload()
+  expect all_shown(tab) == before
+}
+
+test "a reload changes nothing, at any point of any night" {
+  set_time_limit(120s)
+  night = each(Night.all)
+  tab = open_store()
+  tab.click(night.label)
+  expect_reload_changes_nothing(tab)
+
+  tab.point_at(css("#wall"), -20.0, 30.0)
+  tab.pointer_down()
+  tab.pointer_up()
+  for throw in throws_of("-20,7 14,3 25,9") {
+    post(tab, throw)
+    expect_reload_changes_nothing(tab)
+  }
+
+  tab.click("Show captions")
+  while tab.is_visible("Post it") { post(tab, Throw {}) }
+  expect tab.count(css(".chalk-line, .blocker")) == 2
+  expect_reload_changes_nothing(tab)
+
+  tab.click("Try again")
+  expect_reload_changes_nothing(tab)
 }
