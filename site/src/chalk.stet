@@ -1,4 +1,5 @@
 // Chalking on the wall, to keep track of what's been heard.
+import storage
 import ./bin { floor_depth, half_width }
 import ./pile { Pile }
 import ./sketch { Sketch, depth_after }
@@ -10,10 +11,14 @@ const top = -bin.flap_space.half_thickness
 // Which pointer is drawing, and where it has got to.
 data Stick { pointer: Int, at: Vector }
 
-pub var drawn = Sketch()
+live saved = storage.slot("chalk", Sketch(), area: :session)
+pub live drawn = @saved.value
 var stick: Stick? = none
 
-pub fn wipe() { (@drawn, @stick) = (Sketch(), none) }
+pub fn wipe() {
+  @saved.set(Sketch())
+  @stick = none
+}
 
 fn point_of(event: PointerEvent) -> Vector {
   vector(event.x, event.y) * (2.0 * half_width / event.width) + vector(-half_width, top)
@@ -28,8 +33,9 @@ fn put_down(event: PointerEvent) {
 fn draw(event: PointerEvent) {
   last = @stick else return
   if last.pointer != event.id { return }
-  @drawn.draw(last.at, point_of(event))
-  @stick = Stick { pointer: event.id, at: point_of(event) }
+  (from, to) = (last.at, point_of(event))
+  @saved.change(it => it.draw(from, to))
+  @stick = Stick { pointer: event.id, at: to }
 }
 
 fn lift(event: PointerEvent) {

@@ -1,4 +1,5 @@
 // The five nights, each with something different hidden in the bin.
+import json { Json }
 import ./bin { Fixture, floor_depth, half_width }
 import ./slab { Slab, direction, vector }
 
@@ -9,6 +10,8 @@ pub table Night | label: Str  | rumor: Str {
   thursday      | "Thursday"  | "A steel panel has come loose, and it slopes."
   friday        | "Friday"    | "It's stocktaking, and the bin is a cupboard now."
 }
+
+pub Night is Json
 
 pub fn Night.next(self) -> Night? { Night.all.get(Int(self) + 1) }
 

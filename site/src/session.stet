@@ -9,11 +9,15 @@ import ./scores { Scores }
 import ./speaker
 import ./throw { Throw }
 import ./timeline { Playhead }
-import ./visit { Visit, shove_ms }
+import ./visit { Progress, Visit, shove_ms }
 
-pub var visit = Visit(:monday, false)
-pub var aim = Throw {}
-pub var shows_captions = true
+// Each tab has a night of its own, so these are kept with the tab.
+live progress = storage.slot("progress", Progress {}, area: :session)
+live captions = storage.slot("captions", true, area: :session)
+
+pub var visit = Visit.resume(@progress.value)
+pub var aim = @progress.value.throws.last() else Throw {}
+pub live shows_captions = @captions.value
 
 pub live scores = storage.slot("scores", Scores {})
 pub live can_post = @visit.phase == :aiming
@@ -27,7 +31,7 @@ pub live playhead: Playhead? = match @visit.phase {
 
 pub live is_sounding = @visit.phase is :listening(_) or replay.mode == :playing
 
-pub fn toggle_captions() { @shows_captions = not @shows_captions }
+pub fn toggle_captions() { @captions.set(not @shows_captions) }
 
 pub fn set_tilt(degrees: Int) {
   @aim.tilt = degrees.clamp(-throw.steepest_tilt, throw.steepest_tilt)
@@ -41,18 +45,30 @@ pub action post() {
   skip if running
 
   if not @visit.post(@aim) { return }
+  @progress.set(@visit.progress())
   grip.forget()
   drop = @visit.latest_drop() else return
   speaker.play_drop(drop, -shove_ms)
 
   await follow_clock(shove_ms + drop.duration_ms(), ms => @visit.listen_until(ms - shove_ms))
-  if @visit.phase == :looking { end_night() }
+  if @visit.phase == :looking {
+    note_score()
+    replay.begin()
+  }
 }
 
-fn end_night() {
+// The reload may have come as the last tape fell. The replay waits to be asked for, since a browser
+// allows no sound until then.
+task resume_finished_night {
+  if @visit.phase == :looking {
+    note_score()
+    replay.seek(replay.end_ms)
+  }
+}
+
+fn note_score() {
   (night, returned) = (@visit.night, @visit.game.in_bin())
   @scores.change(it => it.note(night, returned))
-  replay.begin()
 }
 
 // Starts a night afresh. If one is under way, this asks first.
@@ -67,6 +83,7 @@ pub action choose_night(night: Night) {
   chalk.wipe()
   grip.forget()
   @visit = Visit(night, Random.below(2) == 1)
+  @progress.set(@visit.progress())
   @aim = Throw {}
   Window.focus("post")
   Window.scroll_into_view("wall")

@@ -53,3 +53,30 @@ test "a reload changes nothing, at any point of any night" {
   tab.click("Try again")
   expect_reload_changes_nothing(tab)
 }
+
+test "a reload as the last tape falls shows how the night ended, and counts it as a best" {
+  tab = open_store()
+  for _ in 0..9 { post(tab, Throw {}) }
+  tab.click("Post it")
+  tab.reload()
+  wait(10s)
+  expect tab.is_visible("Jammed") and counts(tab) == ["10", "10"]
+  expect tab.texts(css(".night b"))[0] == "10" and Speaker.play.calls.size == 10
+}
+
+test "two tabs each keep their own night" {
+  (first, second) = (open_store(), open_store())
+  post(first, Throw {})
+  second.click("Thursday")
+  first.reload()
+  expect first.is_visible("Monday night") and counts(first) == ["19", "01"]
+}
+
+test "a saved night or chalk line that makes no sense is ignored" {
+  tab = open_store()
+  tab.store(:session, "progress", `{"night":"friday","throws":[{"tilt":90,"shove":5}]}`)
+  tab.store(:session, "chalk", `{"depths":[20]}`)
+  tab.reload()
+  expect tab.is_visible("Monday night") and counts(tab) == ["20", "00"]
+  expect tab.count(css(".chalk-line")) == 0
+}

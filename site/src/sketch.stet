@@ -1,4 +1,5 @@
 // The player's guess at the top of the pile, and how close it came.
+import json { Json }
 import math
 import ./bin { floor_depth, half_width }
 import ./flap
@@ -11,6 +12,9 @@ const columns = 29
 const column_width = 2.0 * half_width / F64(columns)
 
 pub type Sketch { depths: List<F64?> = List.filled(columns, none) }
+  claim @depths.size == columns
+
+pub Sketch is Json
 
 pub fn Sketch.new() -> Sketch { Sketch {} }
 

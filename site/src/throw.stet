@@ -1,4 +1,5 @@
 // The two choices that a player has, and how they send a tape into the bin.
+import json { Json }
 import ./body { Body }
 import ./slab { Slab, direction, vector }
 
@@ -10,6 +11,7 @@ pub type Tilt = Int where -steepest_tilt <= it <= steepest_tilt
 pub type Shove = Int where 1 <= it <= hardest_shove
 
 pub data Throw { tilt: Tilt = 0, shove: Shove = 5 }
+pub Throw is Json
 
 // A tape in its case, seen from the spine.
 pub const tape_length = 19.0

@@ -1,4 +1,5 @@
 // A visit to the store: a game, and what the player is doing in it just now.
+import json { Json }
 import ./drop { Drop }
 import ./game { Game }
 import ./night { Night }
@@ -10,7 +11,12 @@ pub const shove_ms = 200
 // While listening, `ms` is the time in the latest drop.
 pub type Phase = aiming | listening(ms: Int) | looking
 
-pub type Visit { pub readonly night: Night, pub readonly game: Game, pub readonly phase: Phase }
+pub type Visit {
+  pub readonly night: Night,
+  is_mirrored: Bool,
+  pub readonly game: Game,
+  pub readonly phase: Phase,
+}
   // The wall stays solid until the night is over, and a tape is offered only if the slot can take
   // it.
   claim match @phase {
@@ -19,11 +25,27 @@ pub type Visit { pub readonly night: Night, pub readonly game: Game, pub readonl
     :looking => @game.is_over()
   }
   // The bin that's heard is this night's, one way round or the other.
-  claim identical(@game.pile.fixtures, @night.fixtures(false))
-    or identical(@game.pile.fixtures, @night.fixtures(true))
+  claim identical(@game.pile.fixtures, @night.fixtures(@is_mirrored))
+
+// This is all that has to be saved of a visit, since the same throws always make the same pile.
+pub data Progress { night: Night = :monday, is_mirrored: Bool = false, throws: List<Throw> = [] }
+pub Progress is Json
 
 pub fn Visit.new(night: Night, is_mirrored: Bool) -> Visit {
-  Visit { night, game: Game(night.fixtures(is_mirrored)), phase: :aiming }
+  Visit { night, is_mirrored, game: Game(night.fixtures(is_mirrored)), phase: :aiming }
+}
+
+pub fn Visit.progress(self) -> Progress {
+  Progress { night: @night, is_mirrored: @is_mirrored, throws: @game.drops.map(drop => drop.throw) }
+}
+
+// A tape that was still falling has landed by now.
+pub fn Visit.resume(progress: Progress) -> Visit {
+  Progress { night, is_mirrored, .. } = progress
+  var game = Game(night.fixtures(is_mirrored))
+  for throw in progress.throws { _ = game.post(throw) }
+  phase: Phase = if game.is_over() { :looking } else { :aiming }
+  Visit { night, is_mirrored, game, phase }
 }
 
 // Returns false if the last tape is still falling, or the night is over.
