@@ -43,3 +43,12 @@ test "the ruler's last mark is on the floor, at the silence of an empty bin" {
   expect tab.texts(css(".ruler text")) == ["0.1 s", "0.2 s", "0.3 s", "0.4 s", "0.47 s"]
   expect tab.count(css(".notch[d^='M -29 38.1 ']")) == 1
 }
+
+test "the keyboard can reach the chalk, and draw with it" {
+  tab = open_tab("/")
+  tab.press("tab")
+  for key in ["up", "up", "shift+right"] { tab.press(key) }
+  expect tab.count(css(".chalk-line")) == 1
+  expect tab.attribute(css(".chalk-line"), "points") == "-28,36.0 -28,36.0 -26,36.0"
+  expect tab.texts(css(".reading")) == ["level", "5 of 10"]
+}
