@@ -45,3 +45,36 @@ test "once the wall is clear, the same keys work the replay" {
   tab.press("space")
   expect tab.texts(css(".reading, .on-screen")) == ["Pause", "9. Turbo Vicar"]
 }
+
+// These are the figures that chalk.tests gets with a mouse, for the same line and the same stack.
+test "the keys alone can play a night, chalk it, have it marked and start the next" {
+  tab = open_store()
+  tab.press("c")
+  for _ in 0..28 { tab.press("shift+right") }
+  tab.press("escape")
+  for _ in 0..10 {
+    tab.press("space")
+    wait(3s)
+  }
+
+  expect tab.texts(css(".chalk-score")) == ["On average, your chalk was 9.9 cm out."]
+  expect tab.count(css(".miss")) == 29
+  tab.press_in("On to Tuesday", "enter")
+  expect tab.is_visible("Tuesday night") and tab.count(css(".chalk-line")) == 0
+}
+
+type Column = Int where 0 <= it < 29
+type Depth = Int where -6 <= it <= 38
+
+test "the keys can mark any column of the wall at any depth" (column: Column, depth: Depth) {
+  tab = open_tab("/")
+  tab.press("c")
+  for _ in 0..column { tab.press("right") }
+  for _ in depth..38 { tab.press("up") }
+  expect tab.count(css(".chalk-line")) == 0
+
+  tab.press("space")
+  expect tab.count(css(".chalk-line")) == 1 and counts(tab) == ["20", "00"]
+  point = "{2 * column - 28},{depth}.0"
+  expect tab.attribute(css(".chalk-line"), "points") == "{point} {point}"
+}
