@@ -2,8 +2,9 @@
 import storage
 import ./bin { floor_depth, half_width }
 import ./pile { Pile }
-import ./sketch { Sketch, depth_after }
+import ./sketch { Sketch, column_width, depth_after }
 import ./slab { Vector, vector }
+import ./storefront { view_box }
 
 // The wall takes chalk from level with the top of the flap down to the bin's floor.
 const top = -bin.flap_space.half_thickness
@@ -14,6 +15,10 @@ data Stick { pointer: Int, at: Vector }
 live saved = storage.slot("chalk", Sketch(), area: :session)
 pub live drawn = @saved.value
 var stick: Stick? = none
+
+// Where the keyboard is holding the chalk, which is always in the middle of a column.
+const furthest_across = half_width - column_width / 2.0
+var tip = vector(-furthest_across, floor_depth)
 
 pub fn wipe() {
   @saved.set(Sketch())
@@ -33,10 +38,11 @@ fn put_down(event: PointerEvent) {
 fn draw(event: PointerEvent) {
   last = @stick else return
   if last.pointer != event.id { return }
-  (from, to) = (last.at, point_of(event))
-  @saved.change(it => it.draw(from, to))
-  @stick = Stick { pointer: event.id, at: to }
+  mark(last.at, point_of(event))
+  @stick = Stick { pointer: event.id, at: point_of(event) }
 }
+
+fn mark(from: Vector, to: Vector) { @saved.change(it => it.draw(from, to)) }
 
 fn lift(event: PointerEvent) {
   if @stick?.pointer == event.id { @stick = none }
@@ -54,6 +60,51 @@ pub view Chalkboard() {
     on.pointerup={lift(event)}
     on.pointercancel={lift(event)}
   />
+}
+
+pub fn pick_up() { Window.focus("chalk") }
+
+fn press(event: KeyEvent) {
+  if event.ctrl or event.alt or event.meta { return }
+  match event.key {
+    "ArrowLeft" => move_tip(-column_width, 0.0, event.shift)
+    "ArrowRight" => move_tip(column_width, 0.0, event.shift)
+    "ArrowUp" => move_tip(0.0, -1.0, event.shift)
+    "ArrowDown" => move_tip(0.0, 1.0, event.shift)
+    " " | "Enter" => mark(@tip, @tip)
+    "Escape" => Window.focus("post")
+    else => return
+  }
+
+  // These keys would otherwise aim and post a tape too.
+  event.prevent_default()
+  event.stop_propagation()
+}
+
+fn move_tip(across: F64, down: F64, is_drawing: Bool) {
+  from = @tip
+  @tip = vector(
+    (from.x + across).clamp(-furthest_across, furthest_across),
+    (from.y + down).clamp(top.ceil(), floor_depth),
+  )
+  if is_drawing { mark(from, @tip) }
+}
+
+// The keyboard's chalk, which shows only while it has the focus.
+pub view ChalkTip() {
+  help = "Arrows move, Shift draws, Esc puts it down"
+
+  <svg
+    id="chalk"
+    viewBox={view_box}
+    role="application"
+    aria-label="Chalk. {help}."
+    tabindex="0"
+    on.keydown={press(event)}
+  >
+    <circle cx={@tip.x} cy={@tip.y} r="1.1"/>
+    <text y="-10.6">{help}</text>
+  </svg>
 }
 
 // An earlier customer has marked where the bin is, and how long a silence each depth makes.

@@ -52,3 +52,18 @@ test "the keyboard can reach the chalk, and draw with it" {
   expect tab.attribute(css(".chalk-line"), "points") == "-28,36.0 -28,36.0 -26,36.0"
   expect tab.texts(css(".reading")) == ["level", "5 of 10"]
 }
+
+test "the keyboard's chalk stays on the wall, and Escape gives the keys back to the tape" {
+  tab = open_tab("/")
+  for key in ["c", "left", "down", "enter"] { tab.press(key) }
+  for _ in 0..50 {
+    tab.press("right")
+    tab.press("up")
+  }
+
+  for key in ["enter", "escape", "right"] { tab.press(key) }
+  expect tab.count(css(".chalk-line[points='-28,38.0 -28,38.0']")) == 1
+  expect tab.count(css(".chalk-line[points='28,-6.0 28,-6.0']")) == 1
+  expect tab.count(css("#chalk circle[cx='28'][cy='-6']")) == 1
+  expect tab.texts(css(".reading")) == ["2° right", "5 of 10"] and counts(tab) == ["20", "00"]
+}

@@ -1,11 +1,19 @@
 // The keyboard's shortcuts.
 import browser
 import widgets/shortcuts { Command }
+import ./chalk
 import ./grip
 import ./replay
 import ./session
 
-type Action = tilt(degrees: Int) | shove(steps: Int) | post | put_down | play | skip(tapes: Int)
+type Action =
+  | tilt(degrees: Int)
+  | shove(steps: Int)
+  | post
+  | put_down
+  | chalk
+  | play
+  | skip(tapes: Int)
 
 const aiming: List<Command<Action>> = [
   Command { id: :tilt(-2), label: "Tilt left", keys: "left" },
@@ -14,6 +22,7 @@ const aiming: List<Command<Action>> = [
   Command { id: :shove(-1), label: "Shove more gently", keys: "down" },
   Command { id: :post, label: "Post the tape", keys: "space" },
   Command { id: :put_down, label: "Cancel the drag", keys: "escape" },
+  Command { id: :chalk, label: "Pick up the chalk", keys: "c" },
 ]
 
 const looking: List<Command<Action>> = [
@@ -32,6 +41,7 @@ pub fn press(event: KeyEvent) {
     :tilt(degrees) => session.set_tilt(session.aim.tilt + degrees)
     :shove(steps) => session.set_shove(session.aim.shove + steps)
     :put_down => grip.cancel()
+    :chalk => chalk.pick_up()
     :skip(tapes) => replay.skip_tapes(tapes)
 
     // A key that's held down would otherwise post every tape.

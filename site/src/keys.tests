@@ -63,18 +63,21 @@ test "the keys alone can play a night, chalk it, have it marked and start the ne
   expect tab.is_visible("Tuesday night") and tab.count(css(".chalk-line")) == 0
 }
 
-type Column = Int where 0 <= it < 29
-type Depth = Int where -6 <= it <= 38
-
-test "the keys can mark any column of the wall at any depth" (column: Column, depth: Depth) {
+test "the keys can mark any column of the wall at any depth" {
+  set_time_limit(120s)
   tab = open_tab("/")
   tab.press("c")
-  for _ in 0..column { tab.press("right") }
-  for _ in depth..38 { tab.press("up") }
-  expect tab.count(css(".chalk-line")) == 0
+  for depth in reverse -6..=38 {
+    for _ in 0..29 {
+      tab.press("space")
+      tab.press(if depth % 2 == 0 { "right" } else { "left" })
+    }
 
-  tab.press("space")
-  expect tab.count(css(".chalk-line")) == 1 and counts(tab) == ["20", "00"]
-  point = "{2 * column - 28},{depth}.0"
-  expect tab.attribute(css(".chalk-line"), "points") == "{point} {point}"
+    // Moving up to the next row leaves no mark.
+    tab.press("up")
+    row = List.filled_by(29, column => "{2 * column - 28},{depth}.0")
+    expect tab.attribute(css(".chalk-line"), "points") == "{row[0]} {row.join(" ")}"
+  }
+
+  expect counts(tab) == ["20", "00"]
 }

@@ -52,6 +52,7 @@ view Notice(night: Night) {
     <span><KeyCaps keys="left"/><KeyCaps keys="right"/>"tilt"</span>
     <span><KeyCaps keys="up"/><KeyCaps keys="down"/>"shove"</span>
     <span><KeyCaps keys="space"/>"post"</span>
+    <span><KeyCaps keys="c"/>"chalk"</span>
   </p>
 }
 

@@ -9,7 +9,7 @@ import ./throw { tape_thickness }
 
 // The bin is divided into columns of 2 cm, and a sketch gives a depth for any of them.
 const columns = 29
-const column_width = 2.0 * half_width / F64(columns)
+pub const column_width = 2.0 * half_width / F64(columns)
 
 pub type Sketch { depths: List<F64?> = List.filled(columns, none) }
   claim @depths.size == columns

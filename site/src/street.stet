@@ -1,7 +1,7 @@
 // Everything in the street that moves, in one picture over the storefront.
 import ./bin_view { Cutaway }
 import ./caption_view { Captions }
-import ./chalk { ChalkLine, Chalkboard, Misses, Ruler }
+import ./chalk { ChalkLine, ChalkTip, Chalkboard, Misses, Ruler }
 import ./grip { Grip }
 import ./replay
 import ./session
@@ -31,6 +31,7 @@ pub view Street() {
         <Grip/>
       }
     </svg>
+    if session.visit.phase != :looking { <ChalkTip/> }
     <div class="captions" role="log" aria-label="Captions">
       if session.shows_captions and replay.mode != :rewinding { <LatestCaptions/> }
       if session.visit.game.drops.is_empty() {
