@@ -66,6 +66,8 @@ pub type Pile {
   pub readonly stuck_ticks: Int = 0,
 }
   claim @fixtures.size <= @bodies.size
+  // Sticking counts as rest, so no tape is stuck until it has had 15 seconds to stop by itself.
+  claim @stuck_ticks == 0 or (@undisturbed_ticks - @stuck_ticks) * tick_ms >= 15_000
   // No pile moves for ever.
   claim @stuck_ticks >= max(@undisturbed_ticks - ticks_before_all_stick, 0)
   claim every tape in @bodies[@fixtures.size..] {
