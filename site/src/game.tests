@@ -27,11 +27,11 @@ test "a tape that's falling past the flap isn't a jam" {
 test "a tape that creeps on in the flap's way sticks there, and jams the slot" {
   written = "9,9 -1,8 13,7 6,8 23,8 -24,9 -7,2 -26,3 18,8 12,4 -8,5 18,10"
   var game = play(:wednesday, throws_of(written), is_mirrored: true)
-  expect game.jammed_by() == 11 and not game.post(Throw {})
+  expect game.jammed_by() == 11 and game.in_hand == 8 and not game.post(Throw {})
 
   // It really has been still for a fifth of a second, and isn't only said to be.
   drop = game.drops[11]
-  expect 15_000 < drop.duration_ms() <= 15_200
+  expect drop.cues().last()?.ms == 250 and 3250 <= drop.duration_ms() <= 3750
   expect stayed_put(drop)
 }
 
@@ -80,7 +80,8 @@ test "a tape that's slipping too slowly to see is heard to fall, and isn't a jam
   written = "-23,5 13,8 -1,8 -22,9 17,8 -1,5 -14,7 19,6 2,7 -21,6 14,7 2,8 -25,9 26,9 3,8"
   var game = play(:friday, throws_of(written), is_mirrored: true)
   expect game.drops[14].frame_at(6000).tapes[14].overlaps(bin.flap_space)
-  expect game.drops[14].cues().any(cue => cue.ms > 6500)
+  expect game.drops[14].cues(from_ms: 380)[0].ms == 380
+  expect game.drops[14].cues(from_ms: 385)[0].ms == 6845
   expect game.jammed_by() is none and game.post(Throw {})
 }
 

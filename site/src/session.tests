@@ -14,6 +14,25 @@ test "a night that's under way is still there after a reload" {
   expect tab.texts(css(".held .title")) == ["Dial M for Modem"]
 }
 
+// The shove takes 200 ms, and the fifth tape's last sound comes 955 ms after that.
+test "the next tape is offered within three and a half seconds of silence, and after a reload" {
+  tab = open_store()
+  throws = throws_of("26,8 -6,2 -17,6 21,7 0,2 0,5")
+  for throw in throws[..4] { post(tab, throw) }
+  tab.type("Tilt", "0")
+  tab.type("Shove", "2")
+  tab.click("Post it")
+  wait(4100ms)
+  expect tab.is_visible("Listen…")
+  wait(555ms)
+  expect tab.is_visible("Post it") and counts(tab) == ["15", "05"]
+
+  // The sixth tape sounds just as it would have, so it has met the same pile.
+  tab.reload()
+  post(tab, throws[5])
+  expect Speaker.play.calls[5].args.cues == play(:monday, throws).drops[5].cues()
+}
+
 // All the words and controls, and the chalk and the pile.
 fn all_shown(tab: BrowserTab) -> List<Text> {
   var shown: List<Text> = [tab.screen()]
