@@ -1,6 +1,7 @@
 // The record of one tape's fall, from the moment that it leaves the hand until the pile is still.
 import ./flap { Flap }
 import ./frame { Contact, Frame, strikes_only }
+import ./lull { is_blocked, is_lull, slips_clear }
 import ./pile { Pile, most_ticks_to_rest, tick_ms, tick_seconds }
 import ./throw { Throw }
 
@@ -11,6 +12,15 @@ pub type Drop { pub readonly throw: Throw, pub readonly frames: List<Frame> }
   claim every tick, frame in @frames {
     every contact in frame.contacts {
       if contact is :flap_shut(_) { tick > 0 and @frames[tick - 1].flap_opening != 0.0 }
+    }
+  }
+  // Nobody waits more than half a second after a lull, unless it's for a tape in the flap's way to
+  // slip clear. Only the 20-second limit can end that wait before it has.
+  claim every tick in 0..@frames.size {
+    if is_lull(@frames[..=tick]) {
+      (@frames.size - 1 - tick) * tick_ms <= 500
+        or slips_clear(@frames, tick)
+        or ((@frames.size - 1) * tick_ms >= 20_000 and is_blocked(@frames[tick]))
     }
   }
 

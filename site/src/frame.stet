@@ -85,6 +85,22 @@ pub fn Frame.new(take tapes: List<Slab>, flap_opening: F64, proposed: [Contact])
   Frame { tapes, flap_opening, contacts }
 }
 
+// Whether every part of every tape is within this distance of where it is in the other frame. No
+// part of a tape goes further than its corners do.
+pub fn Frame.is_within(self, distance: F64, other: Frame) -> Bool {
+  claim never panics
+
+  if @tapes.size != other.tapes.size { return false }
+  for number, tape in @tapes {
+    there = other.tapes[number].corners()
+    for i, corner in tape.corners() {
+      if not ((there[i] - corner).length() <= distance) { return false }
+    }
+  }
+
+  true
+}
+
 fn is_real(contact: Contact, tapes: [Slab], flap_opening: F64) -> Bool {
   :blow(blow) = contact else return flap_opening == 0.0
   is_on_tape(blow.point, tapes, blow.tape) and match blow.obstacle {

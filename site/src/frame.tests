@@ -1,5 +1,5 @@
 import ./bin { Fixture }
-import ./slab { vector }
+import ./slab { direction, vector }
 
 const lower = Slab.level(0.0, 10.0, 19.0, 13.0)
 const upper = Slab.level(5.0, 7.0, 24.0, 10.0)
@@ -36,4 +36,24 @@ test "a blow may be 3 mm from either tape, and no further" {
 test "a flap that's still open makes no sound" {
   expect is_kept(:flap_shut(100.0))
   expect not is_kept(:flap_shut(100.0), flap_opening: 0.01)
+}
+
+test "a frame is within 2 mm of another only if each corner of each tape is" {
+  number = each(0, 1)
+  here = Frame([lower, upper], 0.0, [])
+  tape = here.tapes[number]
+
+  // A corner is 9.62 cm from the middle, so it goes 2 mm in a turn of 1.19 degrees.
+  (moved, is_near) = each(
+    (Slab { ..tape, center: tape.center + vector(0.11, -0.16) }, true),
+    (Slab { ..tape, center: tape.center + vector(0.13, -0.16) }, false),
+    (Slab { ..tape, along: direction(1.18) }, true),
+    (Slab { ..tape, along: direction(-1.2) }, false),
+    (Slab { ..tape, center: tape.center + vector(0.0, 0.11), along: direction(0.6) }, false),
+    (Slab { ..tape, center: tape.center + vector(0.0, 0.11), along: direction(-0.6) }, false),
+    (Slab { ..tape, center: vector(F64.nan(), 0.0) }, false),
+  )
+  var tapes = copy here.tapes
+  tapes[number] = moved
+  expect Frame(tapes, 0.0, []).is_within(0.2, here) == is_near
 }

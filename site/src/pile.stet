@@ -110,6 +110,12 @@ pub fn Pile.ticks_until_one_slips(self) -> Int? {
 
 fn is_in_the_way(tape: Body) -> Bool { tape.slab.overlaps(bin.flap_space) }
 
+// This spares the proofs from looking into the geometry.
+pub spec fn overlaps_flap(tape: Slab) -> Bool {
+  opaque
+  tape.overlaps(bin.flap_space)
+}
+
 fn Pile.is_slower_than(self, speed: F64) -> Bool { @tapes().all(tape => tape.top_speed() < speed) }
 
 fn Pile.sticks(self) -> Bool {
