@@ -20,16 +20,12 @@ The figures are from 10,000 random nights, half of them played to avoid an early
 1. **May a tape that jams the slot still be creeping?** It may now, so long as it would never leave
    the flap's way. In 30 nights it would have gone on for over 1 cm, and once for 4.2 cm. Waiting
    for it would give the same verdict, after up to 15 seconds of silence.
-2. **May a pile be stuck by the clock?** 31 drops kept the player waiting for 15 seconds or more.
-   Three were stuck at 20 while still swaying, and one of those ended in a jam. The rule would let a
-   falling tape be stuck too, though none was. The alternative is to damp the physics, which changes
-   every pile.
-3. **Should sliding be heard?** It's silent now. In one night a wedged tape slipped 2 mm with a
+2. **Should sliding be heard?** It's silent now. In one night a wedged tape slipped 2 mm with a
    jerk, just before any sound.
-4. **Should the flap wait for the tape?** It always snaps shut after 75 ms, as if the tape were
+3. **Should the flap wait for the tape?** It always snaps shut after 75 ms, as if the tape were
    already behind it, even one that goes on to jam it. That gives every silence the same start.
-5. **Is a twentieth tape that jams the slot returned?** It counts as returned now.
-6. **Should a night outlast its tab?** It's kept through a reload, but closing the tab is taken as
+4. **Is a twentieth tape that jams the slot returned?** It counts as returned now.
+5. **Should a night outlast its tab?** It's kept through a reload, but closing the tab is taken as
    walking away. Keeping it longer would mean choosing between two tabs' nights.
 
 ## How to play
@@ -69,22 +65,41 @@ A tape is at rest once it has stayed within 0.4 mm of one place for a fifth of a
 in the flap's way gets two seconds to topple clear, and longer if it's going to slip out later. It
 may still be creeping when it's declared a jam, so long as it would never leave the flap's way.
 
-A pile that's still creeping after 15 seconds sticks, and stays as it is until the next tape. If a
-tape is falling just then, the pile sticks once it has slowed, or at 20 seconds wherever it is.
-
 - **Proved:** every drop ends with every tape at rest, and the replay ends on that very pile. There's
   a jam just when one of those tapes overlaps the flap's space, so the slot never takes a tape while
   another is in the way. It takes one unless it's jammed or your hand is empty, and the night isn't
   declared over before then, or while the last drop is still playing. A tape is at rest just when it
-  has counted 40 ticks within 0.4 mm of where it paused. Being stuck counts toward that, but no pile
-  sticks in its first 15 seconds.
-- **Checked on every jam:** that the tape would have stayed. A copy of the pile is run on until it
-  sticks or is dead still, and it's proved that no drop ends if that finds a tape slipping out. When
-  the pile is creeping, this can hold up the last tape by nearly half a second.
+  has counted 40 ticks within 0.4 mm of where it paused. Being stuck counts toward that.
+- **Checked on every jam:** that the tape would have stayed. A copy of the pile is run on, until it's
+  dead still or the drop is 15 seconds old, or up to 20 while anything is faster than 1 cm a second.
+  It's proved that no drop ends, and no pile is stuck before the 20-second limit, if that finds a
+  tape slipping out. When the pile is creeping, this can hold up the last tape by nearly half a
+  second.
 - **Only tested:** the physics, that a still tape counts one tick in every 5 ms, that the check above
   is right, and that the page blames the right tape.
 
-In 10,000 random nights, run on after the verdict until they stuck, no jam cleared.
+### You never wait more than three and a half seconds in silence, with two exceptions
+
+Once three seconds have passed with no sound, a pile that's still creeping or swaying sticks, and the
+drop ends within half a second. The pile then stays just as it is until the next tape reaches it.
+Each new sound starts the three seconds again. The exceptions are:
+
+- **A tape that's falling or toppling.** The drop goes on while any part of any tape is over 2 mm from
+  anywhere that it has been in the last fifth of a second.
+- **A tape in the flap's way that's going to slip clear,** which is waited for.
+
+As a last resort, any pile sticks 20 seconds into a drop, wherever its tapes are.
+
+- **Proved:** short of that last resort, a pile sticks only after three seconds with no sound, and
+  with no tape that has moved over 2 mm. And a drop never goes on for over half a second from such a
+  moment, unless a tape is then in the flap's way, and either gets clear or is waited for until the
+  last resort.
+- **Only tested:** that the page offers the next tape when the drop ends, that a stuck pile stays as
+  it is, and that none of its tapes is in mid-air.
+
+In 10,000 random nights, no drop lasted 15 seconds, and every tape in a stuck pile was touching
+something. The exceptions made a silence longer than three and a half seconds in 105 drops, and the
+longest was 12.8 seconds.
 
 ### Every sound comes from a real contact, at its time and position
 
@@ -120,7 +135,7 @@ It's all in site/src, apart from the audio's test in site/test. The first three 
 | Part | Files |
 |-|-|
 | Physics | slab, collision, body, touch, pile, flap, bin, throw |
-| Rules | frame, drop, game, visit, night, timeline, scores, sketch, films |
+| Rules | frame, drop, lull, game, visit, night, timeline, scores, sketch, films |
 | Sound | voice, synth, captions, meter |
 | State and input | session, replay, speaker, grip, chalk, keys |
 | Views | app, street, storefront, deck, notice, and the files that end in _view |

@@ -1,9 +1,11 @@
 // The record of one tape's fall, from the moment that it leaves the hand until the pile is still.
 import ./flap { Flap }
 import ./frame { Contact, Frame, strikes_only }
-import ./lull { is_blocked, is_lull, slips_clear }
-import ./pile { Pile, most_ticks_to_rest, tick_ms, tick_seconds }
+import ./lull { ends_in_lull, is_blocked, is_blocking, is_lull, slips_clear }
+import ./pile { Pile, is_in_the_way, most_ticks_to_rest, tick_ms, tick_seconds }
 import ./throw { Throw }
+
+part proofs/drop
 
 // There's a frame for each tick, so a contact's time is its frame's position times `tick_ms`.
 pub type Drop { pub readonly throw: Throw, pub readonly frames: List<Frame> }
@@ -27,7 +29,8 @@ pub type Drop { pub readonly throw: Throw, pub readonly frames: List<Frame> }
 // A contact, and how many milliseconds into its drop it came.
 pub data Cue { ms: Int, contact: Contact }
 
-// Posts a tape into the pile, and runs the pile until it settles with no tape about to slip.
+// Posts a tape into the pile, and runs the pile until it settles with no tape about to slip. One
+// that's still creeping or swaying at a lull is stuck, and so settles.
 pub fn Drop.record(edit pile: Pile, throw: Throw) -> Drop {
   claim pile.tapes().size == old pile.tapes().size + 1
   claim every frame in result.frames { frame.tapes.size == pile.tapes().size }
@@ -36,31 +39,59 @@ pub fn Drop.record(edit pile: Pile, throw: Throw) -> Drop {
 
   // No drop is cut short.
   claim every tape in pile.tapes() { tape.is_resting() }
-  claim pile.ticks_until_one_slips() is none
+  claim pile.next_to_slip() is none
+  claim result.sticks_fairly(pile.stuck_ticks)
 
   // The replay ends on the very pile that the jam is judged by.
   claim result.frames.last() is some(last)
     and identical(last.tapes, pile.tapes().map(tape => tape.slab))
 
   pile.add(throw.tape())
-  var flap = Flap {}, earliest_end = 0
+  var flap = Flap {}, slipping: Int? = none
   var frames: List<Frame> = [frame_of(pile, flap, [])]
   for tick in 0..most_ticks_to_rest {
     invariant pile.undisturbed_ticks == tick
     invariant frames.last() is some(last) and identical(last.flap_opening, flap.opening)
+    invariant heeds_lulls(frames, pile, slipping)
 
-    var contacts = pile.tick().map(blow => Contact.blow(blow))
-    if flap.swing(tick_seconds) is some(speed) { contacts.push(:flap_shut(speed)) }
-    frames.push(frame_of(pile, flap, contacts))
-    if tick < earliest_end or not pile.is_settled() { continue }
-    ticks_to_wait = pile.ticks_until_one_slips() else break
-    earliest_end = tick + ticks_to_wait
+    spec earlier = frames
+    spec waited = ticks_waited(frames, pile)
+    frames.push(next_frame(edit pile, edit flap))
+    proof one_more_frame(earlier, frames, waited, slipping)
+    prove identical(frames[..=tick + 1], frames)
+
+    // A tape that's going to slip clear is waited for, however long the silence.
+    if slipping is some(number) and is_in_the_way(pile.tapes()[number]) { continue }
+    slipping = none
+
+    if not pile.is_settled() and not ends_in_lull(frames) { continue }
+    slipping = pile.next_to_slip()
+    if slipping is not none { continue }
+    if pile.is_settled() { break }
+    pile.stick()
   }
 
   Drop { throw, frames }
 }
 
+// Whether the pile, if it was stuck for this drop's last ticks, stuck at a lull or after 20
+// seconds.
+pub spec fn Drop.sticks_fairly(self, stuck_ticks: Int) -> Bool {
+  tick = @frames.size - 1 - stuck_ticks
+  stuck_ticks == 0 or tick * tick_ms >= 20_000 or (tick >= 0 and is_lull(@frames[..=tick]))
+}
+
+fn next_frame(edit pile: Pile, edit flap: Flap) -> Frame {
+  claim strikes_only(result, pile.fixtures)
+
+  var contacts = pile.tick().map(blow => Contact.blow(blow))
+  if flap.swing(tick_seconds) is some(speed) { contacts.push(:flap_shut(speed)) }
+  frame_of(pile, flap, contacts)
+}
+
 fn frame_of(pile: Pile, flap: Flap, contacts: [Contact]) -> Frame {
+  claim every number, tape in pile.tapes() { is_blocking(result, number) == is_in_the_way(tape) }
+
   Frame(pile.tapes().map(tape => tape.slab), flap.opening, contacts)
 }
 

@@ -23,6 +23,8 @@ pub type Game {
   }
   // Between drops, every tape is at rest.
   claim every tape in @pile.tapes() { tape.is_resting() }
+  // Sticking counts as rest, so no pile is stuck early, or while a tape is falling.
+  claim if @drops.last() is some(drop) { drop.sticks_fairly(@pile.stuck_ticks) }
   // The replay ends on the very pile that the jam is judged by.
   claim if @drops.last() is some(drop) {
     drop.frames.last() is some(last) and identical(last.tapes, @pile.tapes().map(tape => tape.slab))

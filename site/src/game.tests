@@ -63,7 +63,7 @@ test "a tape that jams the slot would have stayed there" {
 }
 
 // Whether the tape that jammed the slot, if one did, is in the flap's way at every tick of the next
-// so many seconds. No pile moves after twenty.
+// so many seconds. No pile moves after twenty, and lull.tests covers one that's stuck already.
 fn would_stay_jammed(game: Game, seconds: Int) -> Bool {
   number = game.jammed_by() else return true
   var pile = copy game.pile
@@ -87,15 +87,24 @@ test "a tape that's slipping too slowly to see is heard to fall, and isn't a jam
 
 // Random nights found these. Each last tape rests against the flap for over seven seconds.
 test "a tape that would slip out much later isn't a jam either" {
-  (night, written) = each(
+  (night, is_mirrored, written) = each(
     (
       Night.thursday,
+      false,
       "21,10 30,9 -27,2 -6,2 3,8 27,9 -3,6 -15,5 -21,2 -20,7 10,3 15,2 -28,6 -20,5 -25,2 20,10",
     ),
-    (Night.monday, "1,1 21,4 -17,9 13,6 -10,1 -1,9 -11,3 15,6 -5,4 11,7 21,10 -22,1 8,10"),
+    (Night.tuesday, true, "3,5 -30,10 7,9 -15,6 -26,1 12,9 -30,9 7,1 -21,1 14,2 22,5 2,7"),
   )
-  game = play(night, throws_of(written))
+  game = play(night, throws_of(written), is_mirrored: is_mirrored)
   expect game.drops[game.drops.size - 1].duration_ms() > 9000
+  expect game.jammed_by() is none
+}
+
+// Left alone, this pile would creep into the flap's way after seven seconds, and out again.
+test "a tape that isn't yet in the flap's way isn't waited for" {
+  written = "1,1 21,4 -17,9 13,6 -10,1 -1,9 -11,3 15,6 -5,4 11,7 21,10 -22,1 8,10"
+  game = play(:monday, throws_of(written))
+  expect game.drops[12].cues().last()?.ms == 890 and game.drops[12].duration_ms() == 4080
   expect game.jammed_by() is none
 }
 

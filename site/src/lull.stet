@@ -3,7 +3,14 @@
 import ./frame { Frame }
 import ./pile { overlaps_flap, tick_ms }
 
-// Whether the last of these frames is a lull.
+const silent_ticks = 600
+
+// A tape that has gone no further than this, in centimeters, over this many ticks is only swaying.
+const widest_sway = 0.2
+const watched_ticks = 40
+
+// Whether the last of these frames is a lull. It shares no limit with `ends_in_lull`, so that one
+// slip can't change both.
 pub spec fn is_lull(frames: [Frame]) -> Bool {
   opaque
   now = frames.size - 1
@@ -28,4 +35,13 @@ pub spec fn slips_clear(frames: [Frame], tick: Int) -> Bool {
     is_blocking(frames[tick], number)
       and any later in tick..frames.size { not is_blocking(frames[later], number) }
   }
+}
+
+pub fn ends_in_lull(frames: [Frame]) -> Bool {
+  claim result == is_lull(frames)
+
+  now = frames.size - 1
+  now >= silent_ticks
+    and frames[frames.size - silent_ticks..].all(frame => frame.contacts.is_empty())
+    and frames[now - watched_ticks..].all(frame => frame.is_within(widest_sway, frames[now]))
 }

@@ -23,10 +23,12 @@ const least_margin = 0.05
 // grip doubles over a second, so a tape that's barely sliding stops and doesn't creep on.
 const ticks_before_bedding_in = 400
 
-// A few piles would still creep on for minutes. So after 15 seconds a pile sticks, and stays as it
-// is until the next tape. If a tape is faster than a creep just then, it gets five more to land in.
-const ticks_before_sticking = 3000
+// As a last resort, any pile sticks after 20 seconds.
 const ticks_before_all_stick = 4000
+
+// A few piles would creep on for minutes. So a tape has the first 15 seconds of a drop in which to
+// slip out of the flap's way, and more only until nothing is faster than a creep.
+const ticks_to_slip = 3000
 const fastest_creep = 1.0
 
 // Every tape is at rest by this many ticks after the last was added.
@@ -63,11 +65,12 @@ pub type Pile {
   pub readonly undisturbed_ticks: Int = 0,
   blocked_ticks: Int = 0,
   slow_ticks: Int = 0,
+  pub readonly is_stuck: Bool = false,
   pub readonly stuck_ticks: Int = 0,
 }
   claim @fixtures.size <= @bodies.size
-  // Sticking counts as rest, so no tape is stuck until it has had 15 seconds to stop by itself.
-  claim @stuck_ticks == 0 or (@undisturbed_ticks - @stuck_ticks) * tick_ms >= 15_000
+  // A pile that sticks stays stuck, and it sticks by itself only as the last resort.
+  claim @stuck_ticks == 0 or @is_stuck or (@undisturbed_ticks - @stuck_ticks) * tick_ms >= 20_000
   // No pile moves for ever.
   claim @stuck_ticks >= max(@undisturbed_ticks - ticks_before_all_stick, 0)
   claim every tape in @bodies[@fixtures.size..] {
@@ -88,27 +91,37 @@ pub fn Pile.is_settled(self) -> Bool {
 }
 
 // A tape can be at rest against the flap, yet be slipping too slowly to see, and fall many seconds
-// later. So this runs a copy of the pile on until it stops for good, and says in how many ticks a
-// tape that's now in the flap's way would be out of it. It's none if they would all stay.
-pub fn Pile.ticks_until_one_slips(self) -> Int? {
-  claim if @stuck_ticks > 0 { result is none }
+// later. So this runs a copy of the pile on, however long it's silent, and gives the number of the
+// first tape to leave the flap's way. It's none if they would all stay.
+pub fn Pile.next_to_slip(self) -> Int? {
+  claim if @sticks() { result is none }
+  claim if result is some(number) { @tapes().get(number) is some(tape) and is_in_the_way(tape) }
 
-  in_the_way = @tapes().map(is_in_the_way)
-  if not in_the_way.has(true) { return none }
+  if not @tapes().any(is_in_the_way) { return none }
 
   var future = copy self
-  for ticks in 1..=most_ticks_to_rest {
-    if future.stuck_ticks > 0 or future.is_slower_than(dead_still) { break }
+  for _ in 0..most_ticks_to_rest {
+    if future.is_done_slipping() { break }
     _ = future.tick()
     for number, tape in future.tapes() {
-      if in_the_way[number] and not is_in_the_way(tape) { return ticks }
+      if is_in_the_way(@tapes()[number]) and not is_in_the_way(tape) { return number }
     }
   }
 
   none
 }
 
-fn is_in_the_way(tape: Body) -> Bool { tape.slab.overlaps(bin.flap_space) }
+fn Pile.is_done_slipping(self) -> Bool {
+  @sticks()
+    or @is_slower_than(dead_still)
+    or (@undisturbed_ticks >= ticks_to_slip and @slow_ticks >= ticks_to_rest)
+}
+
+pub fn is_in_the_way(tape: Body) -> Bool {
+  claim result == overlaps_flap(tape.slab)
+
+  tape.slab.overlaps(bin.flap_space)
+}
 
 // This spares the proofs from looking into the geometry.
 pub spec fn overlaps_flap(tape: Slab) -> Bool {
@@ -118,17 +131,21 @@ pub spec fn overlaps_flap(tape: Slab) -> Bool {
 
 fn Pile.is_slower_than(self, speed: F64) -> Bool { @tapes().all(tape => tape.top_speed() < speed) }
 
-fn Pile.sticks(self) -> Bool {
-  @stuck_ticks > 0
-    or @undisturbed_ticks >= ticks_before_all_stick
-    or (@undisturbed_ticks >= ticks_before_sticking and @slow_ticks >= ticks_to_rest)
+fn Pile.sticks(self) -> Bool { @is_stuck or @undisturbed_ticks >= ticks_before_all_stick }
+
+// Holds every tape where it is, until the next is added.
+pub fn Pile.stick(edit self) {
+  // No tape is stuck in the flap's way if it was going to slip clear.
+  proved require @next_to_slip() is none
+
+  @is_stuck = true
 }
 
 pub fn Pile.add(edit self, tape: Body) {
   claim @tapes().size == old @tapes().size + 1 and identical(@fixtures, old @fixtures)
 
   @bodies.push(tape)
-  (@undisturbed_ticks, @stuck_ticks, @is_reached) = (0, 0, false)
+  (@undisturbed_ticks, @stuck_ticks, @is_stuck, @is_reached) = (0, 0, false, false)
 }
 
 // Moves everything on by one tick, and returns the blows that were struck in it.

@@ -70,10 +70,10 @@ fn falling_after(seconds: Int) -> Pile {
   Pile { ..pile, undisturbed_ticks: seconds * 200 }
 }
 
-test "a tape that's falling when the pile is due to stick lands first" {
+test "a pile doesn't stick by itself before twenty seconds" {
   var pile = falling_after(15)
-  for _ in 0..400 { _ = pile.tick() }
-  expect pile.stuck_ticks > 0 and pile.is_settled()
+  for _ in 0..1000 { _ = pile.tick() }
+  expect pile.stuck_ticks == 0 and pile.is_settled()
   expect pile.tapes()[0].slab.center.y.is_near(36.4, 0.05)
 }
 
