@@ -1,4 +1,5 @@
 import ./bin
+import ./captions { captions_of }
 import ./helpers { play, throws_of, winning_throws }
 import ./night { Night }
 import ./slab { Slab }
@@ -101,4 +102,32 @@ test "so is a pile that sways in silence" {
   drop = game.drops[game.in_bin() - 1]
   expect last_sound_ms(drop) == silent_from_ms
   expect 3000 <= drop.duration_ms() - silent_from_ms <= 3500
+}
+
+fn knocks(drop: Drop) -> List<Cue> { drop.cues().filter(cue => cue.contact is :blow(_)) }
+
+test "a tape doesn't knock as it leaves the floor" {
+  heard = knocks(play(:monday, throws_of("5,10")).drops[0])
+  expect heard.map(cue => cue.ms) == [535, 550, 800, 850]
+  expect heard.all(cue => cue.contact.material() == :floor)
+}
+
+test "the tapes in a stack don't knock as they settle" {
+  expect play(:monday, List.filled(9, Throw {})).drops[8].cues().size == 11
+}
+
+test "a tape's bounces are softer than its landing, and get no caption" {
+  drop = play(:monday, [Throw {}]).drops[0]
+  expect knocks(drop).map(cue => (cue.ms, cue.contact.speed().round()))
+    == [(545, 132.0), (545, 132.0), (775, 26.0), (780, 43.0), (830, 7.0)]
+  expect captions_of(drop.cues()).map(caption => caption.words()) == ["0.47 s: floor booms, middle"]
+}
+
+// The flap is 13 cm tall, and it gains the same speed in each tick.
+test "the flap snaps as hard as its pictures show that it was closing" {
+  drop = play(:monday, [Throw {}]).drops[0]
+  [first, second, third] =
+    [60, 65, 70].map(ms => drop.frame_at(ms).flap_opening) else panic("three")
+  turn = 2.0 * (second - third) - (first - second)
+  expect drop.cues()[0].contact.speed().is_near(turn * 13.0 / tick_seconds, 1e-6)
 }
