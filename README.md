@@ -110,6 +110,12 @@ longest was 12.8 seconds.
   material. The flap snaps only in the frame in which it shuts. A drop's list of sounds has all of
   its frames' contacts, at their frames' times, and no more. The speaker is only ever given such a
   list, and only speaker.stet can use Web Audio.
+- **Proved of a knock's speed:** each knock that a tick puts in a frame is between two things that
+  were closing at 4 cm a second or more as the tick began, and its speed is exactly their closing
+  speed at a place where they meet.
+- **Only tested of it:** finding those places, working out how fast a point on a tape is going, that
+  the speed is from the very place where the knock is heard, the flap's speed, and that a harder knock
+  is louder.
 - **Only tested:** that the page plays the drop that it's showing, that each sound starts on the right
   sample and on the right side, that a drop sounds as its contacts would added up, that hard knocks
   aren't missed, and that tapes which only lie together are silent. So is the rule that no other tape

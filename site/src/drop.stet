@@ -84,6 +84,11 @@ pub spec fn Drop.sticks_fairly(self, stuck_ticks: Int) -> Bool {
 fn next_frame(edit pile: Pile, edit flap: Flap) -> Frame {
   claim strikes_only(result, pile.fixtures)
 
+  // Every knock is between things that were closing on each other, and is as hard as they met.
+  claim every contact in result.contacts {
+    if contact is :blow(blow) { blow.speed >= 4.0 and (old pile).accounts_for(blow) }
+  }
+
   var contacts = pile.tick().map(blow => Contact.blow(blow))
   if flap.swing(tick_seconds) is some(speed) { contacts.push(:flap_shut(speed)) }
   frame_of(pile, flap, contacts)

@@ -1,8 +1,11 @@
 import ./bin
+import ./body { Body }
 import ./captions { captions_of }
+import ./collision { meetings }
 import ./helpers { play, throws_of, winning_throws }
 import ./night { Night }
-import ./slab { Slab }
+import ./pile { Blow }
+import ./slab { Slab, Vector, vector }
 
 test "the flap shuts once, and then nothing sounds until the tape lands" {
   var pile = Pile(bin.shell())
@@ -130,4 +133,60 @@ test "the flap snaps as hard as its pictures show that it was closing" {
     [60, 65, 70].map(ms => drop.frame_at(ms).flap_opening) else panic("three")
   turn = 2.0 * (second - third) - (first - second)
   expect drop.cues()[0].contact.speed().is_near(turn * 13.0 / tick_seconds, 1e-6)
+}
+
+// How fast the bit of a body that's at this point is going, judging by where it is a moment later.
+fn motion_at(body: Body, point: Vector) -> Vector {
+  offset = point - body.slab.center
+  spot = vector(offset.dot(body.slab.along), offset.dot(body.slab.across()))
+  (body.slab_after(1e-7).point_at(spot) - point) / 1e-7
+}
+
+// `before` is the pile a tick before the blow, and no corner goes 2 cm in one tick.
+fn is_as_hard_as_they_met(blow: Blow, before: Pile) -> Bool {
+  tape = before.tapes()[blow.tape]
+  struck = match blow.obstacle {
+    :tape(number) => before.tapes()[number]
+    :fixture(fixture) => Body.fixed(fixture.slab)
+  }
+
+  meetings(struck.slab, tape.slab, 2.0).any(meeting => {
+    closing = motion_at(struck, meeting.point) - motion_at(tape, meeting.point)
+    (meeting.point - blow.point).length() < 2.0
+      and blow.speed.is_near(closing.dot(meeting.normal), 0.001)
+  })
+}
+
+// A copy of the pile is run beside each drop, to see how things were moving before each knock.
+fn expect_true_knocks(take pile: Pile, throws: [Throw]) {
+  for throw in throws {
+    if pile.tapes().any(is_in_the_way) { return }
+    var beside = copy pile
+    beside.add(throw.tape())
+    drop = Drop.record(edit pile, throw)
+    heard = knocks(drop)
+    for ms in 0..last_sound_ms(drop) by tick_ms {
+      for cue in heard {
+        if cue.ms == ms + tick_ms and cue.contact is :blow(blow) {
+          expect blow.speed >= 4.0 and is_as_hard_as_they_met(blow, beside)
+        }
+      }
+
+      _ = beside.tick()
+    }
+  }
+}
+
+test "every knock is between things that were closing, and is as hard as they met" (
+  night: Night,
+  is_mirrored: Bool,
+  throws: [Throw; 10],
+) {
+  set_time_limit(120s)
+  expect_true_knocks(Pile(night.fixtures(is_mirrored)), throws)
+}
+
+test "so is every knock as a whole night's bin fills" {
+  night = each(Night.all)
+  expect_true_knocks(Pile(night.fixtures(false)), winning_throws(night))
 }

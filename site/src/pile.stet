@@ -148,10 +148,33 @@ pub fn Pile.add(edit self, tape: Body) {
   (@undisturbed_ticks, @stuck_ticks, @is_stuck, @is_reached) = (0, 0, false, false)
 }
 
+// Whether a blow in the coming tick is just as hard as its two things are now closing.
+pub spec fn Pile.accounts_for(self, blow: Blow) -> Bool {
+  any first in 0..@bodies.size {
+    identical(blow.obstacle, @obstacle_at(first))
+      and close_at(@bodies, first, @fixtures.size + blow.tape, blow.speed)
+  }
+}
+
+// Whether two bodies are closing at this very speed, at a place where they meet. It works that out
+// apart from `Touch`, so that a slip there can't change both.
+spec fn close_at(bodies: [Body], first: Int, second: Int, speed: F64) -> Bool {
+  opaque
+  0 <= first < second < bodies.size and {
+    (a, b) = (bodies[first], bodies[second])
+    any meeting in meetings(a.slab, b.slab, margin_between(a, b)) {
+      closing =
+        a.velocity_at(meeting.point - a.slab.center) - b.velocity_at(meeting.point - b.slab.center)
+      identical(speed, closing.dot(meeting.normal))
+    }
+  }
+}
+
 // Moves everything on by one tick, and returns the blows that were struck in it.
 pub fn Pile.tick(edit self) -> List<Blow> {
   claim @tapes().size == old @tapes().size and identical(@fixtures, old @fixtures)
   claim every blow in result { is_in_bin(blow.obstacle, @fixtures) }
+  claim every blow in result { (old self).accounts_for(blow) }
 
   if @sticks() {
     for edit tape in @bodies[@fixtures.size..] { tape.stay() }
@@ -181,6 +204,13 @@ pub fn Pile.tick(edit self) -> List<Blow> {
 }
 
 fn advance(edit bodies: [Body], first_moving: Int, edit touches: [Touch], earlier: [Touch]) {
+  claim every i, touch in touches {
+    was = (old touches)[i]
+    touch.first == was.first
+      and touch.second == was.second
+      and identical(touch.approach, was.approach)
+  }
+
   for edit tape in bodies[first_moving..] { tape.velocity.y += gravity * tick_seconds }
   for edit touch in touches {
     if earlier.first_where(other => touch.continues(other)) is some(other) {
@@ -203,6 +233,10 @@ fn advance(edit bodies: [Body], first_moving: Int, edit touches: [Touch], earlie
 // A touch's second body is always a moving tape. A pair counts only if it would end the tick in
 // contact, or a corner that's about to miss another by a hair would glance off thin air.
 fn Pile.find_touches(self, first_moving: Int) -> List<Touch> {
+  claim every touch in result {
+    0 <= touch.first < @bodies.size and close_at(@bodies, touch.first, touch.second, touch.approach)
+  }
+
   ahead = @bodies.map(body => body.slab_after(tick_seconds))
   var touches = List<Touch>()
   for second in first_moving..@bodies.size {
@@ -220,12 +254,23 @@ fn are_close(a: Slab, b: Slab) -> Bool {
 }
 
 fn Pile.touches_between(self, first: Int, second: Int) -> List<Touch> {
+  proved require 0 <= first < second < @bodies.size
+  claim every touch in result {
+    touch.first == first
+      and touch.second == second
+      and close_at(@bodies, first, second, touch.approach)
+  }
+
   (a, b) = (@bodies[first], @bodies[second])
-  margin = least_margin + (a.top_speed() + b.top_speed()) * tick_seconds
+  margin = margin_between(a, b)
   material = @obstacle_at(first).material()
   bedding_in = F64(max(@undisturbed_ticks - ticks_before_bedding_in, 0)) * tick_seconds
   feel = Feel { grip: material.grip * min(1.0 + bedding_in, 2.0), bounce: material.bounce }
   meetings(a.slab, b.slab, margin).map(meeting => Touch(@bodies, first, second, meeting, feel))
+}
+
+fn margin_between(a: Body, b: Body) -> F64 {
+  least_margin + (a.top_speed() + b.top_speed()) * tick_seconds
 }
 
 fn Pile.obstacle_at(self, position: Int) -> Obstacle {
