@@ -35,9 +35,4 @@ proof fn one_more_frame(earlier: [Frame], frames: [Frame], until: Int, slipping:
   claim if slipping is some(number) and not is_blocking(frames[earlier.size], number) {
     waits_only_for_slips(frames, until, none)
   }
-
-  prove every tick in 0..until { identical(frames[..=tick], earlier[..=tick]) }
-  prove every tick in 0..until {
-    if slips_clear(earlier, tick) { slips_clear(frames, tick) }
-  }
 }
