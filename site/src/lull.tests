@@ -96,7 +96,7 @@ test "nor is any later one" (night: Night, is_mirrored: Bool, throws: [Throw; 12
 }
 
 // Random nights seldom have a tape in the flap's way at a lull. The first two of these jam, and the
-// other two slip clear.
+// rest slip clear. In the last, the pile hasn't yet been at rest when the lull comes.
 test "nor is one that lies in the flap's way" {
   (night, is_mirrored, written) = each(
     (Night.wednesday, true, "9,9 -1,8 13,7 6,8 23,8 -24,9 -7,2 -26,3 18,8 12,4 -8,5 18,10"),
@@ -106,6 +106,12 @@ test "nor is one that lies in the flap's way" {
       Night.friday,
       true,
       "-29,9 22,5 29,10 -27,8 -23,1 -29,6 -9,10 -29,2 8,5 -24,3 -26,5 9,1 -12,9",
+    ),
+    (
+      Night.monday,
+      false,
+      "-22,8 0,10 10,4 0,3 20,6 8,3 30,7 -22,10 27,10 -9,8 19,5 -18,10 -26,9 -29,7 26,5 7,2 "
+        + "-15,9 2,9 17,4",
     ),
   )
   expect_drops_end_on_time(night, is_mirrored, throws_of(written))
