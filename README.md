@@ -13,27 +13,12 @@ It's written in Stet, whose pages are experimental. It has been tried only in Ch
     stet prove             # proves the claims
     stet release           # writes the site to site/dist
 
-## Questions for the owner
-
-The figures are from 10,000 random nights, half of them played to avoid an early jam.
-
-1. **May a tape that jams the slot still be creeping?** It may now, so long as it would never leave
-   the flap's way. In 30 nights it would have gone on for over 1 cm, and once for 4.2 cm. Waiting
-   for it would give the same verdict, after up to 15 seconds of silence.
-2. **Should sliding be heard?** It's silent now. In one night a wedged tape slipped 2 mm with a
-   jerk, just before any sound.
-3. **Should the flap wait for the tape?** It always snaps shut after 75 ms, as if the tape were
-   already behind it, even one that goes on to jam it. That gives every silence the same start.
-4. **Is a twentieth tape that jams the slot returned?** It counts as returned now.
-5. **Should a night outlast its tab?** It's kept through a reload, but closing the tab is taken as
-   walking away. Keeping it longer would mean choosing between two tabs' nights.
-
 ## How to play
 
 - **Post a tape.** Drag it sideways to tilt it and down to shove harder, and let go. Escape cancels.
   The sliders do the same, and so do the arrow keys and the space bar.
-- **Listen,** on headphones if you can. The captions say what an ear could tell, so you can play with
-  no sound. Turn them off to play by ear alone.
+- **Listen,** on headphones if you can. The captions say what an ear could tell, so you can play
+  with no sound. Turn them off to play by ear alone.
 - **Chalk** where you think the top of the pile is, with a mouse or a finger. Or press C, move with
   the arrows, hold Shift to draw, and press Escape when you're done. The marks on the wall show how
   long a silence each depth makes, and the receipt says how far out you were.
@@ -41,11 +26,13 @@ The figures are from 10,000 random nights, half of them played to avoid an early
 
 There are five nights. Monday's bin is empty, and the others each hide something, on a side that's
 chosen afresh at each try. The browser keeps your best on each night, and a reload keeps the night
-that you're on and its chalk. A night that you walk away from doesn't count toward your best.
+that you're on and its chalk. Closing the tab is walking away, and a night that you walk away from
+doesn't count toward your best. A twentieth tape that jams the slot counts as returned.
 
 The bin is flat, as if it were one tape deep, and things in it fall at half speed so that the ear
 can tell depths apart. The pile lies still until the new tape reaches it, and that knock can then
-shake any part of it loose.
+shake any part of it loose. Sliding is silent, and so are very gentle touches. The flap always snaps
+shut after 75 ms, even behind a tape that goes on to jam it, so every silence has the same start.
 
 ## The rules that it keeps
 
@@ -62,30 +49,34 @@ shape, and how far a tape has moved. They don't rule out a panic.
 ### The slot is declared jammed only when a resting tape blocks its flap
 
 A tape is at rest once it has stayed within 0.4 mm of one place for a fifth of a second. One that's
-in the flap's way gets two seconds to topple clear, and longer if it's going to slip out later. It
-may still be creeping when it's declared a jam, so long as it would never leave the flap's way.
+in the flap's way gets two seconds to topple clear, and longer if it's going to slip out later. A
+jamming tape that has come to rest may be one that would creep later, so long as it would never
+leave the flap's way.
 
-- **Proved:** every drop ends with every tape at rest, and the replay ends on that very pile. There's
-  a jam just when one of those tapes overlaps the flap's space, so the slot never takes a tape while
-  another is in the way. It takes one unless it's jammed or your hand is empty, and the night isn't
-  declared over before then, or while the last drop is still playing. A tape is at rest just when it
-  has counted 40 ticks within 0.4 mm of where it paused. Being stuck counts toward that.
-- **Checked on every jam:** that the tape would have stayed. A copy of the pile is run on, until it's
-  dead still or the drop is 15 seconds old, or up to 20 while anything is faster than 1 cm a second.
-  It's proved that no drop ends, and no pile is stuck before the 20-second limit, if that finds a
-  tape slipping out. When the pile is creeping, this can hold up the last tape by nearly half a
-  second.
-- **Only tested:** the physics, that a still tape counts one tick in every 5 ms, that the check above
-  is right, and that the page blames the right tape.
+"Never" is judged by running a copy of the pile on until it's dead still, or until the drop is 15
+seconds old and nothing is faster than 1 cm a second, or at most 20. A tape that needs longer than
+that is a jam. In 6 of 15,000 random nights, one would have crept clear between 15 and 20 seconds.
+
+- **Proved:** every drop ends with every tape at rest, and the replay ends on that very pile.
+  There's a jam just when one of those tapes overlaps the flap's space, so the slot never takes a
+  tape while another is in the way. It takes one unless it's jammed or your hand is empty, and the
+  night isn't declared over before then, or while the last drop is still playing. A tape is at rest
+  just when it has counted 40 ticks within 0.4 mm of where it paused. Being stuck counts toward
+  that.
+- **Checked on every jam:** that the tape would have stayed. If the copy finds a tape slipping out,
+  it's proved that the drop doesn't end and the pile isn't stuck, short of the last resort below.
+  When the pile is creeping, this can hold up the last tape by nearly half a second.
+- **Only tested:** the physics, that a still tape counts one tick in every 5 ms, that the check
+  above is right, and that the page blames the right tape.
 
 ### You never wait more than three and a half seconds in silence, with two exceptions
 
-Once three seconds have passed with no sound, a pile that's still creeping or swaying sticks, and the
-drop ends within half a second. The pile then stays just as it is until the next tape reaches it.
-Each new sound starts the three seconds again. The exceptions are:
+Once three seconds have passed with no sound, a pile that's still creeping or swaying sticks, and
+the drop ends within half a second. The pile then stays just as it is until the next tape reaches
+it. Each new sound starts the three seconds again. The exceptions are:
 
-- **A tape that's falling or toppling.** The drop goes on while any part of any tape is over 2 mm from
-  anywhere that it has been in the last fifth of a second.
+- **A tape that's falling or toppling.** The drop goes on while any part of any tape is over 2 mm
+  from anywhere that it has been in the last fifth of a second.
 - **A tape in the flap's way that's going to slip clear,** which is waited for.
 
 As a last resort, any pile sticks 20 seconds into a drop, wherever its tapes are.
@@ -103,40 +94,44 @@ longest was 12.8 seconds.
 
 ### Every sound comes from a real contact, at its time and position
 
-- **Checked on every frame:** the physics proposes contacts, and a frame keeps one only if both things
-  are within 3 mm of its point, or for the flap's snap, if the flap is shut.
+- **Checked on every frame:** the physics proposes contacts, and a frame keeps one only if both
+  things are within 3 mm of its point, or for the flap's snap, if the flap is shut.
 - **Proved:** no frame holds a contact that fails that check, and none drops one that passes and is
   hard enough to hear. A fixture that's struck is one of that night's bin, in its place and of its
   material. The flap snaps only in the frame in which it shuts. A drop's list of sounds has all of
   its frames' contacts, at their frames' times, and no more. The speaker is only ever given such a
   list, and only speaker.stet can use Web Audio.
-- **Proved of a knock's speed:** each knock that a tick puts in a frame is between two things that
-  were closing at 4 cm a second or more as the tick began, and its speed is exactly their closing
-  speed at a place where they meet.
-- **Only tested of it:** finding those places, working out how fast a point on a tape is going, that
-  the speed is from the very place where the knock is heard, the flap's speed, and that a harder knock
-  is louder.
-- **Only tested:** that the page plays the drop that it's showing, that each sound starts on the right
-  sample and on the right side, that a drop sounds as its contacts would added up, that hard knocks
-  aren't missed, and that tapes which only lie together are silent. So is the rule that no other tape
-  moves or sounds until the new one reaches the pile. site/test/audio.mjs records what comes out of
-  the built page's audio in Chromium, and checks its timing, its left and right, and that a pause or
-  a new night silences it.
+- **Only tested:** that the page plays the drop that it's showing, that each sound starts on the
+  right sample and on the right side, that a drop sounds as its contacts would added up, that hard
+  knocks aren't missed, and that tapes which only lie together are silent. So is the rule that no
+  other tape moves or sounds until the new one reaches the pile. site/test/audio.mjs records what
+  comes out of the built page's audio in Chromium, and checks its timing, its left and right, and
+  that a pause or a new night silences it.
 
-Sliding and very gentle touches are silent. If a phone suspends the audio, the rest of that drop is
-lost and never played late, which is tested with a simulated call but not on a phone. The sound has
-been measured, but nobody has yet tuned it by ear.
+If a phone suspends the audio, the rest of that drop is lost and never played late, which is tested
+with a simulated call but not on a phone. The sound has been measured, but nobody has yet tuned it
+by ear.
+
+### Every knock is between things that were closing on each other, and is as hard as they met
+
+- **Proved:** in the frame that's made from each tick, every knock is between two things that were
+  closing at 4 cm a second or more as the tick began. Its speed is exactly their closing speed, at a
+  place where they meet.
+- **Only tested:** finding those places, working out how fast a point on a tape is going, that the
+  place is the one where the knock is heard, and that a drop keeps those frames as they were made.
+  So is the speed of the flap's snap, and that a harder knock is louder.
 
 ### The rest
 
 It's proved that a worse night never replaces your best. Tests show that each night can be won, and
 read back the captions, the meters, the receipt, the chalk and the replay. They also show that a
-reload changes nothing, and that the keys alone can do all of a night. A night is saved as its throws
-and simulated again, which took from 0.3 to 1.1 seconds for a full bin.
+reload changes nothing, and that the keys alone can do all of a night. A night is saved as its
+throws and simulated again, which took from 0.3 to 1.1 seconds for a full bin.
 
 ## The code
 
-It's all in site/src, apart from the audio's test in site/test. The first three rows have no vars or views.
+It's all in site/src, apart from the audio's test in site/test. The first three rows have no vars
+or views, and site/src/proofs has the steps of one proof.
 
 | Part | Files |
 |-|-|
@@ -146,5 +141,5 @@ It's all in site/src, apart from the audio's test in site/test. The first three 
 | State and input | session, replay, speaker, grip, chalk, keys |
 | Views | app, street, storefront, deck, notice, and the files that end in _view |
 
-It uses Stet's look, icons, dialog and shortcuts. It leaves out extra/gestures, which pans and zooms,
-since the two drags here each follow one pointer and a second finger has to be ignored.
+It uses Stet's look, icons, dialog and shortcuts. It leaves out extra/gestures, which pans and
+zooms, since the two drags here each follow one pointer and a second finger has to be ignored.
