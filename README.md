@@ -19,20 +19,34 @@ It's written in Stet, whose pages are experimental. It has been tried only in Ch
   The sliders do the same, and so do the arrow keys and the space bar.
 - **Listen,** on headphones if you can. The captions say what an ear could tell, so you can play
   with no sound. Turn them off to play by ear alone.
+- **Drop a coin,** with its button or D, to sound out the bin without changing it. You have five at
+  each try, and each that you drop adds $0.25 to what you owe.
+- **Hear it again.** A list has every tape and coin so far, with all of its captions. Choose one to
+  play its sound, or press R for the latest. It's free, but not while something is falling.
 - **Chalk** where you think the top of the pile is, with a mouse or a finger. Or press C, move with
   the arrows, hold Shift to draw, and press Escape when you're done. The marks on the wall show how
   long a silence each depth makes, and the receipt says how far out you were.
-- **Watch the replay.** You can pause it, scrub it, or step from tape to tape.
+- **Watch the replay.** You can pause it, scrub it, or step through the tapes and coins.
 
 There are five nights. Monday's bin is empty, and the others each hide something, on a side that's
 chosen afresh at each try. The browser keeps your best on each night, and a reload keeps the night
-that you're on and its chalk. Closing the tab is walking away, and a night that you walk away from
-doesn't count toward your best. A twentieth tape that jams the slot counts as returned.
+that you're on, with its coins, its list and its chalk. A coin that was falling is spent. Closing the
+tab is walking away, and a night that you walk away from doesn't count toward your best, which is
+only the tapes returned. A twentieth tape that jams the slot counts as returned.
 
 The bin is flat, as if it were one tape deep, and things in it fall at half speed so that the ear
 can tell depths apart. The pile lies still until the new tape reaches it, and that knock can then
 shake any part of it loose. Sliding is silent, and so are very gentle touches. The flap always snaps
 shut after 75 ms, even behind a tape that goes on to jam it, so every silence has the same start.
+
+A coin is as wide as a tape is thick, and starts and falls as a tape does, so the wall's marks serve
+for both. It glances off a side wall with a third of its sideways speed, and lands on the first
+other thing that it meets, which may be a steel shelf or panel. However lightly it grazes that, it's
+heard. It then slips away behind the pile, and you can post again 0.3 seconds after its landing.
+
+Hearing an entry again stops any sound that's still ringing. Posting a tape or a coin, choosing
+another entry or starting a night cuts it off, but a coin that's refused doesn't. Its captions stay
+up until the next thing is heard.
 
 ## The rules that it keeps
 
@@ -45,6 +59,10 @@ shape, and how far a tape has moved. They don't rule out a panic.
 - **Proved:** that, and that no frame of the replay has a tape too many or too few.
 - **Only tested:** that the display and the picture agree with it, at every moment of a night and
   its replay, and that no tape passes through a wall or another tape.
+
+### Coins and listening again never change the pile
+
+The same throws give the same piles, tape sounds and ending, with them or without.
 
 ### The slot is declared jammed only when a resting tape blocks its flap
 
