@@ -32,6 +32,9 @@ pub fn shell() -> List<Fixture> {
   ]
 }
 
+// A shelf or a panel is steel too, but its middle is inside the bin.
+pub fn Fixture.is_side_wall(self) -> Bool { @slab.center.x.abs() > half_width }
+
 // The fixtures that aren't part of the shell.
 pub fn clutter_in(fixtures: [Fixture]) -> List<Fixture> {
   fixtures.filter(fixture => not shell().has(fixture))

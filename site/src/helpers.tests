@@ -28,6 +28,15 @@ pub fn winning_throws(night: Night) -> List<Throw> {
   throws_of(written)
 }
 
+pub fn every_throw() -> List<Throw> {
+  var throws = List<Throw>()
+  for tilt in -30..=30 {
+    for shove in 1..=10 { throws.push(Throw { tilt, shove }) }
+  }
+
+  throws
+}
+
 pub fn throws_of(written: Str) -> List<Throw> {
   written.words().list().map(word => parse_throw(word) else panic("{word} isn't a throw"))
 }
