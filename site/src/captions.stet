@@ -18,8 +18,10 @@ pub table Place | label: Str {
   far_right     | "far right"
 }
 
+pub type Cause = knock | coin_glance | coin_landing
+
 // `ms` is the time in the drop, and `delay_ms` is how long that is after the flap shut.
-pub data Caption { ms: Int, delay_ms: Int, material: Material, place: Place }
+pub data Caption { ms: Int, delay_ms: Int, cause: Cause, material: Material, place: Place }
 
 table sound_of(material: Material) -> Str {
   :flap   => "flap snaps"
@@ -29,12 +31,41 @@ table sound_of(material: Material) -> Str {
   :case   => "plastic clacks"
 }
 
+table surface_of(material: Material) -> Str {
+  :flap or :wall => "steel"
+  :floor         => "the floor"
+  :carton        => "cardboard"
+  :case          => "plastic"
+}
+
 pub fn Caption.words(self) -> Text {
-  "{(F64(@delay_ms) / 1000.0).to_fixed(2)} s: {sound_of(@material)}, {@place.label}"
+  sound: Text = match @cause {
+    :knock => sound_of(@material)
+    :coin_glance => "coin glances off {surface_of(@material)}"
+    :coin_landing => "coin lands on {surface_of(@material)}"
+  }
+
+  "{(F64(@delay_ms) / 1000.0).to_fixed(2)} s: {sound}, {@place.label}"
 }
 
 pub fn captions_of(cues: [Cue]) -> List<Caption> {
   shut_ms = cues.first_where(cue => cue.contact is :flap_shut(_))?.ms else 0
+  knock_captions(cues, shut_ms) + cues.filter_map(cue => coin_caption(cue, shut_ms))
+}
+
+// Each of a coin's contacts has a caption, however gentle it is or like the last.
+fn coin_caption(cue: Cue, shut_ms: Int) -> Caption? {
+  :clink(clink) = cue.contact else return none
+  Caption {
+    ms: cue.ms,
+    delay_ms: max(cue.ms - shut_ms, 0),
+    cause: if clink.is_landing { :coin_landing } else { :coin_glance },
+    material: clink.obstacle.material(),
+    place: place_at(clink.point.x),
+  }
+}
+
+fn knock_captions(cues: [Cue], shut_ms: Int) -> List<Caption> {
   var captions = List<Caption>()
   for sound in blended(cues.filter(cue => cue.contact is :blow(_))) {
     place = place_at(sound.moment / sound.speed)
@@ -43,6 +74,7 @@ pub fn captions_of(cues: [Cue]) -> List<Caption> {
       captions.push(Caption {
         ms: sound.ms,
         delay_ms: max(sound.ms - shut_ms, 0),
+        cause: :knock,
         material: sound.material,
         place,
       })

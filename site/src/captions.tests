@@ -1,4 +1,5 @@
 import ./bin { Fixture }
+import ./coin { Clink }
 import ./pile { Blow, Obstacle }
 import ./slab { Slab, vector }
 
@@ -47,4 +48,21 @@ test "repeats and gentle taps go without saying, unless a tap is the first sound
 test "a tape that lands before the flap has shut leaves no silence" {
   expect words_for([hit(40, :case, 0.0), flap]) == ["0.00 s: plastic clacks, middle"]
   expect words_for([flap]).is_empty()
+}
+
+fn coin_hit(ms: Int, material: Material, x: F64, is_landing: Bool) -> Cue {
+  :blow(Blow { obstacle, point, .. }) = hit(ms, material, x).contact else panic("not a blow")
+  Cue { ms, contact: :clink(Clink { obstacle, point, speed: 1.0, is_landing }) }
+}
+
+test "a coin's glance and landing each have a caption, even on the same steel at the same time" {
+  expect words_for([flap, coin_hit(385, :wall, 29.0, false), coin_hit(385, :wall, 27.4, true)])
+    == ["0.31 s: coin glances off steel, far right", "0.31 s: coin lands on steel, far right"]
+}
+
+test "a coin's caption says what it landed on" {
+  (material, name) =
+    each((Material.floor, "the floor"), (Material.carton, "cardboard"), (Material.case, "plastic"))
+  expect words_for([flap, coin_hit(475, material, -7.0, true)])
+    == ["0.40 s: coin lands on {name}, left"]
 }

@@ -4,7 +4,7 @@ import ./pile { Obstacle, Pile, gravity, is_in_bin, tick_seconds }
 import ./slab { Slab, Vector }
 import ./throw { Throw, tape_thickness }
 
-pub const radius = tape_thickness / 2.0
+pub const coin_radius = tape_thickness / 2.0
 
 // A coin meets whatever it's closing on from within this many centimeters. It goes less far than
 // that in a step, so it can't clip a corner between one step and the next.
@@ -75,7 +75,7 @@ fn Coin.clink_in(self, pile: Pile) -> Clink? {
 
 // Where the coin meets a slab, and how fast it's closing on it.
 fn Coin.meeting(self, slab: Slab) -> (Vector, F64)? {
-  if slab.distance_to(@center) > radius + reach { return none }
+  if slab.distance_to(@center) > coin_radius + reach { return none }
   point = slab.point_at(slab.nearest_spot(@center))
   toward = point - @center
   speed = @velocity.dot(toward) / toward.length()

@@ -57,3 +57,20 @@ test "a frame is within 2 mm of another only if each corner of each tape is" {
   tapes[number] = moved
   expect Frame(tapes, 0.0, []).is_within(0.2, here) == is_near
 }
+
+test "a frame keeps a coin's contact, however gentle, only at a point on its rim and on what it met" {
+  clink = Clink { obstacle: :tape(1), point: vector(12.0, 7.0), speed: 0.5, is_landing: true }
+  (obstacle, coin, is_heard) = each<(Obstacle, Vector?, Bool)>(
+    (:tape(1), vector(12.0, 5.4), true),
+    (:tape(1), vector(12.0, 5.11), true),
+    (:tape(1), vector(12.0, 5.09), false),
+    (:tape(1), vector(12.0, 5.71), false),
+    (:tape(1), none, false),
+    (:tape(0), vector(12.0, 5.4), false),
+    (:tape(2), vector(12.0, 5.4), false),
+    (:fixture(Fixture { slab: upper, material: :carton }), vector(12.0, 5.4), true),
+    (:fixture(Fixture { slab: lower, material: :carton }), vector(12.0, 5.4), false),
+  )
+  frame = Frame([lower, upper], 0.0, [:clink(Clink { ..clink, obstacle })], coin: coin)
+  expect frame.contacts.is_empty() != is_heard
+}

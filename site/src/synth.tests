@@ -1,4 +1,5 @@
 import ./bin { Fixture, Material }
+import ./coin { Clink }
 import ./frame { Contact }
 import ./helpers { play, winning_throws }
 import ./pile { Blow, Obstacle }
@@ -133,4 +134,39 @@ test "a busy drop sounds as each of its contacts would alone, added up at their 
 
   whole = render(drop.cues(), from_ms: -200)
   expect is_same_sound(whole.left, left) and is_same_sound(whole.right, right)
+}
+
+fn coin_on(material: Material, x: F64 = 0.0, speed: F64 = 100.0) -> Contact {
+  :blow(Blow { obstacle, point, .. }) = blow_on(material, x: x) else panic("not a blow")
+  :clink(Clink { obstacle, point, speed, is_landing: true })
+}
+
+const surfaces: List<Material> = [:wall, :floor, :carton, :case]
+
+test "a coin has a high ting that a tape hasn't, whatever it strikes and however gently" {
+  (material, speed) = (each(surfaces), each(0.5, 100.0))
+  coin = sound_of(coin_on(material, speed: speed)).left
+  expect onset(coin) == 0 and coin.any(sample => sample.abs() > 0.05)
+  expect strength_at(coin, 3950.0) > 10.0 * strength_at(sound_of(blow_on(material)).left, 3950.0)
+}
+
+test "what a coin strikes sounds its own lowest pitch, which nothing else does" {
+  (struck, hertz) = each(
+    (Material.wall, 311.0),
+    (Material.floor, 92.0),
+    (Material.carton, 128.0),
+    (Material.case, 774.0),
+  )
+  own = strength_at(sound_of(coin_on(struck)).left, hertz)
+  for other in surfaces {
+    if other != struck {
+      expect own > 3.0 * strength_at(sound_of(coin_on(other)).left, hertz)
+    }
+  }
+}
+
+test "a coin on one side is louder and sooner in that ear" {
+  on_right = sound_of(coin_on(each(surfaces), x: 29.0))
+  expect energy(on_right.right) > 50.0 * energy(on_right.left)
+  expect onset(on_right.right) == 0 and onset(on_right.left) == 24
 }

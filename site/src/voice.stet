@@ -3,7 +3,7 @@
 import math { pi }
 import ./bin { Material }
 import ./frame { Contact }
-import ./pile { Blow }
+import ./pile { Blow, Obstacle }
 import ./slab { Vector }
 
 // `fade` is how many seconds the mode takes to fall to about a third.
@@ -44,49 +44,70 @@ fn timbre_of(material: Material) -> Timbre {
 // A blow at this speed, in centimeters a second, is at full strength.
 const hardest_blow = 150.0
 
+// A coin has only one sound to tell you where it landed, so even a graze has this much strength.
+const least_coin_strength = 0.2
+
 const speed_of_sound = 34_300.0
 
-fn strength_of(contact: Contact) -> F64 { min(contact.speed() / hardest_blow, 1.0) }
+fn strength_of(contact: Contact) -> F64 {
+  strength = min(contact.speed() / hardest_blow, 1.0)
+  if contact is :clink(_) { max(strength, least_coin_strength) } else { strength }
+}
 
 pub fn loudness_of(contact: Contact) -> F64 { strength_of(contact).pow(0.75) }
 
 pub fn Voice.of(contact: Contact) -> Voice {
   modes = match contact {
     :flap_shut(_) => ring(:flap, tuning: 1.0, place: 0.5)
-    :blow(blow) => struck_modes(blow) + striking_modes(blow) + [hollow_at(blow.point.y)]
+    :blow(blow) => struck_modes(blow.obstacle, blow.point) + striking_modes(blow) + [hollow_at(blow.point.y)]
+
+    // A coin is light, so it stirs what it strikes less than a tape does.
+    :clink(clink) => softened(struck_modes(clink.obstacle, clink.point) + [hollow_at(clink.point.y)], 0.6)
   }
 
   // A soft blow is duller as well as quieter, and cardboard soaks up the top of any blow.
   brightness = (1200.0 + 6000.0 * strength_of(contact))
     * (if contact.material() == :carton { 0.12 } else { 1.0 })
   loudness = loudness_of(contact)
+  dulled = modes.map(mode => Mode {
+    ..mode,
+    level: mode.level * loudness / (1.0 + (mode.hertz / brightness).powi(2)),
+  })
+
   Voice {
-    modes: modes.map(mode => Mode {
-      ..mode,
-      level: mode.level * loudness / (1.0 + (mode.hertz / brightness).powi(2)),
-    }),
+    modes: if contact is :clink(_) { dulled + softened(coin_modes, loudness) } else { dulled },
     tap: loudness * (if contact is :flap_shut(_) { 0.08 } else { 0.3 }),
     brightness,
   }
 }
 
-fn struck_modes(blow: Blow) -> List<Mode> {
-  match blow.obstacle {
-    :tape(number) => ring(:case, tuning: tuning_of_tape(number), place: place_of(blow.point))
+fn softened(modes: [Mode], share: F64) -> List<Mode> {
+  modes.map(mode => Mode { ..mode, level: mode.level * share })
+}
+
+fn struck_modes(obstacle: Obstacle, point: Vector) -> List<Mode> {
+  match obstacle {
+    :tape(number) => ring(:case, tuning: tuning_of_tape(number), place: place_of(point))
     // No two panels are quite alike, so the left of the bin is a little lower than the right.
     :fixture(fixture) => ring(
       fixture.material,
       tuning: 1.0 + fixture.slab.center.x / 500.0,
-      place: place_of(blow.point),
+      place: place_of(point),
     )
   }
 }
 
 // The tape's own case clacks too, though against anything else it's the quieter of the two.
 fn striking_modes(blow: Blow) -> List<Mode> {
-  ring(:case, tuning: tuning_of_tape(blow.tape), place: 0.3)
-    .map(mode => Mode { ..mode, level: mode.level * 0.5 })
+  softened(ring(:case, tuning: tuning_of_tape(blow.tape), place: 0.3), 0.5)
 }
+
+// A coin's own ting, at a thin disc's pitches. It's never dulled, so it's heard even on cardboard.
+const coin_modes: List<Mode> = [
+  Mode { hertz: 3950.0, fade: 0.11, level: 0.2 },
+  Mode { hertz: 6830.0, fade: 0.08, level: 0.12 },
+  Mode { hertz: 9200.0, fade: 0.05, level: 0.07 },
+]
 
 // The air between the lid and a blow hums like a pipe that's closed at one end. So the bin's note
 // rises as it fills, as a bottle's does.
