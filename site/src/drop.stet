@@ -1,14 +1,31 @@
-// The record of one tape's fall, from the moment that it leaves the hand until the pile is still.
+// The record of one fall, from the moment that a tape or a coin leaves the hand until all is still.
+import ./coin { Coin }
 import ./flap { Flap }
 import ./frame { Contact, Frame, strikes_only }
 import ./lull { ends_in_lull, is_blocked, is_blocking, is_lull, slips_clear }
 import ./pile { Pile, is_in_the_way, most_ticks_to_rest, tick_ms, tick_seconds }
+import ./slab { Vector }
 import ./throw { Throw }
 
 part proofs/drop
 
+pub table Thing | label: Str {
+  tape          | "Tape"
+  coin          | "Coin"
+}
+
+// A coin that has landed takes this long to slip away behind the pile.
+pub const slipping_away_ms = 300
+
+// The floor stops any coin in little over half of this.
+const most_ticks_to_land = 200
+
 // There's a frame for each tick, so a contact's time is its frame's position times `tick_ms`.
-pub type Drop { pub readonly throw: Throw, pub readonly frames: List<Frame> }
+pub type Drop {
+  pub readonly thing: Thing,
+  pub readonly throw: Throw,
+  pub readonly frames: List<Frame>,
+}
   claim @frames.size >= 1
   // The flap snaps only in a frame that follows one in which it was open.
   claim every tick, frame in @frames {
@@ -32,6 +49,7 @@ pub data Cue { ms: Int, contact: Contact }
 // Posts a tape into the pile, and runs the pile until it settles with no tape about to slip. One
 // that's still creeping or swaying at a lull is stuck, and so settles.
 pub fn Drop.record(edit pile: Pile, throw: Throw) -> Drop {
+  claim result.thing == :tape
   claim pile.tapes().size == old pile.tapes().size + 1
   claim every frame in result.frames { frame.tapes.size == pile.tapes().size }
   claim identical(pile.fixtures, old pile.fixtures)
@@ -71,7 +89,35 @@ pub fn Drop.record(edit pile: Pile, throw: Throw) -> Drop {
     pile.stick()
   }
 
-  Drop { throw, frames }
+  Drop { thing: :tape, throw, frames }
+}
+
+// Drops a coin onto the pile, and follows it until it has landed and slipped away.
+pub fn Drop.record_coin(pile: Pile, throw: Throw) -> Drop {
+  claim result.thing == :coin
+  claim every frame in result.frames { strikes_only(frame, pile.fixtures) }
+
+  // It moves nothing, and no tape knocks.
+  claim every frame in result.frames {
+    identical(frame.tapes, pile.tapes().map(tape => tape.slab))
+      and every contact in frame.contacts { contact is not :blow(_) }
+  }
+
+  var coin = Coin(throw), flap = Flap {}
+  var frames: List<Frame> = [frame_of(pile, flap, [], coin: coin.center)]
+  for _ in 0..most_ticks_to_land {
+    frames.push(next_coin_frame(pile, edit coin, edit flap))
+    if coin.has_landed { break }
+  }
+
+  if not coin.has_landed { panic("a coin fell through the floor") }
+
+  // On a high pile, the flap may still be open.
+  for _ in 0..slipping_away_ms / tick_ms {
+    frames.push(next_coin_frame(pile, edit coin, edit flap))
+  }
+
+  Drop { thing: :coin, throw, frames }
 }
 
 // Whether the pile, if it was stuck for this drop's last ticks, stuck at a lull or after 20
@@ -94,10 +140,18 @@ fn next_frame(edit pile: Pile, edit flap: Flap) -> Frame {
   frame_of(pile, flap, contacts)
 }
 
-fn frame_of(pile: Pile, flap: Flap, contacts: [Contact]) -> Frame {
+fn next_coin_frame(pile: Pile, edit coin: Coin, edit flap: Flap) -> Frame {
+  claim strikes_only(result, pile.fixtures)
+
+  var contacts = coin.tick(pile).map(clink => Contact.clink(clink))
+  if flap.swing(tick_seconds) is some(speed) { contacts.push(:flap_shut(speed)) }
+  frame_of(pile, flap, contacts, coin: coin.center)
+}
+
+fn frame_of(pile: Pile, flap: Flap, contacts: [Contact], coin: Vector? = none) -> Frame {
   claim every number, tape in pile.tapes() { is_blocking(result, number) == is_in_the_way(tape) }
 
-  Frame(pile.tapes().map(tape => tape.slab), flap.opening, contacts)
+  Frame(pile.tapes().map(tape => tape.slab), flap.opening, contacts, coin: coin)
 }
 
 pub fn Drop.duration_ms(self) -> Int { (@frames.size - 1) * tick_ms }

@@ -1,8 +1,8 @@
-import ./bin
+import ./bin { Fixture }
 import ./body { Body }
 import ./captions { captions_of }
 import ./collision { meetings }
-import ./helpers { play, throws_of, winning_throws }
+import ./helpers { every_throw, play, throws_of, winning_throws }
 import ./night { Night }
 import ./pile { Blow }
 import ./slab { Slab, Vector, vector }
@@ -189,4 +189,64 @@ test "every knock is between things that were closing, and is as hard as they me
 test "so is every knock as a whole night's bin fills" {
   night = each(Night.all)
   expect_true_knocks(Pile(night.fixtures(false)), winning_throws(night))
+}
+
+fn coin_captions(pile: Pile, written: Str) -> List<Text> {
+  captions_of(Drop.record_coin(pile, throws_of(written)[0]).cues()).map(caption => caption.words())
+}
+
+test "a coin makes one sound after the flap, or two if it meets a side wall" {
+  pile = Pile(bin.shell())
+  expect Drop.record_coin(pile, Throw {}).cues().map(cue => cue.ms) == [75, 545]
+  expect coin_captions(pile, "0,5") == ["0.47 s: coin lands on the floor, middle"]
+  expect coin_captions(pile, "30,10")
+    == ["0.13 s: coin glances off steel, far right", "0.47 s: coin lands on the floor, right"]
+}
+
+test "coins tell where the carton and the shelf are" {
+  (tuesday, wednesday) = (Pile(Night.tuesday.fixtures(false)), Pile(Night.wednesday.fixtures(true)))
+  expect coin_captions(tuesday, "-10,10") == ["0.35 s: coin lands on cardboard, far left"]
+  expect coin_captions(tuesday, "10,10") == ["0.47 s: coin lands on the floor, far right"]
+  expect coin_captions(wednesday, "12,10") == ["0.31 s: coin lands on steel, far right"]
+}
+
+// It's going 135 cm a second across, and after 0.545 s it's going 133.5 down.
+test "a coin's contacts are where its rim is, and as hard as it was closing" {
+  [_, glance, landing] =
+    Drop.record_coin(Pile(bin.shell()), throws_of("30,10")[0]).cues() else panic("not three sounds")
+  expect glance.contact.point().x.is_near(29.0, 0.001)
+    and glance.contact.speed().is_near(135.0, 0.001)
+  expect landing.contact.point().y.is_near(38.0, 0.001)
+    and landing.contact.speed().is_near(133.5, 0.1)
+}
+
+test "every coin has the flap's snap, is heard at each contact, and ends soon after its one landing" {
+  set_time_limit(120s)
+  night = each(Night.all)
+  pile = play(night, winning_throws(night)[..each(0, 7, 19)]).pile
+  for throw in every_throw() {
+    drop = Drop.record_coin(pile, throw)
+    var coin = Coin(throw), met = List<Cue>()
+    for ms in 5..1000 by 5 {
+      for clink in coin.tick(pile) { met.push(Cue { ms, contact: :clink(clink) }) }
+    }
+
+    expect drop.cues().filter(cue => cue.contact is not :flap_shut(_)) == met
+    expect drop.cues().filter(cue => cue.contact is :flap_shut(_)).map(cue => cue.ms) == [75]
+    expect drop.duration_ms() == met[met.size - 1].ms + 300
+  }
+}
+
+// Random nights found this. A tape that closed so slowly wouldn't be heard.
+test "a coin that only grazes a corner lands there, and is heard" {
+  pile = play(:tuesday, throws_of("12,1 -23,9 18,7 -14,3 -9,10")).pile
+  [_, landing] = Drop.record_coin(pile, throws_of("-11,3")[0]).cues() else panic("not two sounds")
+  expect landing.contact.speed() < 4.0 and landing.contact is :clink(clink) and clink.is_landing
+}
+
+// Its rim has 9 cm to go, at 135 cm a second.
+test "the flap still snaps behind a coin that has already landed" {
+  beside_flap = Fixture { slab: Slab.level(10.6, -5.0, 14.0, 38.0), material: :carton }
+  drop = Drop.record_coin(Pile(bin.shell() + [beside_flap]), throws_of("30,10")[0])
+  expect drop.cues().map(cue => (cue.ms, cue.contact.material())) == [(70, :carton), (75, :flap)]
 }

@@ -1,30 +1,37 @@
-// One night at the slot: twenty tapes, and the rules for posting them.
+// One night at the slot: twenty tapes, five coins, and the rules for posting them.
 import ./bin { Fixture }
 import ./body { Body }
-import ./drop { Drop }
+import ./drop { Drop, Thing }
 import ./frame { strikes_only }
 import ./pile { Pile }
 import ./throw { Throw }
 
 pub const tape_count = 20
+pub const coin_count = 5
 
+// `drops` has the tapes and the coins, in the order that they went in.
 // A drop is large and never changes, so copies of a game share it.
 pub type Game {
   pub readonly in_hand: Int,
+  pub readonly coins_left: Int,
   pub readonly pile: Pile,
   pub readonly drops: List<Frozen<Drop>>,
 }
   // Tapes in hand and tapes in the bin always add up to twenty.
   claim 0 <= @in_hand and @in_hand + @pile.tapes().size == 20
+  // Coins that are left and coins that were dropped always add up to five.
+  claim 0 <= @coins_left and @coins_left + count_of(:coin, @drops) == 5
   // Each tape in the bin has its drop, and no frame of the replay shows a tape too many or too few.
-  claim @drops.size == @pile.tapes().size
+  claim count_of(:tape, @drops) == @pile.tapes().size
   claim every number, drop in @drops {
-    every frame in drop.frames { frame.tapes.size == number + 1 }
+    every frame in drop.frames { frame.tapes.size == count_of(:tape, @drops[..=number]) }
   }
   // Between drops, every tape is at rest.
   claim every tape in @pile.tapes() { tape.is_resting() }
   // Sticking counts as rest, so no pile is stuck early, or while a tape is falling.
-  claim if @drops.last() is some(drop) { drop.sticks_fairly(@pile.stuck_ticks) }
+  claim if @drops.last_where(it => it.thing == :tape) is some(drop) {
+    drop.sticks_fairly(@pile.stuck_ticks)
+  }
   // The replay ends on the very pile that the jam is judged by.
   claim if @drops.last() is some(drop) {
     drop.frames.last() is some(last) and identical(last.tapes, @pile.tapes().map(tape => tape.slab))
@@ -34,11 +41,15 @@ pub type Game {
     every frame in drop.frames { strikes_only(frame, @pile.fixtures) }
   }
 
+pub fn count_of(thing: Thing, drops: [Frozen<Drop>]) -> Int {
+  drops.count(drop => drop.thing == thing)
+}
+
 pub fn Game.new(take fixtures: List<Fixture>) -> Game {
-  claim result.in_hand == 20 and not result.is_over()
+  claim result.in_hand == 20 and result.coins_left == 5 and not result.is_over()
   claim identical(result.pile.fixtures, fixtures)
 
-  Game { in_hand: tape_count, pile: Pile(fixtures), drops: [] }
+  Game { in_hand: tape_count, coins_left: coin_count, pile: Pile(fixtures), drops: [] }
 }
 
 pub fn Game.in_bin(self) -> Int { @pile.tapes().size }
@@ -76,7 +87,7 @@ pub fn Game.is_over(self) -> Bool { @in_hand == 0 or @jammed_by() is not none }
 pub fn Game.post(edit self, throw: Throw) -> Bool {
   claim result == (old @in_hand > 0 and (old self).jammed_by() is none)
   claim if result { @in_hand == old @in_hand - 1 } else { identical(self, old self) }
-  claim identical(@pile.fixtures, old @pile.fixtures)
+  claim identical(@pile.fixtures, old @pile.fixtures) and @coins_left == old @coins_left
 
   // No tape is pushed into one that's in the flap's way, whether or not that one is moving.
   claim if result {
@@ -89,5 +100,21 @@ pub fn Game.post(edit self, throw: Throw) -> Bool {
   if @is_over() { return false }
   @drops.push(Frozen.of(Drop.record(edit @pile, throw)))
   @in_hand -= 1
+  true
+}
+
+// Returns false if the coins are all gone, or the night is over.
+pub fn Game.drop_coin(edit self, throw: Throw) -> Bool {
+  claim result == (old @coins_left > 0 and not (old self).is_over())
+  claim if result { @coins_left == old @coins_left - 1 } else { identical(self, old self) }
+
+  // A coin never changes the pile, isn't a tape, and never jams the slot.
+  claim identical(@pile, old @pile) and @in_hand == old @in_hand
+  claim @is_over() == (old self).is_over()
+  claim every number, drop in old @drops { identical(@drops[number], drop) }
+
+  if @coins_left == 0 or @is_over() { return false }
+  @drops.push(Frozen.of(Drop.record_coin(@pile, throw)))
+  @coins_left -= 1
   true
 }

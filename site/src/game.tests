@@ -178,3 +178,41 @@ test "whatever is thrown, the tapes stay solid and in the bin, and move only onc
 
   expect would_stay_jammed(game, 5)
 }
+
+test "a coin on a stack that's just under the flap doesn't jam it, and none follows a jam" {
+  var game = play(:monday, List.filled(9, Throw {}))
+  expect game.drop_coin(Throw {}) and not game.is_over() and game.in_hand == 11
+  [_, landing] = game.drops[9].cues() else panic("not two sounds")
+  expect landing.ms == 250 and landing.contact is :clink(clink) and clink.obstacle == :tape(8)
+
+  expect game.post(Throw {}) and game.jammed_by() == 9
+  expect not game.drop_coin(Throw {}) and game.coins_left == 4
+}
+
+test "there's no sixth coin, and five leave a stuck pile just as it was" {
+  throws = throws_of("26,8 -6,2 -17,6 21,7 0,2 0,5")
+  var game = play(:monday, throws[..5])
+  for throw in throws_of("0,5 -10,10 10,10 -30,10 30,10") { expect game.drop_coin(throw) }
+  expect not game.drop_coin(Throw {}) and game.coins_left == 0 and game.drops.size == 10
+
+  expect game.post(throws[5]) and game.drops[10].duration_ms() == 4055
+  without = play(:monday, throws)
+  expect game.drops[10] == without.drops[5] and game.pile == without.pile
+}
+
+test "the same throws give the same piles, tape sounds and ending, with coins or without" (
+  night: Night,
+  is_mirrored: Bool,
+  turns: [(Throw?, Throw); 14],
+) {
+  set_time_limit(120s)
+  var game = Game(night.fixtures(is_mirrored))
+  for (coin, tape) in turns {
+    if coin is some(throw) { _ = game.drop_coin(throw) }
+    _ = game.post(tape)
+  }
+
+  without = play(night, turns.map(turn => turn.1), is_mirrored: is_mirrored)
+  expect game.drops.filter(drop => drop.thing == :tape) == without.drops
+  expect game.pile == without.pile and game.in_hand == without.in_hand
+}
