@@ -5,7 +5,8 @@ import ./game { Game }
 import ./night { Night }
 import ./throw { Throw }
 
-// The hand takes this long to push a tape through the flap. A drop's clock starts when it lets go.
+// The hand takes this long to push a tape or a coin through the flap. A drop's clock starts when it
+// lets go.
 pub const shove_ms = 200
 
 // While listening, `ms` is the time in the latest drop.
@@ -27,8 +28,19 @@ pub type Visit {
   // The bin that's heard is this night's, one way round or the other.
   claim identical(@game.pile.fixtures, @night.fixtures(@is_mirrored))
 
+// A coin, and how many tapes had gone in before it.
+pub data SpentCoin { after_tapes: Int, throw: Throw }
+pub SpentCoin is Json
+
 // This is all that has to be saved of a visit, since the same throws always make the same pile.
-pub data Progress { night: Night = :monday, is_mirrored: Bool = false, throws: List<Throw> = [] }
+// `throws` has just the tapes'.
+pub data Progress {
+  night: Night = :monday,
+  is_mirrored: Bool = false,
+  throws: List<Throw> = [],
+  coins: List<SpentCoin> = [],
+}
+
 pub Progress is Json
 
 pub fn Visit.new(night: Night, is_mirrored: Bool) -> Visit {
@@ -36,19 +48,34 @@ pub fn Visit.new(night: Night, is_mirrored: Bool) -> Visit {
 }
 
 pub fn Visit.progress(self) -> Progress {
-  Progress { night: @night, is_mirrored: @is_mirrored, throws: @game.drops.map(drop => drop.throw) }
+  var throws = List<Throw>(), coins = List<SpentCoin>()
+  for drop in @game.drops {
+    match drop.thing {
+      :tape => throws.push(drop.throw)
+      :coin => coins.push(SpentCoin { after_tapes: throws.size, throw: drop.throw })
+    }
+  }
+
+  Progress { night: @night, is_mirrored: @is_mirrored, throws, coins }
 }
 
-// A tape that was still falling has landed by now.
+// A tape or a coin that was still falling has landed by now.
 pub fn Visit.resume(progress: Progress) -> Visit {
   Progress { night, is_mirrored, .. } = progress
   var game = Game(night.fixtures(is_mirrored))
-  for throw in progress.throws { _ = game.post(throw) }
+  for posted in 0..=progress.throws.size {
+    for coin in progress.coins {
+      if coin.after_tapes == posted { _ = game.drop_coin(coin.throw) }
+    }
+
+    if progress.throws.get(posted) is some(throw) { _ = game.post(throw) }
+  }
+
   phase: Phase = if game.is_over() { :looking } else { :aiming }
   Visit { night, is_mirrored, game, phase }
 }
 
-// Returns false if the last tape is still falling, or the night is over.
+// Returns false if something is still falling, or the night is over.
 pub fn Visit.post(edit self, throw: Throw) -> Bool {
   claim result == (old @phase == :aiming)
   claim if result { @game.in_hand == old @game.in_hand - 1 } else { identical(self, old self) }
@@ -56,6 +83,25 @@ pub fn Visit.post(edit self, throw: Throw) -> Bool {
 
   if @phase != :aiming { return false }
   _ = @game.post(throw)
+  @phase = :listening(-shove_ms)
+  true
+}
+
+pub fn Visit.can_drop_coin(self) -> Bool { @phase == :aiming and @game.coins_left > 0 }
+
+// Returns false if something is still falling, the coins are all gone, or the night is over.
+pub fn Visit.drop_coin(edit self, throw: Throw) -> Bool {
+  claim result == (old @phase == :aiming and old @game.coins_left > 0)
+  claim if result {
+    @game.coins_left == old @game.coins_left - 1 and @phase is :listening(_)
+  } else {
+    identical(self, old self)
+  }
+
+  claim identical(@game.pile, old @game.pile) and @game.in_hand == old @game.in_hand
+
+  if not @can_drop_coin() { return false }
+  _ = @game.drop_coin(throw)
   @phase = :listening(-shove_ms)
   true
 }
