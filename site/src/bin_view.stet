@@ -1,6 +1,7 @@
 // Draws the inside of the bin, as it's seen once the wall has turned transparent.
 import ./bin { Fixture, flap_space, floor_depth, half_width, lid_depth }
-import ./drop { Cue, Drop }
+import ./coin_view { CoinFace }
+import ./drop { Cue, Drop, slipping_away_ms }
 import ./pile { tick_ms }
 import ./slab { Slab }
 import ./tape_view { Spine, placement }
@@ -26,6 +27,7 @@ pub view Cutaway(
     <Outline class="flap-space" class.blocked={blocker is not none} slab={flap_space}/>
     <text class="flap-name" y="-3.8">"FLAP"</text>
     if shows_contacts { <polyline class="trail" points={trail_of(drop, ms)}/> }
+    <FallingCoin drop={drop} ms={ms}/>
     for number, tape in @tapes key number {
       <g class="piled" transform={placement(tape)}><Spine number={number}/></g>
     }
@@ -39,6 +41,22 @@ pub view Cutaway(
       }
     }
   </g>
+}
+
+// Once it has landed, a coin shrinks and fades as it slips away behind the pile.
+view FallingCoin(drop: Frozen<Drop>, ms: Int) {
+  center = drop.frame_at(ms).coin else return
+  nearness = min(F64(drop.duration_ms() - ms) / F64(slipping_away_ms), 1.0)
+
+  if nearness > 0.0 {
+    <g
+      class="falling-coin"
+      transform="translate({center.x.to_fixed(2)} {center.y.to_fixed(2)}) scale({(0.6 + 0.4 * nearness).to_fixed(2)})"
+      opacity={nearness.to_fixed(2)}
+    >
+      <CoinFace/>
+    </g>
+  }
 }
 
 const inside = Slab.level(-half_width, lid_depth, half_width, floor_depth)
@@ -108,12 +126,13 @@ view Ring(cue: Cue, age: F64) {
   />
 }
 
-// The path of the newest tape so far.
+// The path of the coin or the newest tape so far.
 fn trail_of(drop: Drop, until_ms: Int) -> Text {
   var points = ""
   for ms in 0..=until_ms by 4 * tick_ms {
-    tape = drop.frame_at(ms).tapes.last() else continue
-    points.add("{tape.center.x.to_fixed(1)},{tape.center.y.to_fixed(1)} ")
+    frame = drop.frame_at(ms)
+    center = frame.coin else (frame.tapes.last()?.center else continue)
+    points.add("{center.x.to_fixed(1)},{center.y.to_fixed(1)} ")
   }
 
   points

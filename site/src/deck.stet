@@ -9,10 +9,10 @@ import ./throw { hardest_shove, steepest_tilt }
 pub view Deck() {
   <section class="deck" aria-label="Controls">
     if session.visit.phase == :looking {
-      <Display in_hand={replay.in_hand} in_bin={replay.in_bin}/>
+      <Display in_hand={replay.in_hand} in_bin={replay.in_bin} coins={replay.coins_left}/>
       <ReplayControls/>
     } else {
-      <Display in_hand={session.visit.game.in_hand} in_bin={session.visit.game.in_bin()}/>
+      <Display in_hand={session.visit.game.in_hand} in_bin={session.visit.game.in_bin()} coins={session.visit.game.coins_left}/>
       <AimControls/>
     }
     <button
@@ -27,10 +27,11 @@ pub view Deck() {
   </section>
 }
 
-view Display(in_hand: Int, in_bin: Int) {
+view Display(in_hand: Int, in_bin: Int, coins: Int) {
   <div class="display">
     <dl><dt>"In hand"</dt><dd id="in-hand">{in_hand.zero_pad(2)}</dd></dl>
     <dl><dt>"In bin"</dt><dd id="in-bin">{in_bin.zero_pad(2)}</dd></dl>
+    <dl><dt>"Coins"</dt><dd id="coins">{coins}</dd></dl>
     <Meters/>
   </div>
 }
@@ -101,10 +102,11 @@ view AimControls() {
 }
 
 view ReplayControls() {
-  live title = film(max(replay.in_bin - 1, 0)).title
+  playhead = replay.playhead else return
+  name = session.visit.game.name_of(playhead.number)
 
   <div class="transport">
-    <button class="icon" aria-label="Previous tape" on.click={replay.skip_tapes(-1)}>
+    <button class="icon" aria-label="Previous tape" on.click={replay.skip_drops(-1)}>
       <Icon name={icons.skip_back}/>
     </button>
     <button
@@ -114,19 +116,24 @@ view ReplayControls() {
     >
       <Icon name={if replay.mode == :paused { icons.play } else { icons.pause }}/>
     </button>
-    <button class="icon" aria-label="Next tape" on.click={replay.skip_tapes(1)}>
+    <button class="icon" aria-label="Next tape" on.click={replay.skip_drops(1)}>
       <Icon name={icons.skip_forward}/>
     </button>
   </div>
   <div class="dial scrubber">
     <label for="position">"Replay"</label>
-    <span class="reading">"{replay.in_bin}. {@title}"</span>
+    <span class="reading">
+      match session.visit.game.drops[playhead.number].thing {
+        :tape => "{replay.in_bin}. {film(replay.in_bin - 1).title}"
+        :coin => "{name}"
+      }
+    </span>
     <input
       id="position"
       type="range"
       min="0"
       max={replay.end_ms}
-      aria-valuetext="Tape {replay.in_bin}"
+      aria-valuetext={name}
       value={replay.position_ms}
       on.input={replay.seek(value)}
     />

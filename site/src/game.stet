@@ -54,6 +54,12 @@ pub fn Game.new(take fixtures: List<Fixture>) -> Game {
 
 pub fn Game.in_bin(self) -> Int { @pile.tapes().size }
 
+// What a drop is called, such as "Coin 2". Tapes and coins are each counted from 1.
+pub fn Game.name_of(self, number: Int) -> Text {
+  thing = @drops[number].thing
+  "{thing.label} {count_of(thing, @drops[..=number])}"
+}
+
 // The number of a tape that has jammed the slot, if any has.
 pub fn Game.jammed_by(self) -> Int? {
   // The slot is declared jammed only when a resting tape blocks its flap, and then it always is.

@@ -13,7 +13,7 @@ type Action =
   | put_down
   | chalk
   | play
-  | skip(tapes: Int)
+  | skip(drops: Int)
 
 const aiming: List<Command<Action>> = [
   Command { id: :tilt(-2), label: "Tilt left", keys: "left" },
@@ -42,7 +42,7 @@ pub fn press(event: KeyEvent) {
     :shove(steps) => session.set_shove(session.aim.shove + steps)
     :put_down => grip.cancel()
     :chalk => chalk.pick_up()
-    :skip(tapes) => replay.skip_tapes(tapes)
+    :skip(drops) => replay.skip_drops(drops)
 
     // A key that's held down would otherwise post every tape.
     :post => if not event.repeat { session.post() }

@@ -1,7 +1,9 @@
+import json
 import test_tabs { BrowserTab, becomes_true, css, open_tab }
 import ./drop { Cue }
 import ./speaker { Speaker }
 import ./throw { Throw }
+import ./visit { Progress }
 
 // A speaker that makes no sound. A test reads what it was given from the port's calls.
 pub data Mute {}
@@ -20,6 +22,16 @@ pub fn open_store() -> BrowserTab {
 
 // What the display says is in hand, and in the bin.
 pub fn counts(tab: BrowserTab) -> List<Text> { tab.texts(css("#in-hand, #in-bin")) }
+
+pub fn coins_left(tab: BrowserTab) -> Text { tab.texts(css("#coins")).join("") }
+
+// Opens a night as a reload would, which is how a test chooses the way round that its bin is.
+pub fn resume(progress: Progress) -> BrowserTab {
+  tab = open_store()
+  tab.store(:session, "progress", json.encode(progress))
+  tab.reload()
+  tab
+}
 
 // Posts a tape, and waits until it has come to rest.
 pub fn post(tab: BrowserTab, throw: Throw) {

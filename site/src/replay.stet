@@ -1,5 +1,5 @@
 // The state of the replay that's shown once the wall has turned transparent.
-import ./game { tape_count }
+import ./game { coin_count, count_of, tape_count }
 import ./session
 import ./speaker { Speaker }
 import ./timeline
@@ -18,8 +18,10 @@ pub live playhead = timeline.locate(session.visit.game.drops, @position_ms)
 pub live is_at_end = @position_ms >= @end_ms
 
 // The counts wind back with the picture.
-pub live in_bin = if @playhead is some(playhead) { playhead.number + 1 } else { 0 }
+live drops_shown = if @playhead is some(playhead) { playhead.number + 1 } else { 0 }
+pub live in_bin = count_of(:tape, session.visit.game.drops[..@drops_shown])
 pub live in_hand = tape_count - @in_bin
+pub live coins_left = coin_count - count_of(:coin, session.visit.game.drops[..@drops_shown])
 
 // Shows how the night ended, winds back to the empty bin, and plays.
 pub action begin() {
@@ -79,8 +81,8 @@ pub fn seek(ms: Int) {
   @position_ms = ms.clamp(0, @end_ms)
 }
 
-// Plays from the start of an earlier or a later tape. After the last, it stops at the end.
-pub fn skip_tapes(count: Int) {
+// Plays from the start of an earlier or a later tape or coin. After the last, it stops at the end.
+pub fn skip_drops(count: Int) {
   from = @playhead else return
   seek(timeline.start_of(session.visit.game.drops, from.number + count))
   run()

@@ -1,8 +1,9 @@
 import sim { always }
 import test_tabs { BrowserTab, becomes_true, css, role, wait }
 import ./helpers { play, throws_of }
-import ./page_helpers { Mute, counts, jam_the_slot, open_store, post }
+import ./page_helpers { Mute, coins_left, counts, jam_the_slot, open_store, post, resume }
 import ./throw { Throw }
+import ./visit { Progress, SpentCoin }
 
 with test_tabs, Speaker = Mute {}
 
@@ -179,4 +180,58 @@ test "however a replay is hidden, no drop's sound starts without its picture" {
 
   tab.show()
   expect becomes_true(20s, () => Speaker.play.calls.size == 20 and on_screen(tab) == "Jammed")
+}
+
+// A Monday that ten level tapes have jammed, with a coin before the first and after the ninth.
+fn open_replay_with_coins() -> BrowserTab {
+  coins = [
+    SpentCoin { after_tapes: 0, throw: Throw { tilt: 30, shove: 10 } },
+    SpentCoin { after_tapes: 9, throw: Throw {} },
+  ]
+  resume(Progress { throws: List.filled(10, Throw {}), coins })
+}
+
+test "stepping stops at a coin, which isn't counted as a tape" {
+  tab = open_replay_with_coins()
+  for _ in 0..2 { tab.click("Previous tape") }
+  expect tab.texts(css(".reading")) == ["9. Turbo Vicar"] and coins_left(tab) == "4"
+  expect tab.count(css(".falling-coin")) == 0
+
+  tab.click("Next tape")
+  expect tab.texts(css(".reading")) == ["Coin 2"] and tab.count(css(".falling-coin")) == 1
+  expect counts(tab) == ["11", "09"] and coins_left(tab) == "3" and shows_twenty(tab)
+
+  tab.click("Next tape")
+  expect tab.texts(css(".reading")) == ["10. Night Fax"] and counts(tab) == ["10", "10"]
+  expect tab.count(css(".falling-coin")) == 0
+}
+
+// It meets the wall 27.4 cm across after 203 ms, and comes back at 45 cm a second.
+test "the replay shows a coin fall, ring where it meets things, and slip away" {
+  tab = open_replay_with_coins()
+  tab.type("Replay", "420")
+  expect counts(tab) == ["20", "00"] and tab.count(css(".piled")) == 0
+  expect tab.attribute(css(".falling-coin"), "transform") == "translate(17.62 21.87) scale(1.00)"
+  expect tab.count(css(".ring-wall[cx='29.00']")) == 1
+  expect tab.texts(css(".caption")) == ["0.13 s: coin glances off steel, far right"]
+  expect tab.count(css(".trail[points$=' 17.6,21.9 ']")) == 1
+
+  tab.type("Replay", "695")
+  expect tab.count(css(".falling-coin[opacity='0.50']")) == 1
+  expect tab.count(css(".ring-floor[cy='38.00']")) == 1
+  tab.type("Replay", "845")
+  expect tab.count(css(".falling-coin")) == 0 and tab.texts(css(".reading")) == ["Coin 1"]
+}
+
+test "the replay sounds each coin in its turn, and shows twenty tapes throughout" {
+  tab = open_replay_with_coins()
+  always(
+    () => shows_twenty(tab),
+    () => {
+      tab.click(role(:button, "Play"))
+      expect becomes_true(30s, () => on_screen(tab) == "Jammed")
+    },
+  )
+  clinks = Speaker.play.calls.map(call => call.args.cues.count(cue => cue.contact is :clink(_)))
+  expect clinks == [2, 0, 0, 0, 0, 0, 0, 0, 0, 0, 1, 0]
 }
