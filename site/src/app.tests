@@ -1,6 +1,6 @@
 import test_tabs { BrowserTab, css, open_tab, wait }
 import ./helpers { play }
-import ./page_helpers { Mute, counts, open_store, post }
+import ./page_helpers { Mute, coins_left, counts, drop_coin, open_store, post }
 import ./throw { Throw }
 
 with test_tabs, Speaker = Mute {}
@@ -137,4 +137,33 @@ test "the flap is pushed open by the tape, and is shut by the time that it's hea
   expect not is_flap_shut(tab)
   wait(90ms)
   expect is_flap_shut(tab) and tab.count(css(".held")) == 0
+}
+
+test "a coin has one sound after the flap, and leaves the tapes and the aim as they were" {
+  tab = open_store()
+  expect coins_left(tab) == "5"
+  drop_coin(tab, Throw {})
+  expect Speaker.play.calls.size == 1 and Speaker.play.calls[0].args.from_ms == -200
+  expect Speaker.play.calls[0].args.cues.map(cue => cue.ms) == [75, 545]
+  expect captions(tab) == ["0.47 s: coin lands on the floor, middle"]
+  expect coins_left(tab) == "4" and counts(tab) == ["20", "00"]
+
+  drop_coin(tab, Throw { tilt: 30, shove: 10 })
+  expect captions(tab)
+    == ["0.13 s: coin glances off steel, far right", "0.47 s: coin lands on the floor, right"]
+  expect tab.texts(css(".reading")) == ["30° right", "10 of 10"]
+  expect tab.texts(css(".held .title")) == ["Laser Dentist"]
+}
+
+// It lands 745 ms after the click.
+test "a coin pushes the flap open, and a tape is offered within half a second of its landing" {
+  tab = open_tab("/")
+  tab.click("Drop a coin")
+  expect tab.count(css(".held-coin")) == 1 and tab.count(css(".waiting")) == 20
+  wait(230ms)
+  expect not is_flap_shut(tab)
+  wait(515ms)
+  expect is_flap_shut(tab) and tab.is_visible("Listen…") and tab.is_disabled("Drop a coin")
+  wait(500ms)
+  expect tab.is_visible("Post it") and not tab.is_disabled("Drop a coin")
 }

@@ -35,6 +35,7 @@ dd { margin: 0; font-size: 2rem; line-height: 1.1; text-shadow: 0 0 0.6rem #1fd8
 .reading { color: var(--amber); font: 0.9rem var(--font-mono); text-align: end; white-space: nowrap }
 
 .post { min-width: 9rem; min-height: 3rem; font-size: 1.1rem; font-weight: 700 }
+.drop-coin { min-height: 3rem; border: 1px solid #8a6d35; background: #22203a; color: var(--amber); font-weight: 700; white-space: nowrap }
 
 .transport { display: flex; gap: 0.4rem }
 .transport button { width: 3rem; height: 3rem }
@@ -59,6 +60,6 @@ button.icon :global(svg) { width: 1.4rem; height: 1.4rem }
   .subtitles { grid-area: 1 / 2; justify-self: end }
   dd { font-size: 1.5rem }
   .dial { max-width: none }
-  .post, .transport, .scrubber { grid-column: span 2 }
+  .transport, .scrubber { grid-column: span 2 }
   .transport button { flex: 1 }
 }

@@ -90,14 +90,17 @@ view AimControls() {
     />
   </div>
 
-  // A disabled button would lose the focus after every tape, so this only says that it's disabled.
+  // A disabled button would lose the focus after every drop, so these only say that they're disabled.
   <button
     id="post"
     class="primary post"
     aria-disabled={not session.can_post}
-    on.click={session.post()}
+    on.click={session.post(:tape)}
   >
     if session.can_post { "Post it" } else { "Listen…" }
+  </button>
+  <button class="drop-coin" aria-disabled={not session.visit.can_drop_coin()} on.click={session.post(:coin)}>
+    "Drop a coin"
   </button>
 }
 

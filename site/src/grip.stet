@@ -38,7 +38,7 @@ fn whole(amount: F64) -> Int { amount.round().to_int_clamped(-100, 100) }
 fn let_go(event: PointerEvent) {
   if not is_holding(event) { return }
   @hold = none
-  session.post()
+  session.post(:tape)
 }
 
 // Puts the aim back as it was before the drag, and posts nothing.
@@ -48,7 +48,7 @@ pub fn cancel() {
   session.set_shove(from.throw.shove)
 }
 
-// The drag is over if the tape has been posted some other way, or the night has changed.
+// The drag is over if something has been posted some other way, or the night has changed.
 pub fn forget() { @hold = none }
 
 pub view Grip() {

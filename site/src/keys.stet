@@ -10,6 +10,7 @@ type Action =
   | tilt(degrees: Int)
   | shove(steps: Int)
   | post
+  | drop_coin
   | put_down
   | chalk
   | play
@@ -21,6 +22,7 @@ const aiming: List<Command<Action>> = [
   Command { id: :shove(1), label: "Shove harder", keys: "up" },
   Command { id: :shove(-1), label: "Shove more gently", keys: "down" },
   Command { id: :post, label: "Post the tape", keys: "space" },
+  Command { id: :drop_coin, label: "Drop a coin", keys: "d" },
   Command { id: :put_down, label: "Cancel the drag", keys: "escape" },
   Command { id: :chalk, label: "Pick up the chalk", keys: "c" },
 ]
@@ -44,8 +46,9 @@ pub fn press(event: KeyEvent) {
     :chalk => chalk.pick_up()
     :skip(drops) => replay.skip_drops(drops)
 
-    // A key that's held down would otherwise post every tape.
-    :post => if not event.repeat { session.post() }
+    // A key that's held down would otherwise post every tape, or every coin.
+    :post => if not event.repeat { session.post(:tape) }
+    :drop_coin => if not event.repeat { session.post(:coin) }
     :play => if not event.repeat { replay.play_or_pause() }
   }
 }

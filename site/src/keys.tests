@@ -1,5 +1,5 @@
 import test_tabs { css, open_tab, wait }
-import ./page_helpers { Mute, counts, jam_the_slot, open_store }
+import ./page_helpers { Mute, coins_left, counts, jam_the_slot, open_store }
 import ./speaker { Speaker }
 
 with test_tabs, Speaker = Mute {}
@@ -80,4 +80,31 @@ test "the keys can mark any column of the wall at any depth" {
   }
 
   expect counts(tab) == ["20", "00"]
+}
+
+test "D drops one coin however long it's held, and nothing else goes in while that falls" {
+  tab = open_tab("/")
+  tab.key_down("d")
+  wait(3s)
+  tab.key_repeat("d")
+  tab.key_up("d")
+  expect coins_left(tab) == "4"
+
+  tab.press("d")
+  wait(500ms)
+  for key in ["space", "d"] { tab.press(key) }
+  wait(3s)
+  expect coins_left(tab) == "3" and counts(tab) == ["20", "00"] and Speaker.play.calls.size == 2
+}
+
+test "a sixth coin is refused with no sound, and a tape can still be posted" {
+  tab = open_store()
+  for _ in 0..6 {
+    tab.press("d")
+    wait(2s)
+  }
+
+  expect coins_left(tab) == "0" and Speaker.play.calls.size == 5 and tab.is_disabled("Drop a coin")
+  tab.press("space")
+  expect counts(tab) == ["19", "01"]
 }

@@ -3,9 +3,9 @@ import icons { Icon }
 import widgets/shortcuts { KeyCaps }
 import ./chalk
 import ./films { film }
-import ./game { Game, tape_count }
+import ./game { Game, count_of, tape_count }
 import ./night { Night }
-import ./scores { fee_for_a_tape, late_fee }
+import ./scores { amount_owed, fee_for_a_coin, fee_for_a_tape }
 import ./session
 
 pub view Paper() {
@@ -39,6 +39,12 @@ view Notice(night: Night) {
       </span>
     </li>
     <li>
+      <Icon name={icons.coins}/>
+      <span>
+        "Drop a coin to sound out your aim. It moves nothing. You have five, at ${fee_for_a_coin} each."
+      </span>
+    </li>
+    <li>
       <Icon name={icons.pencil_line}/>
       <span>
         "Chalk on the wall where you think the top of the pile is. "
@@ -52,6 +58,7 @@ view Notice(night: Night) {
     <span><KeyCaps keys="left"/><KeyCaps keys="right"/>"tilt"</span>
     <span><KeyCaps keys="up"/><KeyCaps keys="down"/>"shove"</span>
     <span><KeyCaps keys="space"/>"post"</span>
+    <span><KeyCaps keys="d"/>"coin"</span>
     <span><KeyCaps keys="c"/>"chalk"</span>
   </p>
 }
@@ -67,6 +74,8 @@ fn verdict(game: Game) -> Text {
 }
 
 view Receipt(night: Night, game: Game) {
+  live coins = count_of(:coin, game.drops)
+
   <h2>
     if game.in_hand == 0 { "All returned" } else { "Slot jammed" }
   </h2>
@@ -74,7 +83,10 @@ view Receipt(night: Night, game: Game) {
   <dl>
     <div><dt>"Returned"</dt><dd>"{game.in_bin()} of {tape_count}"</dd></div>
     <div><dt>"Late"</dt><dd>"{game.in_hand} × ${fee_for_a_tape}"</dd></div>
-    <div class="total"><dt>"You owe"</dt><dd>"${late_fee(game.in_hand)}"</dd></div>
+    if @coins > 0 {
+      <div><dt>"Coins"</dt><dd>"{@coins} × ${fee_for_a_coin}"</dd></div>
+    }
+    <div class="total"><dt>"You owe"</dt><dd>"${amount_owed(game.in_hand, @coins)}"</dd></div>
   </dl>
   if not chalk.drawn.is_empty() {
     <p class="chalk-score">

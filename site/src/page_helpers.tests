@@ -34,10 +34,14 @@ pub fn resume(progress: Progress) -> BrowserTab {
 }
 
 // Posts a tape, and waits until it has come to rest.
-pub fn post(tab: BrowserTab, throw: Throw) {
+pub fn post(tab: BrowserTab, throw: Throw) { let_go(tab, throw, "Post it") }
+
+pub fn drop_coin(tab: BrowserTab, throw: Throw) { let_go(tab, throw, "Drop a coin") }
+
+fn let_go(tab: BrowserTab, throw: Throw, button: Str) {
   tab.type("Tilt", "{throw.tilt}")
   tab.type("Shove", "{throw.shove}")
-  tab.click("Post it")
+  tab.click(button)
   expect becomes_true(16s, () => not tab.is_visible("Listen…"))
 }
 

@@ -5,8 +5,13 @@ import ./night { Night }
 pub type Dollars = Decimal(2)
 
 pub const fee_for_a_tape: Dollars = 1.50
+pub const fee_for_a_coin: Dollars = 0.25
 
-pub fn late_fee(in_hand: Int) -> Dollars { fee_for_a_tape * in_hand }
+pub fn amount_owed(in_hand: Int, coins_dropped: Int) -> Dollars {
+  claim result.units == 150 * in_hand + 25 * coins_dropped
+
+  fee_for_a_tape * in_hand + fee_for_a_coin * coins_dropped
+}
 
 // The keys are the nights' names.
 pub data Scores { best: Map<Text, Int> = Map() }

@@ -2,6 +2,7 @@
 import storage
 import widgets/dialog
 import ./chalk
+import ./drop { Thing }
 import ./grip
 import ./night { Night }
 import ./replay
@@ -16,7 +17,7 @@ live progress = storage.slot("progress", Progress {}, area: :session)
 live captions = storage.slot("captions", true, area: :session)
 
 pub var visit = Visit.resume(@progress.value)
-pub var aim = @progress.value.throws.last() else Throw {}
+pub var aim = @visit.latest_drop()?.throw else Throw {}
 pub live shows_captions = @captions.value
 
 pub live scores = storage.slot("scores", Scores {})
@@ -41,10 +42,15 @@ pub fn set_shove(strength: Int) { @aim.shove = strength.clamp(1, throw.hardest_s
 
 // The sound runs on the audio clock, to the sample, and the picture follows the time that has
 // passed.
-pub action post() {
+pub action post(thing: Thing) {
   skip if running
 
-  if not @visit.post(@aim) { return }
+  is_taken = match thing {
+    :tape => @visit.post(@aim)
+    :coin => @visit.drop_coin(@aim)
+  }
+
+  if not is_taken { return }
   @progress.set(@visit.progress())
   grip.forget()
   drop = @visit.latest_drop() else return
@@ -75,7 +81,7 @@ fn note_score() {
 pub action choose_night(night: Night) {
   skip if running
 
-  is_under_way = @visit.game.in_bin() > 0 and @visit.phase != :looking
+  is_under_way = not @visit.game.drops.is_empty() and @visit.phase != :looking
   if is_under_way and not await will_walk_away() { return }
 
   post.stop()
@@ -90,7 +96,7 @@ pub action choose_night(night: Night) {
 }
 
 fn will_walk_away() -> Bool {
-  detail = "You'll start again with twenty tapes, and won't see this pile."
+  detail = "You'll start again with twenty tapes and five coins, and won't see this pile."
   await dialog.confirm("Walk away?", detail: detail, accept: "Walk away", decline: "Stay")
 }
 

@@ -1,6 +1,6 @@
 import test_tabs { BrowserTab, becomes_true, css, wait }
 import ./helpers { play, throws_of }
-import ./page_helpers { Mute, counts, open_store, post }
+import ./page_helpers { Mute, counts, drop_coin, open_store, post }
 import ./speaker { Speaker }
 
 with test_tabs, Speaker = Mute {}
@@ -63,6 +63,9 @@ test "a reload changes nothing, at any point of any night" {
     post(tab, throw)
     expect_reload_changes_nothing(tab)
   }
+
+  drop_coin(tab, Throw { tilt: -28, shove: 8 })
+  expect_reload_changes_nothing(tab)
 
   tab.click("Show captions")
   while tab.is_visible("Post it") { post(tab, Throw {}) }

@@ -1,5 +1,6 @@
-// Draws the slot, and the tape that's being held up to it.
+// Draws the slot, and the tape or the coin that's being held up to it.
 import ./bin { flap_space }
+import ./coin_view { CoinFace }
 import ./drop { Drop }
 import ./pile { gravity }
 import ./slab
@@ -73,6 +74,14 @@ pub view HeldTape(number: Int, throw: Throw, ms: Int = -shove_ms) {
     <g class="held-tape" transform="rotate({throw.tilt}) scale({(1.0 + @nearness).to_fixed(3)})">
       <Spine number={number}/>
     </g>
+  </g>
+}
+
+pub view HeldCoin(ms: Int) {
+  live progress = shove_progress(ms)
+
+  <g class="held-coin" opacity={1.0 - @progress.powi(3)} transform="scale({(1.8 - 0.8 * @progress).to_fixed(3)})">
+    <CoinFace/>
   </g>
 }
 

@@ -5,7 +5,7 @@ import ./chalk { ChalkLine, ChalkTip, Chalkboard, Misses, Ruler }
 import ./grip { Grip }
 import ./replay
 import ./session
-import ./slot_view { AimPath, HeldTape, Slot, flap_opening_at }
+import ./slot_view { AimPath, HeldCoin, HeldTape, Slot, flap_opening_at }
 import ./storefront { Storefront, view_box }
 import ./tape_view { Stack }
 
@@ -64,7 +64,10 @@ view Listening(ms: Int) {
   <Stack count={session.visit.game.in_hand}/>
   <Slot flap_opening={flap_opening_at(drop, ms)}/>
   if ms < 0 {
-    <HeldTape number={session.visit.game.in_bin() - 1} throw={drop.throw} ms={ms}/>
+    match drop.thing {
+      :tape => <HeldTape number={session.visit.game.in_bin() - 1} throw={drop.throw} ms={ms}/>
+      :coin => <HeldCoin ms={ms}/>
+    }
   }
 }
 
