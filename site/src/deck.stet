@@ -56,7 +56,7 @@ view Meter(ear: Str, level: Int, ...div) {
   </div>
 }
 
-fn describe_tilt(degrees: Int) -> Text {
+pub fn describe_tilt(degrees: Int) -> Text {
   if degrees == 0 { "level" } else if degrees < 0 { "{-degrees}° left" } else { "{degrees}° right" }
 }
 

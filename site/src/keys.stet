@@ -3,6 +3,7 @@ import browser
 import widgets/shortcuts { Command }
 import ./chalk
 import ./grip
+import ./recall
 import ./replay
 import ./session
 
@@ -11,6 +12,7 @@ type Action =
   | shove(steps: Int)
   | post
   | drop_coin
+  | hear_again
   | put_down
   | chalk
   | play
@@ -23,6 +25,7 @@ const aiming: List<Command<Action>> = [
   Command { id: :shove(-1), label: "Shove more gently", keys: "down" },
   Command { id: :post, label: "Post the tape", keys: "space" },
   Command { id: :drop_coin, label: "Drop a coin", keys: "d" },
+  Command { id: :hear_again, label: "Hear the latest again", keys: "r" },
   Command { id: :put_down, label: "Cancel the drag", keys: "escape" },
   Command { id: :chalk, label: "Pick up the chalk", keys: "c" },
 ]
@@ -49,6 +52,7 @@ pub fn press(event: KeyEvent) {
     // A key that's held down would otherwise post every tape, or every coin.
     :post => if not event.repeat { session.post(:tape) }
     :drop_coin => if not event.repeat { session.post(:coin) }
+    :hear_again => if not event.repeat { recall.hear_latest() }
     :play => if not event.repeat { replay.play_or_pause() }
   }
 }

@@ -5,11 +5,13 @@ import ./chalk
 import ./films { film }
 import ./game { Game, count_of, tape_count }
 import ./night { Night }
+import ./recall_view { HeardSoFar }
 import ./scores { amount_owed, fee_for_a_coin, fee_for_a_tape }
 import ./session
 
 pub view Paper() {
   <aside aria-label="Tonight">
+    if session.visit.phase != :looking { <HeardSoFar/> }
     <div class="sheet" class.receipt={session.visit.phase == :looking} aria-live="polite">
       if session.visit.phase == :looking {
         <Receipt night={session.visit.night} game={session.visit.game}/>
@@ -45,6 +47,10 @@ view Notice(night: Night) {
       </span>
     </li>
     <li>
+      <Icon name={icons.repeat}/>
+      <span>"Each tape and coin goes on a list. Choose one to hear it again, for free."</span>
+    </li>
+    <li>
       <Icon name={icons.pencil_line}/>
       <span>
         "Chalk on the wall where you think the top of the pile is. "
@@ -59,6 +65,7 @@ view Notice(night: Night) {
     <span><KeyCaps keys="up"/><KeyCaps keys="down"/>"shove"</span>
     <span><KeyCaps keys="space"/>"post"</span>
     <span><KeyCaps keys="d"/>"coin"</span>
+    <span><KeyCaps keys="r"/>"hear again"</span>
     <span><KeyCaps keys="c"/>"chalk"</span>
   </p>
 }

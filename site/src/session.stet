@@ -5,6 +5,7 @@ import ./chalk
 import ./drop { Thing }
 import ./grip
 import ./night { Night }
+import ./recall
 import ./replay
 import ./scores { Scores }
 import ./speaker
@@ -27,10 +28,11 @@ pub live can_post = @visit.phase == :aiming
 pub live playhead: Playhead? = match @visit.phase {
   :looking => replay.playhead
   :listening(ms) => Playhead { number: @visit.game.drops.size - 1, ms }
+  :aiming if recall.playhead is not none => recall.playhead
   :aiming => timeline.locate(@visit.game.drops, timeline.end_of(@visit.game.drops))
 }
 
-pub live is_sounding = @visit.phase is :listening(_) or replay.mode == :playing
+pub live is_sounding = @visit.phase is :listening(_) or replay.mode == :playing or recall.is_playing
 
 pub fn toggle_captions() { @captions.set(not @shows_captions) }
 
@@ -53,6 +55,7 @@ pub action post(thing: Thing) {
   if not is_taken { return }
   @progress.set(@visit.progress())
   grip.forget()
+  recall.cut_off()
   drop = @visit.latest_drop() else return
   speaker.play_drop(drop, -shove_ms)
 
@@ -85,6 +88,7 @@ pub action choose_night(night: Night) {
   if is_under_way and not await will_walk_away() { return }
 
   post.stop()
+  recall.cut_off()
   replay.pause()
   chalk.wipe()
   grip.forget()

@@ -108,6 +108,14 @@ pub fn Visit.drop_coin(edit self, throw: Throw) -> Bool {
 
 pub fn Visit.latest_drop(self) -> Frozen<Drop>? { @game.drops.last() }
 
+// The drops that the player has heard to their end, which leaves out one that's still falling.
+pub fn Visit.ended_drops(self) -> [Frozen<Drop>] {
+  claim result.size == @game.drops.size - (if @phase is :listening(_) { 1 } else { 0 })
+  claim every number, drop in result { identical(drop, @game.drops[number]) }
+
+  if @phase is :listening(_) { @game.drops[..@game.drops.size - 1] } else { @game.drops[..] }
+}
+
 // The whole drop is known as soon as it's posted, but the player learns its outcome only at its
 // end.
 pub fn Visit.listen_until(edit self, ms: Int) {

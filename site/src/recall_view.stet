@@ -1,0 +1,43 @@
+// The list of all that has gone through the slot tonight, from which any of it can be heard again.
+import icons { Icon }
+import ./captions { captions_of }
+import ./deck { describe_tilt }
+import ./drop { Drop }
+import ./recall
+import ./session
+
+pub view HeardSoFar() {
+  live count = session.visit.ended_drops().size
+
+  if @count > 0 {
+    <section aria-labelledby="heard-title">
+      <h2 id="heard-title">"Hear it again"</h2>
+      <ol id="heard" follow={@count}>
+        for number, drop in session.visit.ended_drops() key number {
+          <li><Entry number={number} drop={drop}/></li>
+        }
+      </ol>
+    </section>
+  }
+}
+
+view Entry(number: Int, drop: Frozen<Drop>) {
+  live captions = captions_of(drop.cues())
+
+  <button
+    class="plain entry entry-{drop.thing.name}"
+    aria-current={recall.is_playing and recall.playhead?.number == number}
+    aria-disabled={not session.can_post}
+    on.click={recall.hear(number)}
+  >
+    <span class="heading">
+      <Icon name={icons.play}/>
+      <b class="entry-name">{session.visit.game.name_of(number)}</b>
+      " "
+      <span class="entry-aim">"{describe_tilt(drop.throw.tilt)}, shove {drop.throw.shove}"</span>
+    </span>
+    if session.shows_captions {
+      for i, caption in @captions key i { <span class="entry-caption">{caption.words()}</span> }
+    }
+  </button>
+}
