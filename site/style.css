@@ -29,3 +29,9 @@ main {
 /* Each layer of the street is a picture of its own, so the still ones are never painted again. */
 .street { grid-area: street; position: relative; overflow: hidden; user-select: none }
 .street > svg { position: absolute; inset: 0; width: 100%; height: 100%; max-width: none }
+
+/* On a phone that's sideways, the street stays put, and the rest scrolls beside it. */
+@media (width < 60rem) and (max-height: 30rem) and (orientation: landscape) {
+  main { grid-template: "street deck" auto "street paper" 1fr / minmax(0, 1fr) minmax(19rem, 1fr) }
+  .street { position: sticky; top: 0; height: 100dvh }
+}

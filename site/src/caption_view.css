@@ -6,7 +6,11 @@
   .caption:nth-child(n + 4) { display: none }
 }
 
-@media (max-width: 36rem) {
-  .caption { padding-block: 0; font-size: 0.8rem }
+@container (max-width: 36rem) {
   .caption:nth-child(n + 3) { display: none }
+}
+
+/* Where they may take two rows, both have to fit, and so does the longest caption. */
+@container (max-width: 60rem) {
+  .caption { padding: 0 0.3rem; font-size: min(0.9rem, 3.7cqw, 37cqh); line-height: 1.2 }
 }

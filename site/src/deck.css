@@ -54,9 +54,18 @@ dd { margin: 0; font-size: 2rem; line-height: 1.1; text-shadow: 0 0 0.6rem #1fd8
 button.icon { border: 1px solid #4a4764; background: #22203a }
 button.icon :global(svg) { width: 1.4rem; height: 1.4rem }
 
-@media (max-width: 50rem) {
+@media (max-width: 72rem) {
+  .deck { column-gap: 0.75rem }
+  .display { gap: 0.6rem; padding-inline: 0.6rem }
+  .post { min-width: 7rem }
+}
+
+@media (width < 60rem) {
   .deck { display: grid; grid-template-columns: 1fr 1fr; gap: 0.6rem 1.1rem; padding: 0.7rem 0.9rem }
-  .display { grid-area: 1 / 1 / 2 / 3; justify-content: space-evenly; gap: 0.75rem; margin-right: 3.6rem }
+  .display { grid-area: 1 / 1 / 2 / 3; justify-content: space-evenly; gap: 0.5rem; margin-right: 3.6rem; padding-inline: 0.5rem }
+  dt { letter-spacing: 0 }
+  .meters { flex: 0 1 6rem }
+  .meter i { flex: 1; width: auto }
   .subtitles { grid-area: 1 / 2; justify-self: end }
   dd { font-size: 1.5rem }
   .dial { max-width: none }

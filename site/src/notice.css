@@ -60,7 +60,14 @@ nav { display: grid; grid-template-columns: repeat(5, 1fr); gap: 0.3rem }
     justify-self: start;
     width: min(21rem, 50% - 32dvh);
     margin-left: calc(50% + clamp(32dvh, 50% - 21rem, 39dvh));
-    padding: 1.25rem 1.1rem 3rem;
+    padding: 1.1rem 1.1rem 0;
     overflow-y: auto;
+    scroll-padding-bottom: 4rem;
+
+    /* It stops short of the captions. */
+    height: 91%;
   }
+
+  /* The nights stay in view when the list has pushed the notice down. */
+  nav { position: sticky; bottom: 0; border-radius: 0.35rem; background: var(--night) }
 }

@@ -43,7 +43,7 @@ view Notice(night: Night) {
     <li>
       <Icon name={icons.coins}/>
       <span>
-        "Drop a coin to sound out your aim. It moves nothing. You have five, at ${fee_for_a_coin} each."
+        "Drop a coin to try your aim without changing the pile. It costs ${fee_for_a_coin}."
       </span>
     </li>
     <li>

@@ -28,3 +28,4 @@ li { margin: 0; border-top: 1px solid #2e2c45 }
 .entry-coin .heading { color: var(--amber) }
 .entry-name { white-space: nowrap }
 .entry-aim { margin-left: auto; color: #b4b1cc; text-align: end }
+.entry-caption { padding-left: 2ch; text-indent: -2ch }
