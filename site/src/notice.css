@@ -1,4 +1,5 @@
 aside { grid-area: paper; display: grid; gap: 1.1rem; align-content: start; justify-self: center; width: min(24rem, 100%); padding: 1.75rem 1rem }
+.papers { display: grid; gap: 1.1rem }
 
 .sheet {
   position: relative;
@@ -60,14 +61,15 @@ nav { display: grid; grid-template-columns: repeat(5, 1fr); gap: 0.3rem }
     justify-self: start;
     width: min(21rem, 50% - 32dvh);
     margin-left: calc(50% + clamp(32dvh, 50% - 21rem, 39dvh));
-    padding: 1.1rem 1.1rem 0;
-    overflow-y: auto;
-    scroll-padding-bottom: 4rem;
+    padding: 0;
+    gap: 0.3rem;
+    grid-template-rows: minmax(0, auto) auto;
 
     /* It stops short of the captions. */
     height: 91%;
   }
 
   /* The nights stay in view when the list has pushed the notice down. */
-  nav { position: sticky; bottom: 0; border-radius: 0.35rem; background: var(--night) }
+  .papers { padding: 1.1rem 1.1rem 0.8rem; overflow-y: auto }
+  nav { margin-inline: 1.1rem }
 }

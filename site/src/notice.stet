@@ -11,13 +11,15 @@ import ./session
 
 pub view Paper() {
   <aside aria-label="Tonight">
-    if session.visit.phase != :looking { <HeardSoFar/> }
-    <div class="sheet" class.receipt={session.visit.phase == :looking} aria-live="polite">
-      if session.visit.phase == :looking {
-        <Receipt night={session.visit.night} game={session.visit.game}/>
-      } else {
-        <Notice night={session.visit.night}/>
-      }
+    <div class="papers">
+      if session.visit.phase != :looking { <HeardSoFar/> }
+      <div class="sheet" class.receipt={session.visit.phase == :looking} aria-live="polite">
+        if session.visit.phase == :looking {
+          <Receipt night={session.visit.night} game={session.visit.game}/>
+        } else {
+          <Notice night={session.visit.night}/>
+        }
+      </div>
     </div>
     <NightPicker/>
   </aside>

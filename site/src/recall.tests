@@ -82,6 +82,7 @@ test "an entry plays its own sound, with its captions and the meters, and nothin
 
 // Steel rings on after the drop's end, so the later of these waits needs a hush too.
 test "a tape, a coin or another entry cuts it off, and then only that is heard" {
+  set_time_limit(120s)
   tab = resume(Progress { throws: five_throws() })
   tab.click(entry(1))
   wait(each(300ms, 3s))

@@ -1,7 +1,9 @@
 section { min-width: 0; border: 1px solid #4a4764; border-radius: 0.35rem; background: #0f0e17f2 }
 h2 { margin: 0; padding: 0.45rem 0.6rem; color: #b4b1cc; font: 600 0.68rem var(--font-mono); letter-spacing: 0.12em; text-transform: uppercase }
 
-ol { max-height: clamp(10rem, 36dvh, 24rem); margin: 0; padding: 0; overflow-y: auto; list-style: none }
+/* A reversed column scrolls from its end, which keeps the latest entry in view. */
+.scroller { display: flex; flex-direction: column-reverse; max-height: clamp(10rem, 36dvh, 24rem); overflow-y: auto }
+ol { margin: 0; padding: 0; list-style: none }
 li { margin: 0; border-top: 1px solid #2e2c45 }
 
 .entry {

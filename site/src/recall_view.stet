@@ -7,16 +7,16 @@ import ./recall
 import ./session
 
 pub view HeardSoFar() {
-  live count = session.visit.ended_drops().size
-
-  if @count > 0 {
+  if not session.visit.ended_drops().is_empty() {
     <section aria-labelledby="heard-title">
       <h2 id="heard-title">"Hear it again"</h2>
-      <ol id="heard" follow={@count}>
-        for number, drop in session.visit.ended_drops() key number {
-          <li><Entry number={number} drop={drop}/></li>
-        }
-      </ol>
+      <div class="scroller">
+        <ol id="heard">
+          for number, drop in session.visit.ended_drops() key number {
+            <li><Entry number={number} drop={drop}/></li>
+          }
+        </ol>
+      </div>
     </section>
   }
 }
