@@ -12,7 +12,9 @@ after(() => chromium.close())
 async function openStore() {
   const run = await chromium.open(installRecorder)
   const step = name => (...args) => run(`recorder.${name}(...${JSON.stringify(args)})`)
-  const steps = ["click", "slide", "wait", "interrupt", "takeCall", "hangUp", "state", "finish"]
+  const steps = [
+    "click", "chooseEntry", "slide", "wait", "interrupt", "takeCall", "hangUp", "state", "finish",
+  ]
   return Object.fromEntries(steps.map(name => [name, step(name)]))
 }
 
@@ -109,6 +111,60 @@ test("the replay sounds as the drop did, from where it's scrubbed to until it's 
     assert.ok(isSame(during(ear, 24_245, 24_400), during(ear, 745, 900)), "it's another sound")
     assert.ok(peak(during(ear, 24_450)) < 0.0001, "it plays on after the pause")
   }
+})
+
+// It glances off the right wall 205 ms after the hand lets go, and a level coin lands after 545.
+test("a coin is heard after the flap, at its time and on its side", async () => {
+  const tab = await openStore()
+  await tab.click("Drop a coin")
+  await tab.wait(4000)
+  await tab.slide("Tilt", 30)
+  await tab.slide("Shove", 10)
+  await tab.click("Drop a coin")
+  await tab.wait(1000)
+  const [left, right] = await listen(tab)
+  for (const ear of [left, right]) {
+    assert.equal(onset(ear), at(275))
+    assert.equal(onset(ear, 400), at(745))
+    assert.ok(peak(during(ear, 745, 770)) > 0.3, "the landing is too quiet")
+  }
+
+  assert.equal(onset(right, 4400), at(4405))
+  assert.ok(energy(during(right, 4400, 4740)) > 50 * energy(during(left, 4400, 4740)))
+})
+
+// An entry starts from the moment of letting go, so it's 200 ms sooner than a drop.
+test("an entry plays the very samples that its tape did, with nothing else ringing", async () => {
+  const tab = await openStore()
+  await post(tab, 26, 8)
+  await tab.wait(6000)
+  await post(tab, -30, 10)
+  await tab.wait(3200)
+  await tab.chooseEntry(0)
+  await tab.wait(5000)
+  for (const ear of await listen(tab)) {
+    const [first, again] = [during(ear, 275, 5000), during(ear, 9275, 14_000)]
+    assert.ok(peak(during(ear, 9100, 9200)) > 0.0002, "the second tape had already died away")
+    assert.ok(first.every((sample, i) => Math.abs(sample - again[i]) < 1e-6), "it's another sound")
+  }
+})
+
+test("posting cuts an entry off, and only the new tape is heard", async () => {
+  async function secondTape(hearsFirstAgain) {
+    const tab = await openStore()
+    await post(tab, 26, 8)
+    await tab.wait(6000)
+    if (hearsFirstAgain) await tab.chooseEntry(0)
+    await tab.wait(304)
+    await post(tab, 0, 5)
+    await tab.wait(2000)
+    return (await listen(tab))[1]
+  }
+
+  const [after, alone] = [await secondTape(true), await secondTape(false)]
+  assert.ok(peak(during(after, 6200, 6304)) > 0.1, "the entry wasn't heard")
+  const [heard, due] = [during(after, 6400), during(alone, 6400)]
+  assert.ok(heard.every((sample, i) => Math.abs(sample - due[i]) < 1e-6), "the entry plays on")
 })
 
 test("a tape wakes the audio after a phone has suspended it", async () => {

@@ -50,6 +50,12 @@ export function installRecorder() {
       await letPageCatchUp()
     },
 
+    async chooseEntry(position) {
+      const entry = await find(() => document.querySelectorAll("#heard button")[position])
+      entry.click()
+      await letPageCatchUp()
+    },
+
     async slide(name, value) {
       const slider = await find(() => named("label", name)?.control)
       slider.value = value
