@@ -1,5 +1,4 @@
 // A coin, and how it falls through a pile that it never moves.
-import ./bin
 import ./pile { Obstacle, Pile, gravity, is_in_bin, tick_seconds }
 import ./slab { Slab, Vector }
 import ./throw { Throw, tape_thickness }

@@ -12,7 +12,11 @@ pub view Deck() {
       <Display in_hand={replay.in_hand} in_bin={replay.in_bin} coins={replay.coins_left}/>
       <ReplayControls/>
     } else {
-      <Display in_hand={session.visit.game.in_hand} in_bin={session.visit.game.in_bin()} coins={session.visit.game.coins_left}/>
+      <Display
+        in_hand={session.visit.game.in_hand}
+        in_bin={session.visit.game.in_bin()}
+        coins={session.visit.game.coins_left}
+      />
       <AimControls/>
     }
     <button
@@ -90,7 +94,8 @@ view AimControls() {
     />
   </div>
 
-  // A disabled button would lose the focus after every drop, so these only say that they're disabled.
+  // A disabled button would lose the focus after every drop, so these only say that they're
+  // disabled.
   <button
     id="post"
     class="primary post"
@@ -99,7 +104,11 @@ view AimControls() {
   >
     if session.can_post { "Post it" } else { "Listen…" }
   </button>
-  <button class="drop-coin" aria-disabled={not session.visit.can_drop_coin()} on.click={session.post(:coin)}>
+  <button
+    class="drop-coin"
+    aria-disabled={not session.visit.can_drop_coin()}
+    on.click={session.post(:coin)}
+  >
     "Drop a coin"
   </button>
 }

@@ -103,9 +103,20 @@ pub fn Drop.record_coin(pile: Pile, throw: Throw) -> Drop {
       and every contact in frame.contacts { contact is not :blow(_) }
   }
 
+  // It's silent once it has landed, and the drop ends within half a second.
+  claim every tick, frame in result.frames {
+    if has_landing(frame) {
+      (result.frames.size - 1 - tick) * tick_ms <= 500
+        and every later in tick + 1..result.frames.size { not has_clink(result.frames[later]) }
+    }
+  }
+
   var coin = Coin(throw), flap = Flap {}
   var frames: List<Frame> = [frame_of(pile, flap, [], coin: coin.center)]
   for _ in 0..most_ticks_to_land {
+    invariant frames.last() is some(last) and identical(last.flap_opening, flap.opening)
+    invariant not coin.has_landed and every frame in frames { not has_landing(frame) }
+
     frames.push(next_coin_frame(pile, edit coin, edit flap))
     if coin.has_landed { break }
   }
@@ -113,11 +124,26 @@ pub fn Drop.record_coin(pile: Pile, throw: Throw) -> Drop {
   if not coin.has_landed { panic("a coin fell through the floor") }
 
   // On a high pile, the flap may still be open.
-  for _ in 0..slipping_away_ms / tick_ms {
+  spec landing = frames.size - 1
+  for since in 0..slipping_away_ms / tick_ms {
+    invariant frames.last() is some(last) and identical(last.flap_opening, flap.opening)
+    invariant coin.has_landed and frames.size == landing + 1 + since
+    invariant every tick, frame in frames {
+      (tick >= landing or not has_landing(frame)) and (tick <= landing or not has_clink(frame))
+    }
+
     frames.push(next_coin_frame(pile, edit coin, edit flap))
   }
 
   Drop { thing: :coin, throw, frames }
+}
+
+spec fn has_clink(frame: Frame) -> Bool {
+  any contact in frame.contacts { contact is :clink(_) }
+}
+
+spec fn has_landing(frame: Frame) -> Bool {
+  any contact in frame.contacts { contact is :clink(clink) and clink.is_landing }
 }
 
 // Whether the pile, if it was stuck for this drop's last ticks, stuck at a lull or after 20
@@ -142,6 +168,11 @@ fn next_frame(edit pile: Pile, edit flap: Flap) -> Frame {
 
 fn next_coin_frame(pile: Pile, edit coin: Coin, edit flap: Flap) -> Frame {
   claim strikes_only(result, pile.fixtures)
+  claim if has_landing(result) { coin.has_landed }
+  claim if old coin.has_landed { coin.has_landed and not has_clink(result) }
+  claim every contact in result.contacts {
+    if contact is :clink(clink) { clink.speed > 0.0 }
+  }
 
   var contacts = coin.tick(pile).map(clink => Contact.clink(clink))
   if flap.swing(tick_seconds) is some(speed) { contacts.push(:flap_shut(speed)) }

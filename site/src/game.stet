@@ -124,3 +124,20 @@ pub fn Game.drop_coin(edit self, throw: Throw) -> Bool {
   @coins_left -= 1
   true
 }
+
+// This is for the proof below. It's none if the slot won't take the tape.
+fn after_posting(game: Game, throw: Throw) -> Game? {
+  var next = copy game
+  if next.post(throw) { next } else { none }
+}
+
+// A coin leaves the pile as it was, and what a tape does depends on nothing else. So the same
+// throws give the same piles, tape sounds and ending, with coins or without.
+pub proof fn only_the_pile_matters(one: Game, other: Game, throw: Throw) {
+  require identical(one.pile, other.pile)
+  claim one.is_over() == other.is_over()
+  claim if after_posting(one, throw) is some(first)
+      and after_posting(other, throw) is some(second) {
+    identical(first.pile, second.pile) and identical(first.drops.last(), second.drops.last())
+  }
+}

@@ -80,7 +80,11 @@ pub view HeldTape(number: Int, throw: Throw, ms: Int = -shove_ms) {
 pub view HeldCoin(ms: Int) {
   live progress = shove_progress(ms)
 
-  <g class="held-coin" opacity={1.0 - @progress.powi(3)} transform="scale({(1.8 - 0.8 * @progress).to_fixed(3)})">
+  <g
+    class="held-coin"
+    opacity={1.0 - @progress.powi(3)}
+    transform="scale({(1.8 - 0.8 * @progress).to_fixed(3)})"
+  >
     <CoinFace/>
   </g>
 }

@@ -59,10 +59,12 @@ pub fn loudness_of(contact: Contact) -> F64 { strength_of(contact).pow(0.75) }
 pub fn Voice.of(contact: Contact) -> Voice {
   modes = match contact {
     :flap_shut(_) => ring(:flap, tuning: 1.0, place: 0.5)
-    :blow(blow) => struck_modes(blow.obstacle, blow.point) + striking_modes(blow) + [hollow_at(blow.point.y)]
+    :blow(blow) =>
+      struck_modes(blow.obstacle, blow.point) + striking_modes(blow) + [hollow_at(blow.point.y)]
 
     // A coin is light, so it stirs what it strikes less than a tape does.
-    :clink(clink) => softened(struck_modes(clink.obstacle, clink.point) + [hollow_at(clink.point.y)], 0.6)
+    :clink(clink) =>
+      softened(struck_modes(clink.obstacle, clink.point) + [hollow_at(clink.point.y)], 0.6)
   }
 
   // A soft blow is duller as well as quieter, and cardboard soaks up the top of any blow.
@@ -89,11 +91,8 @@ fn struck_modes(obstacle: Obstacle, point: Vector) -> List<Mode> {
   match obstacle {
     :tape(number) => ring(:case, tuning: tuning_of_tape(number), place: place_of(point))
     // No two panels are quite alike, so the left of the bin is a little lower than the right.
-    :fixture(fixture) => ring(
-      fixture.material,
-      tuning: 1.0 + fixture.slab.center.x / 500.0,
-      place: place_of(point),
-    )
+    :fixture(fixture) =>
+      ring(fixture.material, tuning: 1.0 + fixture.slab.center.x / 500.0, place: place_of(point))
   }
 }
 
