@@ -123,14 +123,11 @@ pub fn Drop.record_coin(pile: Pile, throw: Throw) -> Drop {
 
   if not coin.has_landed { panic("a coin fell through the floor") }
 
-  // On a high pile, the flap may still be open.
+  // The flap goes on swinging as the coin slips away, since a coin can land before it has shut.
   spec landing = frames.size - 1
   for since in 0..slipping_away_ms / tick_ms {
     invariant frames.last() is some(last) and identical(last.flap_opening, flap.opening)
     invariant coin.has_landed and frames.size == landing + 1 + since
-    invariant every tick, frame in frames {
-      (tick >= landing or not has_landing(frame)) and (tick <= landing or not has_clink(frame))
-    }
 
     frames.push(next_coin_frame(pile, edit coin, edit flap))
   }

@@ -9,8 +9,8 @@ import ./throw { Throw }
 pub const tape_count = 20
 pub const coin_count = 5
 
-// `drops` has the tapes and the coins, in the order that they went in.
-// A drop is large and never changes, so copies of a game share it.
+// `drops` has the tapes and the coins, in the order that they went in. A drop is large and never
+// changes, so copies of a game share it.
 pub type Game {
   pub readonly in_hand: Int,
   pub readonly coins_left: Int,
