@@ -30,9 +30,9 @@ It's written in Stet, whose pages are experimental. It has been tried only in Ch
 
 There are five nights. Monday's bin is empty, and the others each hide something, on a side that's
 chosen afresh at each try. The browser keeps your best on each night, and a reload keeps the night
-that you're on, with its coins, its list and its chalk. A coin that was falling is spent. Closing the
-tab is walking away, and a night that you walk away from doesn't count toward your best, which is
-only the tapes returned. A twentieth tape that jams the slot counts as returned.
+that you're on, with its coins, its list and its chalk. A coin that was falling is spent. Closing
+the tab is walking away, and a night that you walk away from doesn't count toward your best, which
+is only the tapes returned. A twentieth tape that jams the slot counts as returned.
 
 The bin is flat, as if it were one tape deep, and things in it fall at half speed so that the ear
 can tell depths apart. The pile lies still until the new tape reaches it, and that knock can then
@@ -63,6 +63,16 @@ shape, and how far a tape has moved. They don't rule out a panic.
 ### Coins and listening again never change the pile
 
 The same throws give the same piles, tape sounds and ending, with them or without.
+
+- **Proved:** a coin leaves the pile and the tapes in hand exactly as they were, and never ends the
+  night. What a tape does, and whether the night is over, depend only on that pile and the throw. A
+  coin is taken just when nothing is falling, the night isn't over and one of the five is left. No
+  tape moves or knocks in its fall, it makes no sound after the tick in which it lands, and its fall
+  ends within half a second of that.
+- **Checked on every coin:** that it lands.
+- **Only tested:** a coin's path, that it lands on the first thing in its way, and that each of its
+  contacts is heard. Every aim is tried on 15 piles. So is all of listening again: which sound it
+  plays, what cuts it off, and that nothing else stirs. And so is saving the coins.
 
 ### The slot is declared jammed only when a resting tape blocks its flap
 
@@ -115,16 +125,17 @@ longest was 12.8 seconds.
 - **Checked on every frame:** the physics proposes contacts, and a frame keeps one only if both
   things are within 3 mm of its point, or for the flap's snap, if the flap is shut.
 - **Proved:** no frame holds a contact that fails that check, and none drops one that passes and is
-  hard enough to hear. A fixture that's struck is one of that night's bin, in its place and of its
-  material. The flap snaps only in the frame in which it shuts. A drop's list of sounds has all of
-  its frames' contacts, at their frames' times, and no more. The speaker is only ever given such a
-  list, and only speaker.stet can use Web Audio.
+  hard enough to hear, as a coin's always is. A fixture that's struck is one of that night's bin, in
+  its place and of its material. The flap snaps only in the frame in which it shuts. A drop's list
+  of sounds has all of its frames' contacts, at their frames' times, and no more. The speaker is
+  only ever given such a list, and only speaker.stet can use Web Audio.
 - **Only tested:** that the page plays the drop that it's showing, that each sound starts on the
   right sample and on the right side, that a drop sounds as its contacts would added up, that hard
   knocks aren't missed, and that tapes which only lie together are silent. So is the rule that no
   other tape moves or sounds until the new one reaches the pile. site/test/audio.mjs records what
   comes out of the built page's audio in Chromium, and checks its timing, its left and right, and
-  that a pause or a new night silences it.
+  that a pause or a new night silences it. It also checks that an entry plays the samples that its
+  tape did, and that posting cuts it off.
 
 If a phone suspends the audio, the rest of that drop is lost and never played late, which is tested
 with a simulated call but not on a phone. The sound has been measured, but nobody has yet tuned it
@@ -134,17 +145,20 @@ by ear.
 
 - **Proved:** in the frame that's made from each tick, every knock is between two things that were
   closing at 4 cm a second or more as the tick began. Its speed is exactly their closing speed, at a
-  place where they meet.
+  place where they meet. For a coin, it's proved only that each contact's speed is above zero.
 - **Only tested:** finding those places, working out how fast a point on a tape is going, that the
   place is the one where the knock is heard, and that a drop keeps those frames as they were made.
-  So is the speed of the flap's snap, and that a harder knock is louder.
+  So is the speed of the flap's snap or of a coin's contact, and that a harder knock is louder. A
+  coin that closes at under 30 cm a second sounds as it would at 30, so that a graze isn't missed.
 
 ### The rest
 
 It's proved that a worse night never replaces your best. Tests show that each night can be won, and
-read back the captions, the meters, the receipt, the chalk and the replay. They also show that a
-reload changes nothing, and that the keys alone can do all of a night. A night is saved as its
-throws and simulated again, which took from 0.3 to 1.1 seconds for a full bin.
+read back the captions, the list, the meters, the receipt, the chalk and the replay. They also show
+that a reload changes nothing, and that the keys alone can do all of a night. At five sizes of
+phone, upright and sideways, they reach the controls and the list, and check that nothing covers the
+wall's marks. A night is saved as its throws and simulated again, which took from 0.3 to 1.1 seconds
+for a full bin.
 
 ## The code
 
@@ -153,11 +167,13 @@ or views, and site/src/proofs has the steps of one proof.
 
 | Part | Files |
 |-|-|
-| Physics | slab, collision, body, touch, pile, flap, bin, throw |
+| Physics | slab, collision, body, touch, pile, flap, bin, throw, coin |
 | Rules | frame, drop, lull, game, visit, night, timeline, scores, sketch, films |
 | Sound | voice, synth, captions, meter |
-| State and input | session, replay, speaker, grip, chalk, keys |
+| State and input | session, replay, recall, speaker, grip, chalk, keys |
 | Views | app, street, storefront, deck, notice, and the files that end in _view |
 
 It uses Stet's look, icons, dialog and shortcuts. It leaves out extra/gestures, which pans and
-zooms, since the two drags here each follow one pointer and a second finger has to be ignored.
+zooms, since the two drags here each follow one pointer and a second finger has to be ignored. It
+leaves out extra/data_table too, since the list is a column of buttons in a fixed order, with
+nothing to sort, filter or select.
