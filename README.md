@@ -71,8 +71,8 @@ The same throws give the same piles, tape sounds and ending, with them or withou
   ends within half a second of that.
 - **Checked on every coin:** that it lands.
 - **Only tested:** a coin's path, that it lands on the first thing in its way, and that each of its
-  contacts is heard. Every aim is tried on 15 piles. So is all of listening again: which sound it
-  plays, what cuts it off, and that nothing else stirs. And so is saving the coins.
+  contacts is heard, for every aim on 15 piles. Saving the coins is only tested too, and so is all
+  of listening again: which sound it plays, what cuts it off, and that nothing else stirs.
 
 ### The slot is declared jammed only when a resting tape blocks its flap
 
