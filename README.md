@@ -13,6 +13,15 @@ It's written in Stet, whose pages are experimental. It has been tried only in Ch
     stet prove             # proves the claims
     stet release           # writes the site to site/dist
 
+## An open question
+
+**What should become of a coin that landed on a tape that's then taken back?** The replay has to
+leave that tape out, and every sound has to come from a real contact, so it can't show the coin
+landing. For now the coin stays spent, and stays on the list with the sound that it made, but the
+replay leaves it out too. So it does for a coin that landed on a tape which that one had shifted,
+however slightly. A coin that would have made the very same contacts without the tape is replayed as
+usual.
+
 ## How to play
 
 - **Post a tape.** Drag it sideways to tilt it and down to shove harder, and let go. Escape cancels.
@@ -23,6 +32,9 @@ It's written in Stet, whose pages are experimental. It has been tried only in Ch
   each try, and each that you drop adds $0.25 to what you owe.
 - **Hear it again.** A list has every tape and coin so far, with all of its captions. Choose one to
   play its sound, or press R for the latest. It's free, but not while something is falling.
+- **Take it back,** with its button or U, to have the latest tape in your hand again and the pile
+  just as it was before. You can do that once at each try, for $1.00, but not while something is
+  falling or once the night is over.
 - **Chalk** where you think the top of the pile is, with a mouse or a finger. Or press C, move with
   the arrows, hold Shift to draw, and press Escape when you're done. The marks on the wall show how
   long a silence each depth makes, and the receipt says how far out you were.
@@ -30,9 +42,9 @@ It's written in Stet, whose pages are experimental. It has been tried only in Ch
 
 There are five nights. Monday's bin is empty, and the others each hide something, on a side that's
 chosen afresh at each try. The browser keeps your best on each night, and a reload keeps the night
-that you're on, with its coins, its list and its chalk. A coin that was falling is spent. Closing
-the tab is walking away, and a night that you walk away from doesn't count toward your best, which
-is only the tapes returned. A twentieth tape that jams the slot counts as returned.
+that you're on, with its coins, its take-back, its list and its chalk. A coin that was falling is
+spent. Closing the tab is walking away, and a night that you walk away from doesn't count toward
+your best, which is only the tapes returned. A twentieth tape that jams the slot counts as returned.
 
 The bin is flat, as if it were one tape deep, and things in it fall at half speed so that the ear
 can tell depths apart. The pile lies still until the new tape reaches it, and that knock can then
@@ -47,6 +59,12 @@ heard. It then slips away behind the pile, and you can post again 0.3 seconds af
 Hearing an entry again stops any sound that's still ringing. Posting a tape or a coin, choosing
 another entry or starting a night cuts it off, but a coin that's refused doesn't. Its captions stay
 up until the next thing is heard.
+
+Taking a tape back is instant and silent, and cuts off anything that's playing. The tape leaves the
+list and the replay, and is the next that you post. Your aim, your chalk and your spent coins stay
+as they are, and the night is still under way, even with an empty bin. The street has no captions
+until the next thing is heard, and a drag that you had begun ends without posting. A take-back
+that's refused changes nothing, and cuts nothing off.
 
 ## The rules that it keeps
 
