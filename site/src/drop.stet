@@ -20,11 +20,13 @@ pub const slipping_away_ms = 300
 // The floor stops any coin in little over half of this.
 const most_ticks_to_land = 200
 
-// There's a frame for each tick, so a contact's time is its frame's position times `tick_ms`.
+// There's a frame for each tick, so a contact's time is its frame's position times `tick_ms`. The
+// replay leaves out a coin whose fall depended on a tape that has since been taken back.
 pub type Drop {
   pub readonly thing: Thing,
   pub readonly throw: Throw,
   pub readonly frames: List<Frame>,
+  pub readonly is_replayed: Bool = true,
 }
   claim @frames.size >= 1
   // The flap snaps only in a frame that follows one in which it was open.
@@ -133,6 +135,13 @@ pub fn Drop.record_coin(pile: Pile, throw: Throw) -> Drop {
   }
 
   Drop { thing: :coin, throw, frames }
+}
+
+// What becomes of a coin's drop when the latest tape before it is taken back, which leaves `pile`.
+// It can be replayed on that pile only if it makes the very same contacts there.
+pub fn Drop.after_take_back(self, pile: Pile) -> Drop {
+  again = Drop.record_coin(pile, @throw)
+  if again.cues() == @cues() { again } else { Drop { ..self, is_replayed: false } }
 }
 
 spec fn has_clink(frame: Frame) -> Bool {

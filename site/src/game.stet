@@ -9,13 +9,18 @@ import ./throw { Throw }
 pub const tape_count = 20
 pub const coin_count = 5
 
+// The latest tape's position among the drops, and the pile as it was before that tape went in.
+pub data LatestTape { position: Int, pile_before: Pile }
+
 // `drops` has the tapes and the coins, in the order that they went in. A drop is large and never
-// changes, so copies of a game share it.
+// changes, so copies of a game share it. `latest_tape` is none before the first tape, and from a
+// take-back until the next.
 pub type Game {
   pub readonly in_hand: Int,
   pub readonly coins_left: Int,
   pub readonly pile: Pile,
   pub readonly drops: List<Frozen<Drop>>,
+  pub readonly latest_tape: LatestTape? = none,
 }
   // Tapes in hand and tapes in the bin always add up to twenty.
   claim 0 <= @in_hand and @in_hand + @pile.tapes().size == 20
@@ -104,6 +109,7 @@ pub fn Game.post(edit self, throw: Throw) -> Bool {
   claim every number, drop in old @drops { identical(@drops[number], drop) }
 
   if @is_over() { return false }
+  @latest_tape = LatestTape { position: @drops.size, pile_before: @pile }
   @drops.push(Frozen.of(Drop.record(edit @pile, throw)))
   @in_hand -= 1
   true
@@ -122,6 +128,18 @@ pub fn Game.drop_coin(edit self, throw: Throw) -> Bool {
   if @coins_left == 0 or @is_over() { return false }
   @drops.push(Frozen.of(Drop.record_coin(@pile, throw)))
   @coins_left -= 1
+  true
+}
+
+// Returns false if there's no tape to take back, or the night is over.
+pub fn Game.take_back(edit self) -> Bool {
+  if @is_over() { return false }
+  LatestTape { position, pile_before } = @latest_tape else return false
+  coins = @drops[position + 1..].map(coin => Frozen.of(coin.after_take_back(pile_before)))
+  @drops = @drops[..position] + coins
+  @pile = pile_before
+  @in_hand += 1
+  @latest_tape = none
   true
 }
 

@@ -216,3 +216,60 @@ test "the same throws give the same piles, tape sounds and ending, with coins or
   expect game.drops.filter(drop => drop.thing == :tape) == without.drops
   expect game.pile == without.pile and game.in_hand == without.in_hand
 }
+
+test "a take-back also puts back a tape that had been shifted" {
+  throws = throws_of("26,8 -6,2 -17,6 21,7 0,2")
+  var game = play(:monday, throws[..4] + [Throw {}])
+  before = play(:monday, throws[..4])
+  shift = game.pile.tapes()[3].slab.center - before.pile.tapes()[3].slab.center
+  expect shift.length() > 0.1
+
+  expect game.take_back() and game.in_hand == 16
+  expect game.pile == before.pile and game.drops == before.drops
+  expect game.post(throws[4]) and game.drops[4].duration_ms() == 4150
+  expect game == play(:monday, throws)
+}
+
+test "no tape comes back from an empty bin, a jam or a night that's won" {
+  throws = each(List<Throw>(), List.filled(10, Throw {}), winning_throws(:monday))
+  var game = play(:monday, throws)
+  before = copy game
+  expect not game.take_back() and game == before
+}
+
+// The first coin lands on the tape, and the second on the floor beside it.
+test "coins that followed the tape keep their sounds, and one that struck it isn't replayed" {
+  var game = play(:monday, [Throw {}])
+  for throw in throws_of("0,5 10,10") { expect game.drop_coin(throw) }
+  heard = game.drops[1..].map(drop => drop.cues())
+
+  expect game.take_back() and game.in_hand == 20 and game.coins_left == 3
+  expect game.drops.map(drop => drop.cues()) == heard
+  expect game.drops.map(drop => drop.is_replayed) == [false, true]
+  expect game.drops[1].frames.all(frame => frame.tapes.is_empty())
+}
+
+test "the tapes that follow a take-back go just as if that tape had never been posted" (
+  night: Night,
+  is_mirrored: Bool,
+  throws: [Throw; 12],
+  slip: (Int, Throw),
+  coins: [Throw?; 2],
+) {
+  set_time_limit(120s)
+  count = slip.0.floor_mod(throws.size)
+  var game = play(night, throws[..count], is_mirrored: is_mirrored)
+  _ = game.post(slip.1)
+  for coin in coins {
+    if coin is some(throw) { _ = game.drop_coin(throw) }
+  }
+
+  is_over = game.is_over()
+  expect game.take_back() == not is_over
+  if is_over { return }
+  for throw in throws[count..] { _ = game.post(throw) }
+
+  without = play(night, throws, is_mirrored: is_mirrored)
+  expect game.drops.filter(drop => drop.thing == :tape) == without.drops
+  expect game.pile == without.pile and game.in_hand == without.in_hand
+}
