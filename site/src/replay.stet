@@ -84,6 +84,6 @@ pub fn seek(ms: Int) {
 // Plays from the start of an earlier or a later tape or coin. After the last, it stops at the end.
 pub fn skip_drops(count: Int) {
   from = @playhead else return
-  seek(timeline.start_of(session.visit.game.drops, from.number + count))
+  seek(timeline.start_after(session.visit.game.drops, from.number, count))
   run()
 }
