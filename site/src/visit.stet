@@ -1,6 +1,6 @@
 // A visit to the store: a game, and what the player is doing in it just now.
 import json { Json }
-import ./drop { Drop }
+import ./drop { Drop, Thing }
 import ./game { Game }
 import ./night { Night }
 import ./throw { Throw }
@@ -12,11 +12,17 @@ pub const shove_ms = 200
 // While listening, `ms` is the time in the latest drop.
 pub type Phase = aiming | listening(ms: Int) | looking
 
+// The tape that was taken back. It went in after `went_in` of the drops that are left, and came out
+// after `came_out` of them, so those in between are coins. `aim` is the player's as it came out.
+pub data TakenBack { throw: Throw, went_in: Int, came_out: Int, aim: Throw }
+pub TakenBack is Json
+
 pub type Visit {
   pub readonly night: Night,
   is_mirrored: Bool,
   pub readonly game: Game,
   pub readonly phase: Phase,
+  pub readonly taken_back: TakenBack? = none,
 }
   // The wall stays solid until the night is over, and a tape is offered only if the slot can take
   // it.
@@ -33,12 +39,13 @@ pub data SpentCoin { after_tapes: Int, throw: Throw }
 pub SpentCoin is Json
 
 // This is all that has to be saved of a visit, since the same throws always make the same pile.
-// `throws` has just the tapes'.
+// `throws` has just those of the tapes that are in the bin.
 pub data Progress {
   night: Night = :monday,
   is_mirrored: Bool = false,
   throws: List<Throw> = [],
   coins: List<SpentCoin> = [],
+  taken_back: TakenBack? = none,
 }
 
 pub Progress is Json
@@ -56,23 +63,44 @@ pub fn Visit.progress(self) -> Progress {
     }
   }
 
-  Progress { night: @night, is_mirrored: @is_mirrored, throws, coins }
+  Progress { night: @night, is_mirrored: @is_mirrored, throws, coins, taken_back: @taken_back }
 }
 
-// A tape or a coin that was still falling has landed by now.
-pub fn Visit.resume(progress: Progress) -> Visit {
-  Progress { night, is_mirrored, .. } = progress
-  var game = Game(night.fixtures(is_mirrored))
-  for posted in 0..=progress.throws.size {
-    for coin in progress.coins {
-      if coin.after_tapes == posted { _ = game.drop_coin(coin.throw) }
+// The tapes and the coins, in the order that they went in.
+fn Progress.turns(self) -> List<(Thing, Throw)> {
+  var turns = List<(Thing, Throw)>()
+  for posted in 0..=@throws.size {
+    for coin in @coins {
+      if coin.after_tapes == posted { turns.push((:coin, coin.throw)) }
     }
 
-    if progress.throws.get(posted) is some(throw) { _ = game.post(throw) }
+    if @throws.get(posted) is some(throw) { turns.push((:tape, throw)) }
+  }
+
+  turns
+}
+
+// A tape or a coin that was still falling has landed by now. A tape that was taken back goes in and
+// out again, so that the coins which followed it sound as they did.
+pub fn Visit.resume(progress: Progress) -> Visit {
+  Progress { night, is_mirrored, taken_back, .. } = progress
+  turns = progress.turns()
+  var game = Game(night.fixtures(is_mirrored))
+  for done in 0..=turns.size {
+    if taken_back is some(tape) {
+      if done == tape.went_in { _ = game.post(tape.throw) }
+      if done == tape.came_out { _ = game.take_back() }
+    }
+
+    (thing, throw) = turns.get(done) else break
+    _ = match thing {
+      :tape => game.post(throw)
+      :coin => game.drop_coin(throw)
+    }
   }
 
   phase: Phase = if game.is_over() { :looking } else { :aiming }
-  Visit { night, is_mirrored, game, phase }
+  Visit { night, is_mirrored, game, phase, taken_back }
 }
 
 // Returns false if something is still falling, or the night is over.
@@ -106,7 +134,34 @@ pub fn Visit.drop_coin(edit self, throw: Throw) -> Bool {
   true
 }
 
+pub fn Visit.can_take_back(self) -> Bool {
+  @phase == :aiming and @taken_back is none and @game.in_bin() > 0
+}
+
+// Returns false if something is still falling, the bin has no tape, one has been taken back
+// already, or the night is over.
+pub fn Visit.take_back(edit self, aim: Throw) -> Bool {
+  if not @can_take_back() { return false }
+  went_in = @game.latest_tape?.position else return false
+  throw = @game.drops[went_in].throw
+  _ = @game.take_back()
+  @taken_back = TakenBack { throw, went_in, came_out: @game.drops.size, aim }
+  true
+}
+
+// Whether a tape has been taken back, and nothing has gone in since.
+pub fn Visit.has_just_taken_back(self) -> Bool { @taken_back?.came_out == @game.drops.size }
+
+pub fn Visit.is_under_way(self) -> Bool {
+  @phase != :looking and (not @game.drops.is_empty() or @taken_back is not none)
+}
+
 pub fn Visit.latest_drop(self) -> Frozen<Drop>? { @game.drops.last() }
+
+// The aim as it was when something last went in or came out.
+pub fn Visit.latest_aim(self) -> Throw? {
+  if @has_just_taken_back() { @taken_back?.aim } else { @latest_drop()?.throw }
+}
 
 // The drops that the player has heard to their end, which leaves out one that's still falling.
 pub fn Visit.ended_drops(self) -> [Frozen<Drop>] {

@@ -1,5 +1,10 @@
 import json
+import ./drop { Cue }
 import ./helpers { play, throws_of, winning_throws }
+
+fn reloaded(visit: Visit) -> Visit {
+  Visit.resume(json.decode<Progress>(json.encode(visit.progress())))
+}
 
 test "a visit that's saved and resumed has the very same drops, whichever way round its bin is" {
   var visit = Visit(each(Night.all), each(false, true))
@@ -8,8 +13,7 @@ test "a visit that's saved and resumed has the very same drops, whichever way ro
     visit.listen_until(60_000)
   }
 
-  resumed = Visit.resume(json.decode<Progress>(json.encode(visit.progress())))
-  expect resumed == visit
+  expect reloaded(visit) == visit
 }
 
 // There are coins before the first tape, two in a row, and one that's still falling at the end.
@@ -17,7 +21,7 @@ test "coins are saved and resumed in their places among the tapes" {
   var visit = Visit(each(Night.all), each(false, true))
   for turn, throw in throws_of("30,10 26,8 -10,10 10,10 -6,2 -17,6 0,5 21,7 -30,10") {
     expect if [0, 2, 3, 6, 8].has(turn) { visit.drop_coin(throw) } else { visit.post(throw) }
-    resumed = Visit.resume(json.decode<Progress>(json.encode(visit.progress())))
+    resumed = reloaded(visit)
     visit.listen_until(60_000)
     expect resumed == visit
   }
@@ -35,4 +39,55 @@ test "only one thing falls at a time" {
   expect if each(false, true) { visit.drop_coin(Throw {}) } else { visit.post(Throw {}) }
   visit.listen_until(540)
   expect not visit.post(Throw {}) and not visit.drop_coin(Throw {}) and visit.game.drops.size == 1
+}
+
+test "a night that was saved before there were take-backs has its own unused" {
+  saved = `{"night":"monday","is_mirrored":false,"throws":[{"tilt":26,"shove":8}],"coins":[]}`
+  var visit = Visit.resume(json.decode<Progress>(saved))
+  expect visit.take_back(Throw {}) and visit.game.in_hand == 20 and visit.is_under_way()
+}
+
+test "no tape comes back while something is falling" {
+  var visit = Visit.resume(Progress { throws: [Throw {}] })
+  expect if each(false, true) { visit.drop_coin(Throw {}) } else { visit.post(Throw {}) }
+  before = copy visit
+  expect not visit.take_back(Throw {}) and visit == before
+}
+
+type Move = tape(Throw) | coin(Throw) | take_back(aim: Throw)
+
+// The model is a list of throws, with the sounds that each made at the time.
+test "whatever is done, one tape at most comes back, and a reload changes nothing" (
+  night: Night,
+  is_mirrored: Bool,
+  moves: [Move; 8],
+) {
+  set_time_limit(120s)
+  var visit = Visit(night, is_mirrored), heard = List<(Thing, Throw, List<Cue>)>()
+  var is_used = false
+  for move in moves {
+    match move {
+      :tape(throw) | :coin(throw) => {
+        is_taken = if move is :tape(_) { visit.post(throw) } else { visit.drop_coin(throw) }
+        if is_taken and visit.latest_drop() is some(latest) {
+          heard.push((latest.thing, throw, latest.cues()))
+          expect visit.latest_aim() == throw
+        }
+      }
+      :take_back(aim) => {
+        latest = heard.find_last_where(it => it.0 == :tape)
+        is_allowed = latest is not none and not is_used and not visit.game.is_over()
+        expect visit.take_back(aim) == is_allowed
+        if is_allowed and latest is some(position) {
+          _ = heard.remove(position)
+          is_used = true
+          expect visit.latest_aim() == aim
+        }
+      }
+    }
+
+    visit.listen_until(60_000)
+    expect visit.game.drops.map(it => (it.thing, it.throw, it.cues())) == heard
+    expect reloaded(visit) == visit
+  }
 }
