@@ -35,7 +35,9 @@ dd { margin: 0; font-size: 2rem; line-height: 1.1; text-shadow: 0 0 0.6rem #1fd8
 .reading { color: var(--amber); font: 0.9rem var(--font-mono); text-align: end; white-space: nowrap }
 
 .post { min-width: 9rem; min-height: 3rem; font-size: 1.1rem; font-weight: 700 }
-.drop-coin { min-height: 3rem; border: 1px solid #8a6d35; background: #22203a; color: var(--amber); font-weight: 700; white-space: nowrap }
+.drop-coin, .take-back { min-height: 3rem; background: #22203a; font-weight: 700; white-space: nowrap }
+.drop-coin { border: 1px solid #8a6d35; color: var(--amber) }
+.take-back { border: 1px solid #3a8580; color: var(--cyan) }
 
 .transport { display: flex; gap: 0.4rem }
 .transport button { width: 3rem; height: 3rem }

@@ -111,6 +111,13 @@ view AimControls() {
   >
     "Drop a coin"
   </button>
+  <button
+    class="take-back"
+    aria-disabled={not session.visit.can_take_back()}
+    on.click={session.take_back()}
+  >
+    "Take it back"
+  </button>
 }
 
 view ReplayControls() {

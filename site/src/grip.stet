@@ -48,7 +48,8 @@ pub fn cancel() {
   session.set_shove(from.throw.shove)
 }
 
-// The drag is over if something has been posted some other way, or the night has changed.
+// The drag is over if something has been posted some other way or taken back, or the night has
+// changed.
 pub fn forget() { @hold = none }
 
 pub view Grip() {

@@ -60,3 +60,13 @@ test "a second finger doesn't take the tape, and an interrupted touch posts noth
   tab.tap(css("#grip"))
   expect counts(tab) == ["19", "01"]
 }
+
+test "a take-back in the middle of a drag keeps the aim, and letting go posts nothing" {
+  tab = open_tab("/")
+  tab.press("space")
+  wait(3s)
+  begin_drag(tab)
+  tab.press("u")
+  tab.pointer_up()
+  expect readings(tab) == ["12° left", "8 of 10"] and counts(tab) == ["20", "00"]
+}

@@ -13,6 +13,7 @@ type Action =
   | post
   | drop_coin
   | hear_again
+  | take_back
   | put_down
   | chalk
   | play
@@ -26,6 +27,7 @@ const aiming: List<Command<Action>> = [
   Command { id: :post, label: "Post the tape", keys: "space" },
   Command { id: :drop_coin, label: "Drop a coin", keys: "d" },
   Command { id: :hear_again, label: "Hear the latest again", keys: "r" },
+  Command { id: :take_back, label: "Take the latest tape back", keys: "u" },
   Command { id: :put_down, label: "Cancel the drag", keys: "escape" },
   Command { id: :chalk, label: "Pick up the chalk", keys: "c" },
 ]
@@ -53,6 +55,7 @@ pub fn press(event: KeyEvent) {
     :post => if not event.repeat { session.post(:tape) }
     :drop_coin => if not event.repeat { session.post(:coin) }
     :hear_again => if not event.repeat { recall.hear_latest() }
+    :take_back => if not event.repeat { session.take_back() }
     :play => if not event.repeat { replay.play_or_pause() }
   }
 }

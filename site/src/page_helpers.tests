@@ -25,6 +25,13 @@ pub fn counts(tab: BrowserTab) -> List<Text> { tab.texts(css("#in-hand, #in-bin"
 
 pub fn coins_left(tab: BrowserTab) -> Text { tab.texts(css("#coins")).join("") }
 
+// What the list's entries are called.
+pub fn names(tab: BrowserTab) -> List<Text> { tab.texts(css(".entry-name")) }
+
+pub fn listed_captions(tab: BrowserTab, position: Int) -> List<Text> {
+  tab.texts(css("#heard li:nth-child({position}) .entry-caption"))
+}
+
 // Opens a night as a reload would, which is how a test chooses the way round that its bin is.
 pub fn resume(progress: Progress) -> BrowserTab {
   tab = open_store()

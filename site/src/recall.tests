@@ -1,19 +1,15 @@
 import sim { always }
 import test_tabs { BrowserTab, css, wait }
 import ./helpers { play, throws_of }
-import ./page_helpers { Mute, coins_left, counts, drop_coin, open_store, post, resume }
+import ./page_helpers {
+  Mute, coins_left, counts, drop_coin, listed_captions, names, open_store, post, resume,
+}
 import ./throw { Throw }
 import ./visit { Progress }
 
 with test_tabs, Speaker = Mute {}
 
 fn entry(position: Int) -> Text { css("#heard li:nth-child({position}) button") }
-
-fn names(tab: BrowserTab) -> List<Text> { tab.texts(css(".entry-name")) }
-
-fn listed_captions(tab: BrowserTab, position: Int) -> List<Text> {
-  tab.texts(css("#heard li:nth-child({position}) .entry-caption"))
-}
 
 fn captions(tab: BrowserTab) -> List<Text> { tab.texts(css(".caption")) }
 

@@ -8,7 +8,7 @@ import ./night { Night }
 import ./recall
 import ./replay
 import ./scores { Scores }
-import ./speaker
+import ./speaker { Speaker }
 import ./throw { Throw }
 import ./timeline { Playhead }
 import ./visit { Progress, Visit, shove_ms }
@@ -18,17 +18,18 @@ live progress = storage.slot("progress", Progress {}, area: :session)
 live captions = storage.slot("captions", true, area: :session)
 
 pub var visit = Visit.resume(@progress.value)
-pub var aim = @visit.latest_drop()?.throw else Throw {}
+pub var aim = @visit.latest_aim() else Throw {}
 pub live shows_captions = @captions.value
 
 pub live scores = storage.slot("scores", Scores {})
 pub live can_post = @visit.phase == :aiming
 
-// The drop that's being heard or was heard last, and how far it has got.
+// The drop that's being heard or was heard last, and how far it has got. A take-back leaves none.
 pub live playhead: Playhead? = match @visit.phase {
   :looking => replay.playhead
   :listening(ms) => Playhead { number: @visit.game.drops.size - 1, ms }
   :aiming if recall.playhead is not none => recall.playhead
+  :aiming if @visit.has_just_taken_back() => none
   :aiming => timeline.locate(@visit.game.drops, timeline.end_of(@visit.game.drops))
 }
 
@@ -66,6 +67,16 @@ pub action post(thing: Thing) {
   }
 }
 
+pub fn take_back() {
+  if not @visit.take_back(@aim) { return }
+  @progress.set(@visit.progress())
+  grip.forget()
+  recall.cut_off()
+
+  // The latest drop may still be ringing.
+  Speaker.hush()
+}
+
 // The reload may have come as the last tape fell. The replay waits to be asked for, since a browser
 // allows no sound until then.
 task resume_finished_night {
@@ -84,8 +95,7 @@ fn note_score() {
 pub action choose_night(night: Night) {
   skip if running
 
-  is_under_way = not @visit.game.drops.is_empty() and @visit.phase != :looking
-  if is_under_way and not await will_walk_away() { return }
+  if @visit.is_under_way() and not await will_walk_away() { return }
 
   post.stop()
   recall.cut_off()

@@ -1,0 +1,188 @@
+// Taking a tape back, as the player sees and hears it.
+import sim { always }
+import test_tabs { BrowserTab, becomes_true, css, role, wait }
+import ./helpers { play, throws_of }
+import ./page_helpers {
+  Mute, coins_left, counts, drop_coin, listed_captions, names, open_store, post, resume,
+}
+import ./speaker { Speaker }
+import ./throw { Throw }
+import ./visit { Progress }
+
+with test_tabs, Speaker = Mute {}
+
+fn captions(tab: BrowserTab) -> List<Text> { tab.texts(css(".caption")) }
+
+fn after_tapes(written: Str) -> BrowserTab {
+  tab = open_store()
+  for throw in throws_of(written) { post(tab, throw) }
+  tab
+}
+
+// Presses U, and expects that to change nothing that's shown, saved or heard.
+fn expect_refusal(tab: BrowserTab) {
+  (shown, saved) = (tab.screen(), tab.stored(:session, "progress"))
+  (plays, hushes) = (Speaker.play.calls.size, Speaker.hush.calls.size)
+  tab.press("u")
+  expect tab.screen() == shown and tab.stored(:session, "progress") == saved
+  expect Speaker.play.calls.size == plays and Speaker.hush.calls.size == hushes
+}
+
+test "the latest tape comes back at once and in silence, but a second doesn't" {
+  tab = after_tapes("26,8 -6,2")
+  expect not tab.is_disabled("Take it back")
+  if each(false, true) { tab.click("Take it back") } else { tab.press("u") }
+  expect counts(tab) == ["19", "01"] and names(tab) == ["Tape 1"]
+  expect tab.texts(css(".held .serial, .held .title")) == ["2", "Moth Cop"]
+  expect tab.texts(css(".reading")) == ["6° left", "2 of 10"] and tab.count(css(".waiting")) == 18
+
+  always(() => tab.count(css(".caption, .meter .lit, .cutaway")) == 0, () => wait(5s))
+  expect Speaker.play.calls.size == 2 and Speaker.hush.calls.size == 1
+  expect tab.is_disabled("Take it back")
+  expect_refusal(tab)
+}
+
+test "the aim and the chalk stay as they are, and a reload then changes nothing" {
+  tab = after_tapes("26,8 -6,2")
+  for key in ["right", "up", "c", "shift+right"] { tab.press(key) }
+  chalk = tab.attribute(css(".chalk-line"), "points")
+  tab.press("u")
+  shown = tab.screen()
+  tab.reload()
+  expect tab.screen() == shown and counts(tab) == ["19", "01"]
+  expect tab.texts(css(".reading")) == ["4° left", "3 of 10"]
+  expect tab.attribute(css(".chalk-line"), "points") == chalk
+}
+
+test "the next tape has the same number, and meets the pile as it was before" {
+  tab = after_tapes("26,8 -6,2 -17,6 21,7 0,5")
+  tab.press("u")
+  if each(false, true) { tab.reload() }
+  post(tab, Throw { tilt: 0, shove: 2 })
+  expect names(tab).last() == "Tape 5" and listed_captions(tab, 5).size == 4
+  expect listed_captions(tab, 5)[0] == "0.39 s: plastic clacks, middle"
+  expect listed_captions(tab, 5)[3] == "0.83 s: plastic clacks, far right"
+  expect captions(tab).first() == "0.39 s: plastic clacks, middle"
+
+  due = play(:monday, throws_of("26,8 -6,2 -17,6 21,7 0,2")).drops[4]
+  expect Speaker.play.calls[5].args.cues == due.cues() and due.duration_ms() == 4150
+}
+
+test "a coin finds the pile a tape lower" {
+  tab = after_tapes("0,5 0,5")
+  (takes_back, silence) = each((true, "0.45"), (false, "0.42"))
+  if takes_back { tab.press("u") }
+  drop_coin(tab, Throw {})
+  expect captions(tab) == ["{silence} s: coin lands on plastic, middle"]
+}
+
+test "it's refused with no tape in the bin, while something falls, and after a jam" {
+  tab = open_store()
+  expect tab.is_disabled("Take it back")
+  expect_refusal(tab)
+  drop_coin(tab, Throw {})
+  expect tab.is_disabled("Take it back")
+  expect_refusal(tab)
+
+  for button in ["Post it", "Drop a coin", "Post it"] {
+    tab.click(button)
+    wait(400ms)
+    expect tab.is_disabled("Take it back")
+    expect_refusal(tab)
+    expect becomes_true(5s, () => not tab.is_disabled("Take it back"))
+  }
+
+  while tab.is_visible("Post it") { post(tab, Throw {}) }
+  expect counts(tab) == ["10", "10"] and not tab.is_visible("Take it back")
+  expect_refusal(tab)
+}
+
+test "a U that's held down from during a fall doesn't take the tape back when it lands" {
+  tab = open_store()
+  tab.press("space")
+  tab.key_down("u")
+  wait(3s)
+  tab.key_repeat("u")
+  expect counts(tab) == ["19", "01"]
+}
+
+test "an emptied bin is still a night under way, with its take-back used, until the next night" {
+  tab = after_tapes("0,5")
+  tab.press("u")
+  tab.reload()
+  expect counts(tab) == ["20", "00"] and names(tab).is_empty()
+  tab.click("Tuesday")
+  tab.click("Stay")
+
+  post(tab, Throw {})
+  expect captions(tab).first() == "0.47 s: floor booms, middle"
+  expect_refusal(tab)
+  tab.reload()
+  expect_refusal(tab)
+
+  tab.click("Tuesday")
+  tab.click("Walk away")
+  post(tab, Throw {})
+  tab.press("u")
+  expect tab.is_visible("Tuesday night") and counts(tab) == ["20", "00"]
+}
+
+test "U does nothing behind the question about walking away" {
+  tab = after_tapes("0,5")
+  tab.click("Tuesday")
+  tab.press("u")
+  tab.click("Stay")
+  expect counts(tab) == ["19", "01"]
+}
+
+test "it cuts off an entry that's playing, and R then plays the tape before" {
+  tab = after_tapes("26,8 -6,2")
+  tab.set_frame_rate(60)
+  tab.press("r")
+  wait(300ms)
+  hushes = Speaker.hush.calls.size
+  tab.press("u")
+  expect Speaker.hush.calls.size > hushes
+  always(() => tab.count(css(".caption, .meter .lit")) == 0, () => wait(5s))
+
+  tab.press("r")
+  wait(260ms)
+  expect captions(tab) == ["0.14 s: steel rings, far right"] and Speaker.play.calls.size == 4
+  expect Speaker.play.calls[3].args.cues == Speaker.play.calls[0].args.cues
+  expect Speaker.play.calls[3].args.cues[0].contact is :flap_shut(_)
+}
+
+test "a night that was saved before there were take-backs has one, and its coin stays spent" {
+  tab = open_store()
+  tapes = `"throws":[{"tilt":26,"shove":8},{"tilt":-6,"shove":2}]`
+  coins = `"coins":[{"after_tapes":0,"throw":{"tilt":0,"shove":5}}]`
+  tab.store(:session, "progress", `{"night":"monday","is_mirrored":false,` + "{tapes},{coins}}")
+  tab.reload()
+  expect counts(tab) == ["18", "02"] and coins_left(tab) == "4"
+  tab.press("u")
+  expect counts(tab) == ["19", "01"] and coins_left(tab) == "4"
+  expect names(tab) == ["Coin 1", "Tape 1"]
+}
+
+// The first coin lands on the tape, and the second on the floor beside it.
+test "a coin that struck the tape is still listed as it was heard, but isn't in the replay" {
+  tab = after_tapes("0,5")
+  for throw in throws_of("0,5 10,10") { drop_coin(tab, throw) }
+  tab.press("u")
+  if each(false, true) { tab.reload() }
+  expect counts(tab) == ["20", "00"] and coins_left(tab) == "3"
+  expect names(tab) == ["Coin 1", "Coin 2"]
+  expect listed_captions(tab, 1) == ["0.45 s: coin lands on plastic, middle"]
+  tab.click(css("#heard li:first-child button"))
+  expect Speaker.play.calls[3].args.cues == Speaker.play.calls[1].args.cues
+
+  while tab.is_visible("Post it") { post(tab, Throw {}) }
+  tab.type("Replay", "0")
+  expect tab.texts(css(".reading")) == ["Coin 2"] and coins_left(tab) == "3"
+  expect counts(tab) == ["20", "00"] and tab.count(css(".piled")) == 0
+  tab.click("Next tape")
+  expect tab.texts(css(".reading")) == ["1. Laser Dentist"]
+  for _ in 0..2 { tab.click("Previous tape") }
+  expect tab.texts(css(".reading")) == ["Coin 2"]
+  expect Speaker.play.calls.last()?.args.cues == Speaker.play.calls[2].args.cues
+}
