@@ -6,7 +6,7 @@ import ./films { film }
 import ./game { Game, count_of, tape_count }
 import ./night { Night }
 import ./recall_view { HeardSoFar }
-import ./scores { amount_owed, fee_for_a_coin, fee_for_a_tape }
+import ./scores { amount_owed, fee_for_a_coin, fee_for_a_take_back, fee_for_a_tape }
 import ./session
 
 pub view Paper() {
@@ -15,7 +15,11 @@ pub view Paper() {
       if session.visit.phase != :looking { <HeardSoFar/> }
       <div class="sheet" class.receipt={session.visit.phase == :looking} aria-live="polite">
         if session.visit.phase == :looking {
-          <Receipt night={session.visit.night} game={session.visit.game}/>
+          <Receipt
+            night={session.visit.night}
+            game={session.visit.game}
+            has_taken_back={session.visit.taken_back is not none}
+          />
         } else {
           <Notice night={session.visit.night}/>
         }
@@ -53,6 +57,12 @@ view Notice(night: Night) {
       <span>"Each tape and coin goes on a list. Choose one to hear it again, for free."</span>
     </li>
     <li>
+      <Icon name={icons.undo_2}/>
+      <span>
+        "Once a try, take the latest tape back, and the pile is as it was. It costs ${fee_for_a_take_back}."
+      </span>
+    </li>
+    <li>
       <Icon name={icons.pencil_line}/>
       <span>
         "Chalk on the wall where you think the top of the pile is. "
@@ -68,6 +78,7 @@ view Notice(night: Night) {
     <span><KeyCaps keys="space"/>"post"</span>
     <span><KeyCaps keys="d"/>"coin"</span>
     <span><KeyCaps keys="r"/>"hear again"</span>
+    <span><KeyCaps keys="u"/>"take back"</span>
     <span><KeyCaps keys="c"/>"chalk"</span>
   </p>
 }
@@ -82,7 +93,7 @@ fn verdict(game: Game) -> Text {
   }
 }
 
-view Receipt(night: Night, game: Game) {
+view Receipt(night: Night, game: Game, has_taken_back: Bool) {
   live coins = count_of(:coin, game.drops)
 
   <h2>
@@ -95,7 +106,12 @@ view Receipt(night: Night, game: Game) {
     if @coins > 0 {
       <div><dt>"Coins"</dt><dd>"{@coins} × ${fee_for_a_coin}"</dd></div>
     }
-    <div class="total"><dt>"You owe"</dt><dd>"${amount_owed(game.in_hand, @coins)}"</dd></div>
+    if has_taken_back {
+      <div><dt>"Taken back"</dt><dd>"${fee_for_a_take_back}"</dd></div>
+    }
+    <div class="total">
+      <dt>"You owe"</dt><dd>"${amount_owed(game.in_hand, @coins, has_taken_back)}"</dd>
+    </div>
   </dl>
   if not chalk.drawn.is_empty() {
     <p class="chalk-score">

@@ -6,11 +6,13 @@ pub type Dollars = Decimal(2)
 
 pub const fee_for_a_tape: Dollars = 1.50
 pub const fee_for_a_coin: Dollars = 0.25
+pub const fee_for_a_take_back: Dollars = 1.00
 
-pub fn amount_owed(in_hand: Int, coins_dropped: Int) -> Dollars {
-  claim result.units == 150 * in_hand + 25 * coins_dropped
+pub fn amount_owed(in_hand: Int, coins_dropped: Int, has_taken_back: Bool) -> Dollars {
+  claim result.units == 150 * in_hand + 25 * coins_dropped + (if has_taken_back { 100 } else { 0 })
 
-  fee_for_a_tape * in_hand + fee_for_a_coin * coins_dropped
+  owed = fee_for_a_tape * in_hand + fee_for_a_coin * coins_dropped
+  if has_taken_back { owed + fee_for_a_take_back } else { owed }
 }
 
 // The keys are the nights' names.

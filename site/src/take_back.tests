@@ -3,7 +3,8 @@ import sim { always }
 import test_tabs { BrowserTab, becomes_true, css, role, wait }
 import ./helpers { play, throws_of }
 import ./page_helpers {
-  Mute, coins_left, counts, drop_coin, listed_captions, names, open_store, post, resume,
+  Mute, coins_left, counts, drop_coin, jam_the_slot, listed_captions, names, open_store, post,
+  resume,
 }
 import ./speaker { Speaker }
 import ./throw { Throw }
@@ -95,6 +96,47 @@ test "it's refused with no tape in the bin, while something falls, and after a j
   while tab.is_visible("Post it") { post(tab, Throw {}) }
   expect counts(tab) == ["10", "10"] and not tab.is_visible("Take it back")
   expect_refusal(tab)
+}
+
+fn receipt(tab: BrowserTab) -> List<Text> { tab.texts(css(".receipt dt, .receipt dd")) }
+
+test "one that's refused isn't charged for" {
+  tab = open_store()
+  expect_refusal(tab)
+  jam_the_slot(tab)
+  expect_refusal(tab)
+  expect receipt(tab) == ["Returned", "10 of 20", "Late", "10 × $1.50", "You owe", "$15.00"]
+}
+
+test "it costs a dollar, doesn't count toward a best, and is left out of the replay" {
+  tab = open_store()
+  drop_coin(tab, Throw {})
+  for _ in 0..9 { post(tab, Throw {}) }
+  tab.press("u")
+  for _ in 0..2 { post(tab, Throw {}) }
+  if each(false, true) { tab.reload() }
+  expect receipt(tab) == [
+    "Returned", "10 of 20",
+    "Late", "10 × $1.50",
+    "Coins", "1 × $0.25",
+    "Taken back", "$1.00",
+    "You owe", "$16.25",
+  ]
+  expect tab.texts(css(".night b"))[0] == "10"
+
+  tab.click(role(:button, "Play"))
+  expect becomes_true(30s, () => tab.is_visible("Jammed"))
+  tapes = play(:monday, List.filled(10, Throw {})).drops.map(drop => drop.cues())
+  expect Speaker.play.calls[12..].map(call => call.args.cues)
+    == [Speaker.play.calls[0].args.cues] + tapes
+}
+
+test "the notice gives its price and its key" {
+  tab = open_store()
+  expect tab.is_visible(
+    "Once a try, take the latest tape back, and the pile is as it was. It costs $1.00."
+  )
+  expect tab.has_text(css(".keys span", showing: "U"), "take back")
 }
 
 test "a U that's held down from during a fall doesn't take the tape back when it lands" {
