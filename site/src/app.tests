@@ -152,13 +152,14 @@ test "on a phone, upright or sideways, all can be reached and nothing covers the
     css("#heard li:first-child button"),
     css("#heard li:last-child button"),
     "Show captions",
+    "Take it back",
     "Post it",
   ] {
     tab.click(target)
     for part in [".deck", "aside"] { expect is_clear_of_marks(tab, css(part), width) }
   }
 
-  expect Speaker.play.calls.size == 4
+  expect Speaker.play.calls.size == 4 and counts(tab) == ["15", "05"]
   tab.click("Friday")
   tab.click("Walk away")
   expect tab.is_visible("Friday night")
@@ -169,6 +170,16 @@ test "in a wide window, the list and the notice keep clear of the captions" {
   tab.resize(each(1024, 1280), 720)
   (paper, caption) = (tab.bounding_box(css("aside")), tab.bounding_box(css(".caption:first-child")))
   expect paper.y + paper.height <= caption.y
+}
+
+test "in a wide window, the controls keep to one row, whatever they say" {
+  set_time_limit(120s)
+  tab = open_tab("/")
+  tab.resize(each(960, 1024, 1120, 1279, 1280), 720)
+  for (slider, most) in [("Tilt", "30"), ("Shove", "10")] { tab.type(slider, most) }
+  expect tab.bounding_box(css(".deck")).height < 100.0
+  tab.click("Post it")
+  expect tab.bounding_box(css(".deck")).height < 100.0
 }
 
 test "clicking and typing at random breaks nothing" {

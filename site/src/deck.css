@@ -56,10 +56,18 @@ dd { margin: 0; font-size: 2rem; line-height: 1.1; text-shadow: 0 0 0.6rem #1fd8
 button.icon { border: 1px solid #4a4764; background: #22203a }
 button.icon :global(svg) { width: 1.4rem; height: 1.4rem }
 
-@media (max-width: 72rem) {
+@media (width < 80rem) {
   .deck { column-gap: 0.75rem }
   .display { gap: 0.6rem; padding-inline: 0.6rem }
   .post { min-width: 7rem }
+}
+
+/* The controls keep to one row, which leaves the wall its height. */
+@media (60rem <= width < 70rem) {
+  .deck { padding-inline: 0.75rem }
+  .dial:not(.scrubber) { flex-basis: 8.5rem }
+  .post { min-width: 6rem }
+  .drop-coin, .take-back { width: 4.5rem; padding: 0 0.4rem; line-height: 1.15; white-space: normal }
 }
 
 @media (width < 60rem) {
@@ -71,6 +79,6 @@ button.icon :global(svg) { width: 1.4rem; height: 1.4rem }
   .subtitles { grid-area: 1 / 2; justify-self: end }
   dd { font-size: 1.5rem }
   .dial { max-width: none }
-  .transport, .scrubber { grid-column: span 2 }
+  .take-back, .transport, .scrubber { grid-column: span 2 }
   .transport button { flex: 1 }
 }

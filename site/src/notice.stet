@@ -59,7 +59,7 @@ view Notice(night: Night) {
     <li>
       <Icon name={icons.undo_2}/>
       <span>
-        "Once a try, take the latest tape back, and the pile is as it was. It costs ${fee_for_a_take_back}."
+        "Once in each try, you can take the latest tape back. It costs ${fee_for_a_take_back}."
       </span>
     </li>
     <li>

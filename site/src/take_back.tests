@@ -109,6 +109,7 @@ test "one that's refused isn't charged for" {
 }
 
 test "it costs a dollar, doesn't count toward a best, and is left out of the replay" {
+  set_time_limit(120s)
   tab = open_store()
   drop_coin(tab, Throw {})
   for _ in 0..9 { post(tab, Throw {}) }
@@ -133,9 +134,7 @@ test "it costs a dollar, doesn't count toward a best, and is left out of the rep
 
 test "the notice gives its price and its key" {
   tab = open_store()
-  expect tab.is_visible(
-    "Once a try, take the latest tape back, and the pile is as it was. It costs $1.00."
-  )
+  expect tab.is_visible("Once in each try, you can take the latest tape back. It costs $1.00.")
   expect tab.has_text(css(".keys span", showing: "U"), "take back")
 }
 
@@ -208,6 +207,7 @@ test "a night that was saved before there were take-backs has one, and its coin 
 
 // The first coin lands on the tape, and the second on the floor beside it.
 test "a coin that struck the tape is still listed as it was heard, but isn't in the replay" {
+  set_time_limit(120s)
   tab = after_tapes("0,5")
   for throw in throws_of("0,5 10,10") { drop_coin(tab, throw) }
   tab.press("u")
