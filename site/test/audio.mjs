@@ -167,6 +167,21 @@ test("posting cuts an entry off, and only the new tape is heard", async () => {
   assert.ok(heard.every((sample, i) => Math.abs(sample - due[i]) < 1e-6), "the entry plays on")
 })
 
+test("a take-back cuts off a tape that's still ringing or being heard again, and is silent", async () => {
+  for (const hearsItAgain of [false, true]) {
+    const tab = await openStore()
+    await post(tab, 30, 10)
+    await tab.wait(3200)
+    if (hearsItAgain) await tab.chooseEntry(0)
+    await tab.wait(304)
+    await tab.click("Take it back")
+    await tab.wait(2000)
+    const [left, right] = await listen(tab)
+    assert.ok(peak(during(right, 3400, 3504)) > 0.0002, "there was nothing to cut off")
+    for (const ear of [left, right]) assert.ok(peak(during(ear, 3600)) < 1e-6, "it plays on")
+  }
+})
+
 test("a tape wakes the audio after a phone has suspended it", async () => {
   const tab = await openStore()
   await post(tab, 0, 5)
