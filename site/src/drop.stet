@@ -29,6 +29,7 @@ pub type Drop {
   pub readonly is_replayed: Bool = true,
 }
   claim @frames.size >= 1
+  claim @is_replayed or @thing == :coin
   // The flap snaps only in a frame that follows one in which it was open.
   claim every tick, frame in @frames {
     every contact in frame.contacts {
@@ -51,7 +52,7 @@ pub data Cue { ms: Int, contact: Contact }
 // Posts a tape into the pile, and runs the pile until it settles with no tape about to slip. One
 // that's still creeping or swaying at a lull is stuck, and so settles.
 pub fn Drop.record(edit pile: Pile, throw: Throw) -> Drop {
-  claim result.thing == :tape
+  claim result.thing == :tape and result.is_replayed
   claim pile.tapes().size == old pile.tapes().size + 1
   claim every frame in result.frames { frame.tapes.size == pile.tapes().size }
   claim identical(pile.fixtures, old pile.fixtures)
@@ -96,7 +97,7 @@ pub fn Drop.record(edit pile: Pile, throw: Throw) -> Drop {
 
 // Drops a coin onto the pile, and follows it until it has landed and slipped away.
 pub fn Drop.record_coin(pile: Pile, throw: Throw) -> Drop {
-  claim result.thing == :coin
+  claim result.thing == :coin and result.throw == throw and result.is_replayed
   claim every frame in result.frames { strikes_only(frame, pile.fixtures) }
 
   // It moves nothing, and no tape knocks.
@@ -140,6 +141,17 @@ pub fn Drop.record_coin(pile: Pile, throw: Throw) -> Drop {
 // What becomes of a coin's drop when the latest tape before it is taken back, which leaves `pile`.
 // It can be replayed on that pile only if it makes the very same contacts there.
 pub fn Drop.after_take_back(self, pile: Pile) -> Drop {
+  proved require @thing == :coin
+  claim result.thing == :coin and result.throw == @throw
+  claim if result.is_replayed {
+    result.cues() == @cues() and every frame in result.frames {
+      identical(frame.tapes, pile.tapes().map(tape => tape.slab))
+        and strikes_only(frame, pile.fixtures)
+    }
+  } else {
+    identical(result.frames, @frames)
+  }
+
   again = Drop.record_coin(pile, @throw)
   if again.cues() == @cues() { again } else { Drop { ..self, is_replayed: false } }
 }

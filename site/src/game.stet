@@ -29,22 +29,47 @@ pub type Game {
   // Each tape in the bin has its drop, and no frame of the replay shows a tape too many or too few.
   claim count_of(:tape, @drops) == @pile.tapes().size
   claim every number, drop in @drops {
-    every frame in drop.frames { frame.tapes.size == count_of(:tape, @drops[..=number]) }
+    if drop.is_replayed {
+      every frame in drop.frames { frame.tapes.size == count_of(:tape, @drops[..=number]) }
+    }
   }
   // Between drops, every tape is at rest.
   claim every tape in @pile.tapes() { tape.is_resting() }
   // Sticking counts as rest, so no pile is stuck early, or while a tape is falling.
-  claim if @drops.last_where(it => it.thing == :tape) is some(drop) {
-    drop.sticks_fairly(@pile.stuck_ticks)
-  }
+  claim is_fairly_stuck(@pile, @drops)
   // The replay ends on the very pile that the jam is judged by.
-  claim if @drops.last() is some(drop) {
-    drop.frames.last() is some(last) and identical(last.tapes, @pile.tapes().map(tape => tape.slab))
-  }
+  claim ends_on(@pile, @drops)
   // No tape is ever heard to strike a fixture that isn't in this bin.
   claim every drop in @drops {
     every frame in drop.frames { strikes_only(frame, @pile.fixtures) }
   }
+  // All of that would hold again without the latest tape, and the slot would take another.
+  claim if @latest_tape is some(LatestTape { position, pile_before }) {
+    0 <= position < @drops.size
+      and @drops[position].thing == :tape
+      and (every later in position + 1..@drops.size { @drops[later].thing == :coin })
+      and pile_before.tapes().size == @pile.tapes().size - 1
+      and identical(pile_before.fixtures, @pile.fixtures)
+      and (every tape in pile_before.tapes() { tape.is_resting() and not blocks_flap(tape) })
+      and is_fairly_stuck(pile_before, @drops[..position])
+      and ends_on(pile_before, @drops[..position])
+  }
+
+spec fn is_fairly_stuck(pile: Pile, drops: [Frozen<Drop>]) -> Bool {
+  if drops.last_where(it => it.thing == :tape) is some(drop) {
+    drop.sticks_fairly(pile.stuck_ticks)
+  } else {
+    true
+  }
+}
+
+spec fn ends_on(pile: Pile, drops: [Frozen<Drop>]) -> Bool {
+  if drops.last_where(it => it.is_replayed) is some(drop) {
+    drop.frames.last() is some(last) and identical(last.tapes, pile.tapes().map(tape => tape.slab))
+  } else {
+    true
+  }
+}
 
 pub fn count_of(thing: Thing, drops: [Frozen<Drop>]) -> Int {
   drops.count(drop => drop.thing == thing)
@@ -108,6 +133,11 @@ pub fn Game.post(edit self, throw: Throw) -> Bool {
   // What has been heard is never rewritten, so the replay is of what really happened.
   claim every number, drop in old @drops { identical(@drops[number], drop) }
 
+  // A take-back goes back to just this.
+  claim if result {
+    identical(@latest_tape, some(LatestTape { position: old @drops.size, pile_before: old @pile }))
+  }
+
   if @is_over() { return false }
   @latest_tape = LatestTape { position: @drops.size, pile_before: @pile }
   @drops.push(Frozen.of(Drop.record(edit @pile, throw)))
@@ -122,7 +152,7 @@ pub fn Game.drop_coin(edit self, throw: Throw) -> Bool {
 
   // A coin never changes the pile, isn't a tape, and never jams the slot.
   claim identical(@pile, old @pile) and @in_hand == old @in_hand
-  claim @is_over() == (old self).is_over()
+  claim @is_over() == (old self).is_over() and identical(@latest_tape, old @latest_tape)
   claim every number, drop in old @drops { identical(@drops[number], drop) }
 
   if @coins_left == 0 or @is_over() { return false }
@@ -133,10 +163,41 @@ pub fn Game.drop_coin(edit self, throw: Throw) -> Bool {
 
 // Returns false if there's no tape to take back, or the night is over.
 pub fn Game.take_back(edit self) -> Bool {
+  claim result == (old @latest_tape is not none and not (old self).is_over())
+  claim if result {
+    @in_hand == old @in_hand + 1 and not @is_over()
+  } else {
+    identical(self, old self)
+  }
+
+  claim identical(@pile.fixtures, old @pile.fixtures) and @coins_left == old @coins_left
+
+  // The pile is as it was, and only that tape's drop goes. The rest sound as they did.
+  claim if result and old @latest_tape is some(LatestTape { position, pile_before }) {
+    identical(@pile, pile_before)
+      and @drops.size == old @drops.size - 1
+      and identical(@drops[..position], (old @drops)[..position])
+      and every later in position..@drops.size {
+        (now, was) = (@drops[later], (old @drops)[later + 1])
+        identical(now.frames, was.frames) or now.cues() == was.cues()
+      }
+  }
+
   if @is_over() { return false }
   LatestTape { position, pile_before } = @latest_tape else return false
   coins = @drops[position + 1..].map(coin => Frozen.of(coin.after_take_back(pile_before)))
+  prove count_of(:coin, @drops[position + 1..]) == coins.size == count_of(:coin, coins)
+  prove identical(@drops, @drops[..position] + [@drops[position]] + @drops[position + 1..])
+  spec before = @drops
   @drops = @drops[..position] + coins
+  prove every number in 0..position { identical(@drops[..=number], before[..=number]) }
+  prove every number in position..@drops.size {
+    count_of(:tape, @drops[..=number]) == pile_before.tapes().size
+  } by {
+    prove identical(@drops[..=number], before[..position] + @drops[position..=number])
+    prove count_of(:tape, @drops[position..=number]) == 0
+  }
+
   @pile = pile_before
   @in_hand += 1
   @latest_tape = none
@@ -157,5 +218,29 @@ pub proof fn only_the_pile_matters(one: Game, other: Game, throw: Throw) {
   claim if after_posting(one, throw) is some(first)
       and after_posting(other, throw) is some(second) {
     identical(first.pile, second.pile) and identical(first.drops.last(), second.drops.last())
+  }
+}
+
+// This is for the proof below. It's none if the tape is refused, or can't be taken back.
+fn after_slip(game: Game, slip: Throw, coins: [Throw]) -> Game? {
+  claim if result is some(after) { identical(after.pile, game.pile) }
+
+  var next = copy game
+  if not next.post(slip) { return none }
+  for coin in coins {
+    invariant next.latest_tape is some(latest) and identical(latest.pile_before, game.pile)
+
+    _ = next.drop_coin(coin)
+  }
+
+  if next.take_back() { next } else { none }
+}
+
+// Whatever coins came in between, a take-back leaves the pile that there was before the tape. So
+// the next tape goes as if that one had never been posted, and by the proof above, so do all the
+// rest.
+pub proof fn as_if_never_posted(game: Game, slip: Throw, coins: [Throw]) {
+  claim if after_slip(game, slip, coins) is some(after) {
+    identical(after.pile, game.pile) and after.in_hand == game.in_hand
   }
 }

@@ -33,6 +33,8 @@ pub type Visit {
   }
   // The bin that's heard is this night's, one way round or the other.
   claim identical(@game.pile.fixtures, @night.fixtures(@is_mirrored))
+  // Until the take-back is used, any tape in the bin means that there's one to take.
+  claim if @taken_back is none { (@game.latest_tape is none) == (@game.in_bin() == 0) }
 
 // A coin, and how many tapes had gone in before it.
 pub data SpentCoin { after_tapes: Int, throw: Throw }
@@ -55,6 +57,8 @@ pub fn Visit.new(night: Night, is_mirrored: Bool) -> Visit {
 }
 
 pub fn Visit.progress(self) -> Progress {
+  claim result.taken_back == @taken_back
+
   var throws = List<Throw>(), coins = List<SpentCoin>()
   for drop in @game.drops {
     match drop.thing {
@@ -83,6 +87,9 @@ fn Progress.turns(self) -> List<(Thing, Throw)> {
 // A tape or a coin that was still falling has landed by now. A tape that was taken back goes in and
 // out again, so that the coins which followed it sound as they did.
 pub fn Visit.resume(progress: Progress) -> Visit {
+  // No reload gives a take-back that has been used, or takes one that hasn't.
+  claim result.taken_back == progress.taken_back
+
   Progress { night, is_mirrored, taken_back, .. } = progress
   turns = progress.turns()
   var game = Game(night.fixtures(is_mirrored))
@@ -107,7 +114,7 @@ pub fn Visit.resume(progress: Progress) -> Visit {
 pub fn Visit.post(edit self, throw: Throw) -> Bool {
   claim result == (old @phase == :aiming)
   claim if result { @game.in_hand == old @game.in_hand - 1 } else { identical(self, old self) }
-  claim identical(@game.pile.fixtures, old @game.pile.fixtures)
+  claim identical(@game.pile.fixtures, old @game.pile.fixtures) and @taken_back == old @taken_back
 
   if @phase != :aiming { return false }
   _ = @game.post(throw)
@@ -127,6 +134,7 @@ pub fn Visit.drop_coin(edit self, throw: Throw) -> Bool {
   }
 
   claim identical(@game.pile, old @game.pile) and @game.in_hand == old @game.in_hand
+  claim @taken_back == old @taken_back
 
   if not @can_drop_coin() { return false }
   _ = @game.drop_coin(throw)
@@ -141,6 +149,21 @@ pub fn Visit.can_take_back(self) -> Bool {
 // Returns false if something is still falling, the bin has no tape, one has been taken back
 // already, or the night is over.
 pub fn Visit.take_back(edit self, aim: Throw) -> Bool {
+  claim result == (old @phase == :aiming and old @game.in_hand < 20 and old @taken_back is none)
+  claim if result {
+    @taken_back is not none
+      and @game.in_hand == old @game.in_hand + 1
+      and @game.coins_left == old @game.coins_left
+      and @phase == :aiming
+      and @is_under_way()
+  } else {
+    identical(self, old self)
+  }
+
+  claim if result {
+    old @game.latest_tape is some(latest) and identical(@game.pile, latest.pile_before)
+  }
+
   if not @can_take_back() { return false }
   went_in = @game.latest_tape?.position else return false
   throw = @game.drops[went_in].throw
@@ -174,7 +197,7 @@ pub fn Visit.ended_drops(self) -> [Frozen<Drop>] {
 // The whole drop is known as soon as it's posted, but the player learns its outcome only at its
 // end.
 pub fn Visit.listen_until(edit self, ms: Int) {
-  claim identical(@game, old @game)
+  claim identical(@game, old @game) and @taken_back == old @taken_back
   claim if old @phase is :listening(_) and @latest_drop() is some(drop) {
     (@phase is :listening(_)) == (ms < drop.duration_ms())
   }
