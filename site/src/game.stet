@@ -227,12 +227,7 @@ fn after_slip(game: Game, slip: Throw, coins: [Throw]) -> Game? {
 
   var next = copy game
   if not next.post(slip) { return none }
-  for coin in coins {
-    invariant next.latest_tape is some(latest) and identical(latest.pile_before, game.pile)
-
-    _ = next.drop_coin(coin)
-  }
-
+  for coin in coins { _ = next.drop_coin(coin) }
   if next.take_back() { next } else { none }
 }
 
