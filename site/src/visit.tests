@@ -91,3 +91,19 @@ test "whatever is done, one tape at most comes back, and a reload changes nothin
     expect reloaded(visit) == visit
   }
 }
+
+test "a nineteenth tape comes back from under all five coins, and the night can still be won" {
+  night = each(Night.all)
+  throws = winning_throws(night)
+  coins =
+    throws_of("-30,10 -10,10 0,5 10,10 30,10").map(throw => SpentCoin { after_tapes: 19, throw })
+  var visit = Visit.resume(Progress { night, throws: throws[..19], coins })
+  expect visit.take_back(Throw {}) and visit.game.in_hand == 2 and visit.game.coins_left == 0
+  for throw in throws[18..] {
+    expect visit.post(throw)
+    visit.listen_until(60_000)
+  }
+
+  expect visit.game.pile == play(night, throws).pile and visit.game.in_hand == 0
+  expect reloaded(visit) == visit
+}
