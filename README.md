@@ -18,7 +18,7 @@ It's written in Stet, whose pages are experimental. It has been tried only in Ch
 **What should become of a coin that landed on a tape that's then taken back?** The replay has to
 leave that tape out, and every sound has to come from a real contact, so it can't show the coin
 landing. For now the coin stays spent, and stays on the list with the sound that it made, but the
-replay leaves it out too. So it does for a coin that landed on a tape which that one had shifted,
+replay leaves it out too. The same goes for a coin that landed on a tape which that one had shifted,
 however slightly. A coin that would have made the very same contacts without the tape is replayed as
 usual.
 
@@ -91,6 +91,21 @@ The same throws give the same piles, tape sounds and ending, with them or withou
 - **Only tested:** a coin's path, that it lands on the first thing in its way, and that each of its
   contacts is heard, for every aim on 15 piles. Saving the coins is only tested too, and so is all
   of listening again: which sound it plays, what cuts it off, and that nothing else stirs.
+
+### A take-back undoes its tape completely, and no try has more than one
+
+The tapes that follow have just the piles, sounds and ending that they'd have had without it.
+
+- **Proved:** a take-back leaves exactly the pile and the number of tapes in hand that there were
+  before that tape, whatever coins came in between. As above, the tapes that follow depend on
+  nothing else but their throws. Only that tape's drop goes, and the coins stay spent and keep their
+  sounds. It's allowed just when nothing is falling, a tape is in the bin, the night isn't over and
+  it hasn't been used, and a refusal leaves the game as it was. Once it's used, it stays so through
+  any tape or coin, and in a night that's rebuilt from what's saved of it. The replay never stops on
+  a coin that has been left out.
+- **Only tested:** that the page saves the night at once and reads it back, and that a reload
+  rebuilds the same pile and list. So is which coins the replay leaves out, and all that the page
+  shows and plays, including that a take-back silences the built page's audio.
 
 ### The slot is declared jammed only when a resting tape blocks its flap
 
