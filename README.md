@@ -68,25 +68,30 @@ that's refused changes nothing, and cuts nothing off.
 
 ## The rules that it keeps
 
-The proofs are about the game, and not about what's drawn or what the browser plays. They rely on
-three measurements that are only tested: whether two shapes overlap, how far a point is from a
-shape, and how far a tape has moved. They don't rule out a panic.
+The proofs are about the game behind the page. They don't cover how your aim reaches it, what's
+drawn, captioned or played, or what the browser saves and brings back. They rely on three
+measurements that are only tested: whether two shapes overlap, how far a point is from a shape, and
+how far a tape has moved. They don't rule out a panic. REVIEWS.md has the bugs that are known.
+
+Below, a *drop* is one tape's or coin's fall, until you can post again. It's worked out in *ticks*
+of 5 ms, and each tick makes a *frame*, which says where everything is and what has just hit what. A
+pile *sticks* when the game holds it still, so as to end a long wait.
 
 ### Tapes in hand and tapes in the bin always add up to twenty
 
-- **Proved:** that, and that no frame of the replay has a tape too many or too few.
-- **Only tested:** that the display and the picture agree with it, at every moment of a night and
-  its replay, and that no tape passes through a wall or another tape.
+- **Proved:** they always do, and no frame of the replay has a tape too many or too few.
+- **Only tested:** that the display and the picture show those counts, at every moment of a night
+  and its replay, and that no tape passes through a wall or another tape.
 
 ### Coins and listening again never change the pile
 
 The same throws give the same piles, tape sounds and ending, with them or without.
 
 - **Proved:** a coin leaves the pile and the tapes in hand exactly as they were, and never ends the
-  night. What a tape does, and whether the night is over, depend only on that pile and the throw. A
-  coin is taken just when nothing is falling, the night isn't over and one of the five is left. No
-  tape moves or knocks in its fall, it makes no sound after the tick in which it lands, and its fall
-  ends within half a second of that.
+  night. What a tape does, and whether the night is over, depend only on that pile and the throw.
+  You can drop a coin just when nothing is falling, the night isn't over and one of the five is
+  left. No tape moves or knocks while a coin falls. Once it has landed, the coin is silent, and its
+  drop ends within half a second.
 - **Checked on every coin:** that it lands.
 - **Only tested:** a coin's path, that it lands on the first thing in its way, and that each of its
   contacts is heard, for every aim on 15 piles. Saving the coins is only tested too, and so is all
@@ -97,15 +102,16 @@ The same throws give the same piles, tape sounds and ending, with them or withou
 The tapes that follow have just the piles, sounds and ending that they'd have had without it.
 
 - **Proved:** a take-back leaves exactly the pile and the number of tapes in hand that there were
-  before that tape, whatever coins came in between. As above, the tapes that follow depend on
-  nothing else but their throws. Only that tape's drop goes, and the coins stay spent and keep their
-  sounds. It's allowed just when nothing is falling, a tape is in the bin, the night isn't over and
-  it hasn't been used, and a refusal leaves the game as it was. Once it's used, it stays so through
-  any tape or coin, and in a night that's rebuilt from what's saved of it. The replay never stops on
-  a coin that has been left out.
+  before that tape, whatever coins came in between. Only that tape's drop goes, and the coins stay
+  spent and keep their sounds. The replay never stops on a coin that has been left out.
+- **Proved:** you can take a tape back just when nothing is falling, a tape is in the bin, the night
+  isn't over and you haven't yet done so. A refusal leaves the game as it was. No later tape or coin
+  gives you another take-back, and nor does opening a save that was made after it.
 - **Only tested:** that the page saves the night at once and reads it back, and that a reload
   rebuilds the same pile and list. So is which coins the replay leaves out, and all that the page
   shows and plays, including that a take-back silences the built page's audio.
+- **Known to fail:** if you open the page twice in one tab, the browser's Back button can bring back
+  the night as it was earlier, with its take-back unused and its later tapes and coins gone.
 
 ### The slot is declared jammed only when a resting tape blocks its flap
 
@@ -118,17 +124,17 @@ leave the flap's way.
 seconds old and nothing is faster than 1 cm a second, or at most 20. A tape that needs longer than
 that is a jam. In 6 of 15,000 random nights, one would have crept clear between 15 and 20 seconds.
 
-- **Proved:** every drop ends with every tape at rest, and the replay ends on that very pile.
-  There's a jam just when one of those tapes overlaps the flap's space, so the slot never takes a
-  tape while another is in the way. It takes one unless it's jammed or your hand is empty, and the
-  night isn't declared over before then, or while the last drop is still playing. A tape is at rest
-  just when it has counted 40 ticks within 0.4 mm of where it paused. Being stuck counts toward
-  that.
-- **Checked on every jam:** that the tape would have stayed. If the copy finds a tape slipping out,
-  it's proved that the drop doesn't end and the pile isn't stuck, short of the last resort below.
-  When the pile is creeping, this can hold up the last tape by nearly half a second.
-- **Only tested:** the physics, that a still tape counts one tick in every 5 ms, that the check
-  above is right, and that the page blames the right tape.
+- **Proved:** every drop ends with every tape at rest, and the replay ends on that very pile. At
+  rest means 40 ticks within 0.4 mm of one place, even if that's because the pile has stuck. There's
+  a jam just when one of those tapes overlaps the flap's space, so the slot never takes a tape while
+  another is in the way.
+- **Proved:** between drops, the slot takes a tape unless it's jammed or your hand is empty. The
+  night is over only for one of those two reasons, and only once the last drop has ended.
+- **Checked on every jam:** that the tape would have stayed. It's proved that no drop ends, and no
+  pile sticks, while the copy finds a tape slipping out, unless the drop is 20 seconds old. When the
+  pile is creeping, this check can hold up the last tape by nearly half a second.
+- **Only tested:** the physics, that every still tick is counted, that the check above is right, and
+  that the page blames the right tape.
 
 ### You never wait more than three and a half seconds in silence, with two exceptions
 
@@ -142,26 +148,27 @@ it. Each new sound starts the three seconds again. The exceptions are:
 
 As a last resort, any pile sticks 20 seconds into a drop, wherever its tapes are.
 
-- **Proved:** short of that last resort, a pile sticks only after three seconds with no sound, and
-  with no tape that has moved over 2 mm. And a drop never goes on for over half a second from such a
-  moment, unless a tape is then in the flap's way, and either gets clear or is waited for until the
-  last resort.
+- **Proved:** short of that last resort, a pile sticks only when there has been no sound for three
+  seconds, and no tape has moved over 2 mm in the last fifth of a second. A drop ends within half a
+  second of any such moment, unless a tape is then in the flap's way. In that case it goes on only
+  if the tape does get clear, or if the wait lasts until the last resort.
 - **Only tested:** that the page offers the next tape when the drop ends, that a stuck pile stays as
   it is, and that none of its tapes is in mid-air.
 
 In 10,000 random nights, no drop lasted 15 seconds, and every tape in a stuck pile was touching
 something. The exceptions made a silence longer than three and a half seconds in 105 drops, and the
-longest was 12.8 seconds.
+longest was 12.8 seconds. A review has since found one of 14.
 
 ### Every sound comes from a real contact, at its time and position
 
 - **Checked on every frame:** the physics proposes contacts, and a frame keeps one only if both
   things are within 3 mm of its point, or for the flap's snap, if the flap is shut.
-- **Proved:** no frame holds a contact that fails that check, and none drops one that passes and is
-  hard enough to hear, as a coin's always is. A fixture that's struck is one of that night's bin, in
-  its place and of its material. The flap snaps only in the frame in which it shuts. A drop's list
-  of sounds has all of its frames' contacts, at their frames' times, and no more. The speaker is
-  only ever given such a list, and only speaker.stet can use Web Audio.
+- **Proved:** no frame holds a contact that fails that check, and none leaves out one that passes
+  and is hard enough to hear, as a coin's always is. Any wall, floor, shelf, panel or carton that's
+  struck really is in that night's bin, in that place and of that material. The flap snaps only in
+  the frame in which it shuts. A drop's list of sounds has all of its frames' contacts, at their
+  frames' times, and no more. The speaker is only ever given such a list, and only speaker.stet can
+  use Web Audio.
 - **Only tested:** that the page plays the drop that it's showing, that each sound starts on the
   right sample and on the right side, that a drop sounds as its contacts would added up, that hard
   knocks aren't missed, and that tapes which only lie together are silent. So is the rule that no
@@ -169,6 +176,8 @@ longest was 12.8 seconds.
   comes out of the built page's audio in Chromium, and checks its timing, its left and right, and
   that a pause or a new night silences it. It also checks that an entry plays the samples that its
   tape did, and that posting cuts it off.
+- **Known to fail:** now and then a caption names the wrong side, or a place where nothing was
+  struck.
 
 If a phone suspends the audio, the rest of that drop is lost and never played late, which is tested
 with a simulated call but not on a phone. The sound has been measured, but nobody has yet tuned it
@@ -176,9 +185,9 @@ by ear.
 
 ### Every knock is between things that were closing on each other, and is as hard as they met
 
-- **Proved:** in the frame that's made from each tick, every knock is between two things that were
-  closing at 4 cm a second or more as the tick began. Its speed is exactly their closing speed, at a
-  place where they meet. For a coin, it's proved only that each contact's speed is above zero.
+- **Proved:** as each frame is made, every knock in it is between two things that were closing at 4
+  cm a second or more as its tick began. Its speed is exactly their closing speed, at a place where
+  they meet. For a coin, it's proved only that each contact's speed is above zero.
 - **Only tested:** finding those places, working out how fast a point on a tape is going, that the
   place is the one where the knock is heard, and that a drop keeps those frames as they were made.
   So is the speed of the flap's snap or of a coin's contact, and that a harder knock is louder. A
@@ -186,12 +195,14 @@ by ear.
 
 ### The rest
 
-It's proved that a worse night never replaces your best. Tests show that each night can be won, and
-read back the captions, the list, the meters, the receipt, the chalk and the replay. They also show
-that a reload changes nothing, and that the keys alone can do all of a night. At five sizes of
-phone, upright and sideways, they reach the controls and the list, and check that nothing covers the
-wall's marks. A night is saved as its throws and simulated again, which took from 0.3 to 1.1 seconds
-for a full bin.
+It's proved that a worse score never replaces your best. That the page scores a night rightly, and
+saves the score, is only tested.
+
+Tests show that each night can be won, and read back the captions, the list, the meters, the
+receipt, the chalk and the replay. They also show that a reload changes nothing, and that the keys
+alone can do all of a night. At five sizes of phone, upright and sideways, they reach the controls
+and the list, and check that nothing covers the wall's marks. A night is saved as its throws and
+simulated again, which took from 0.3 to 1.1 seconds for a full bin.
 
 ## The code
 
