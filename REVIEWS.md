@@ -61,3 +61,64 @@ README.md allows the first three, and the last is how buttons usually behave.
 - **Space can spend the take-back when it was meant to post.** Press Space, and click "Take it back"
   while the tape is falling, which is refused. When it has landed, aim with the arrows and press
   Space. The button still has the focus, so the tape comes back, for $1.00.
+
+## 2027-01-09, second review, of 6fd7037
+
+The code is as it was for the review above, so its bugs still stand. Aims and "mirrored" are as they
+are there.
+
+**What I tried.** I ran 11,190 nights through the rules in the ways that people play: every aim
+repeated, every aim from side to side, and sweeps that fill the bin. Their 138,540 drops had no
+panic, no tape left in mid-air or sunk 2 mm into anything, and none that lasted 14 seconds. In the
+built page in Chromium 156, I timed the captions against the audio on the real clock, at full speed
+and slowed down, and through a whole replay of 20 tapes and five coins. I also tried a win on each
+night, a best that's beaten in another tab, sound after Back, the replay's controls, chalk by mouse
+and finger, double clicks in eight window sizes, and a held Enter. I didn't listen by ear, or use a
+real phone or another browser.
+
+### Bugs, worst first
+
+**1. The captions can leave out a drop's loudest sound, even when it's the tape's landing.**
+
+- **Input:** Wednesday, not mirrored, `-26,9 -26,9`.
+- **Right:** tape 2 has a caption such as "0.98 s: floor booms". It slides off the shelf, and ends
+  on the floor just right of the middle. That boom is the loudest moment in the page's own samples.
+  README.md says that the captions say what an ear could tell, so that you can play with no sound.
+  It gives no limit on them.
+- **What it did:** the street and the list both have "0.00 s: plastic clacks, left", "0.10 s: steel
+  rings, far left", "0.11 s: plastic clacks, far left" and "0.67 s: steel rings, left". Nothing
+  mentions the floor, so the tape seems to have stayed up on the left.
+- It happens with fewer captions too. On the same night, a first tape at `-28,10` has just "0.09 s:
+  steel rings, far left" and "0.60 s: steel rings, left". Its landing on the shelf, at 0.40 s, is
+  its loudest sound and has none.
+- In 4,063 of the 138,540 drops, the hardest knock had no caption of its material within 0.1 s. In
+  110, no caption named that material at all.
+
+**2. If Space is the first thing pressed after a reload, the captions can come before their sounds.**
+
+- **Input:** Tuesday, mirrored, twelve tapes at `30,3`. Reload, and press Space with no other key or
+  click before it.
+- **Right:** each caption comes with its sound. SPEC.md has each sound at its contact's time, and
+  the game is to judge those delays.
+- **What it did:** "0.06 s: plastic clacks, right" came 0.32 s before its sound, and "0.38 s:
+  plastic clacks, middle" 0.44 to 0.49 s before, in four tries out of four. That's as much as the
+  whole silence of an empty bin.
+- It's only that one drop, and most were out by far less: 25 ms for Monday's first tape, and 50 to
+  70 ms for one late in a night. When a click or another key came first, they were within 30 ms.
+
+### For the owner to decide
+
+- **Chalking a high pile can post a tape and lose the night.** On Monday, nine tapes at `0,5` have
+  their top 2 mm below the edge of the slot's plate. A stroke along that top that starts 3 mm too
+  high posts the tenth tape, which jams the slot, and a jam can't be taken back. A pile can be
+  2.5 cm higher still without jamming, and then its top is behind the plate. A click on the bare
+  tiles within 1 cm of either side of the plate posts a tape too.
+- **Monday can be won without listening.** Set `30,10` and press Space twenty times. Five other aims
+  do the same, and three do on a mirrored Wednesday.
+- **The receipt marks the chalk against a tape that hadn't been posted yet.** Chalk the outline of
+  those nine tapes exactly, and post a tenth at `0,5`. It says "On average, your chalk was 1.1 cm
+  out."
+- **The long silence that README.md allows needs no unusual play.** In bug 2's night, the thirteenth
+  tape at `30,3` has "Listen…" up through 12.3 silent seconds.
+- **The page can freeze for longer than README.md's half second on a slower device.** With Chromium
+  slowed four times, the last tape of the Tuesday in the review above froze it for 1.4 seconds.
