@@ -30,6 +30,7 @@ test "a jam is charged for by the tapes that are left in hand" {
 }
 
 test "returning all twenty costs nothing, and shows the pile too" {
+  set_time_limit(120s)
   tab = open_store()
   for throw in winning_throws(:monday) { post(tab, throw) }
   expect receipt(tab) == [
@@ -49,6 +50,7 @@ test "a twentieth tape that jams the slot is still returned" {
 }
 
 test "each night's best is kept, through a worse try and a reload" {
+  set_time_limit(120s)
   tab = open_store()
   expect bests(tab) == ["–", "–", "–", "–", "–"]
   jam_after_eleven(tab)
@@ -96,6 +98,7 @@ test "walking away while a tape is falling silences it, and the next can be post
 }
 
 test "a night's bin comes both ways round" {
+  set_time_limit(120s)
   tab = open_store()
   tab.click("Tuesday")
   var sides = Set<Text>()

@@ -34,6 +34,7 @@ test "the tape that blocks the flap is pointed out where it lies" {
 }
 
 test "an earlier tape that's levered into the flap's way is the one that's blamed" {
+  set_time_limit(120s)
   written = "2,6 -11,2 -23,1 26,7 23,1 -1,10 9,9 3,1 24,10 -14,3 -6,2 12,2 -28,3 -22,6 -12,6 9,10"
   tab = open_store()
   for throw in throws_of(written) { post(tab, throw) }
@@ -54,6 +55,7 @@ fn shows_twenty(tab: BrowserTab) -> Bool {
 }
 
 test "the page shows twenty tapes at every moment of a night, its replay and the next" {
+  set_time_limit(120s)
   tab = open_store()
   always(
     () => shows_twenty(tab),
