@@ -1,6 +1,8 @@
 import test_tabs { BrowserTab, css, open_tab, wait }
 import ./helpers { play, throws_of }
-import ./page_helpers { Mute, coins_left, counts, drop_coin, open_store, post, resume }
+import ./page_helpers {
+  Mute, coins_left, counts, drop_coin, listed_captions, open_store, post, resume,
+}
 import ./throw { Throw }
 import ./visit { Progress }
 
@@ -76,6 +78,30 @@ test "a caption comes when its sound does, and stays until the next tape" {
   expect captions(tab).is_empty()
   wait(800ms)
   expect captions(tab).first() == "0.45 s: plastic clacks, middle"
+}
+
+test "a landing that follows four other sounds has a caption, in the street and on the list" {
+  throw = Throw { tilt: -26, shove: 9 }
+  tab = resume(Progress { night: :wednesday, throws: [throw] })
+  tab.resize(1440, 800)
+  post(tab, throw)
+  expect captions(tab) == [
+    "0.00 s: plastic clacks, left",
+    "0.10 s: steel rings, far left",
+    "0.11 s: plastic clacks, far left",
+    "0.97 s: floor booms, right",
+  ]
+  expect listed_captions(tab, 2) == captions(tab)
+
+  // A narrower street has room for fewer.
+  tab.resize(1280, 720)
+  expect captions(tab) == [
+    "0.00 s: plastic clacks, left",
+    "0.10 s: steel rings, far left",
+    "0.97 s: floor booms, right",
+  ]
+  tab.resize(390, 800)
+  expect captions(tab) == ["0.00 s: plastic clacks, left", "0.97 s: floor booms, right"]
 }
 
 test "captions can be turned off, for playing by ear alone" {

@@ -1,5 +1,7 @@
 import ./bin { Fixture }
 import ./coin { Clink }
+import ./helpers { play, throws_of }
+import ./night { Night }
 import ./pile { Blow, Obstacle }
 import ./slab { Slab, vector }
 
@@ -48,6 +50,23 @@ test "repeats and gentle taps go without saying, unless a tap is the first sound
 test "a tape that lands before the flap has shut leaves no silence" {
   expect words_for([hit(40, :case, 0.0), flap]) == ["0.00 s: plastic clacks, middle"]
   expect words_for([flap]).is_empty()
+}
+
+fn last_tape_words(night: Night, written: Str, is_mirrored: Bool = false) -> List<Text> {
+  drops = play(night, throws_of(written), is_mirrored: is_mirrored).drops
+  words_for(drops[drops.size - 1].cues())
+}
+
+test "a landing has a caption, though it repeats the material and place of the first knock" {
+  expect last_tape_words(:wednesday, "-28,10") == [
+    "0.09 s: steel rings, far left",
+    "0.40 s: steel rings, far left",
+    "0.60 s: steel rings, left",
+  ]
+}
+
+test "a first knock that's also the hardest has one caption" {
+  expect last_tape_words(:monday, "0,5") == ["0.47 s: floor booms, middle"]
 }
 
 fn coin_hit(ms: Int, material: Material, x: F64, is_landing: Bool) -> Cue {
