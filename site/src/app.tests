@@ -1,5 +1,6 @@
 import test_tabs { BrowserTab, css, open_tab, wait }
-import ./helpers { play, throws_of }
+import ./captions { captions_of }
+import ./helpers { could_tell_of, hardest_knock, play, throws_of, winning_throws }
 import ./page_helpers {
   Mute, coins_left, counts, drop_coin, listed_captions, open_store, post, resume,
 }
@@ -102,6 +103,29 @@ test "a landing that follows four other sounds has a caption, in the street and 
   ]
   tab.resize(390, 800)
   expect captions(tab) == ["0.00 s: plastic clacks, left", "0.97 s: floor booms, right"]
+}
+
+// Among these tapes, the hardest knock comes first, second, third and fourth of four captions.
+test "a street of any width has the first and the hardest knock, and as many more as fit" {
+  set_time_limit(120s)
+  throws = winning_throws(:thursday)[..17]
+  tab = resume(Progress { night: :thursday })
+  var positions = Set<Int>()
+  for drop in play(:thursday, throws).drops {
+    post(tab, drop.throw)
+    all = captions_of(drop.cues())
+    hardest = all.find_where(it => could_tell_of(it, hardest_knock(drop.cues())))
+      else panic("the hardest knock has no caption")
+    if all.size == 4 { positions.add(hardest) }
+    for (width, room) in [(390, 2), (1280, 3), (1440, 4)] {
+      tab.resize(width, 800)
+      shown = captions(tab)
+      expect shown.size == min(room, all.size)
+      expect shown[0] == all[0].words() and shown.has(all[hardest].words())
+    }
+  }
+
+  expect positions.size == 4
 }
 
 test "captions can be turned off, for playing by ear alone" {

@@ -50,7 +50,8 @@ pub fn Caption.words(self) -> Text {
 
 pub fn captions_of(cues: [Cue]) -> List<Caption> {
   shut_ms = cues.first_where(cue => cue.contact is :flap_shut(_))?.ms else 0
-  knock_captions(cues, shut_ms) + cues.filter_map(cue => coin_caption(cue, shut_ms))
+  knocks = cues.filter(cue => cue.contact is :blow(_))
+  knock_captions(knocks, shut_ms) + cues.filter_map(cue => coin_caption(cue, shut_ms))
 }
 
 // Each of a coin's contacts has a caption, however gentle it is or like the last.
@@ -65,9 +66,22 @@ fn coin_caption(cue: Cue, shut_ms: Int) -> Caption? {
   }
 }
 
-fn knock_captions(cues: [Cue], shut_ms: Int) -> List<Caption> {
+fn knock_captions(knocks: [Cue], shut_ms: Int) -> List<Caption> {
+  claim result.size <= 4
+
+  // The first knock and the hardest always have a caption of their material, at their time.
+  claim if knocks.first() is some(knock) {
+    result.first() is some(caption) and is_heard_in(knock, caption.ms, caption.material)
+  }
+
+  claim every number, knock in knocks {
+    if is_in_order(knocks) and is_hardest(knocks, number) {
+      any caption in result { is_heard_in(knock, caption.ms, caption.material) }
+    }
+  }
+
   var captions = List<Caption>()
-  for sound in blended(cues.filter(cue => cue.contact is :blow(_))) {
+  for sound in blended(knocks) {
     place = place_at(sound.moment / sound.speed)
     is_new = not captions.any(other => other.material == sound.material and other.place == place)
     if captions.is_empty() or (is_new and sound.speed >= least_notable_speed) {
@@ -83,6 +97,24 @@ fn knock_captions(cues: [Cue], shut_ms: Int) -> List<Caption> {
 
   captions.truncate(most_captions)
   captions
+}
+
+spec fn is_in_order(knocks: [Cue]) -> Bool {
+  every later, knock in knocks {
+    every earlier in 0..later { knocks[earlier].ms <= knock.ms }
+  }
+}
+
+// Of equally hard knocks, the earliest counts.
+spec fn is_hardest(knocks: [Cue], number: Int) -> Bool {
+  speed = knocks[number].contact.speed()
+  every other, knock in knocks {
+    if other < number { knock.contact.speed() < speed } else { knock.contact.speed() <= speed }
+  }
+}
+
+spec fn is_heard_in(knock: Cue, ms: Int, material: Material) -> Bool {
+  material == knock.contact.material() and 0 <= knock.ms - ms <= 30
 }
 
 // `speed` adds up the contacts' speeds, and `moment` each speed times its x. So a sound is placed

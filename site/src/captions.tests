@@ -1,9 +1,10 @@
 import ./bin { Fixture }
 import ./coin { Clink }
-import ./helpers { play, throws_of }
+import ./helpers { could_tell_of, hardest_knock, knocks_in, play, throws_of }
 import ./night { Night }
 import ./pile { Blow, Obstacle }
 import ./slab { Slab, vector }
+import ./throw { Throw }
 
 const flap = Cue { ms: 75, contact: :flap_shut(400.0) }
 
@@ -67,6 +68,21 @@ test "a landing has a caption, though it repeats the material and place of the f
 
 test "a first knock that's also the hardest has one caption" {
   expect last_tape_words(:monday, "0,5") == ["0.47 s: floor booms, middle"]
+}
+
+test "whatever is thrown, a tape's first and hardest knocks are among its captions, in time order" (
+  night: Night,
+  is_mirrored: Bool,
+  throws: [Throw; 14],
+) {
+  set_time_limit(120s)
+  for drop in play(night, throws, is_mirrored: is_mirrored).drops {
+    cues = drop.cues()
+    captions = captions_of(cues)
+    expect captions.size <= 4 and captions == captions.sorted_by(caption => caption.ms)
+    expect could_tell_of(captions[0], knocks_in(cues)[0])
+    expect captions.any(caption => could_tell_of(caption, hardest_knock(cues)))
+  }
 }
 
 fn coin_hit(ms: Int, material: Material, x: F64, is_landing: Bool) -> Cue {

@@ -1,3 +1,5 @@
+import ./captions { Caption }
+import ./drop { Cue }
 import ./game { Game }
 import ./night { Night }
 import ./throw { Shove, Throw, Tilt }
@@ -44,4 +46,15 @@ pub fn throws_of(written: Str) -> List<Throw> {
 fn parse_throw(word: Str) -> Throw? {
   (tilt, shove) = word.cut(',')
   Throw { tilt: try Tilt.of(try tilt.to_int()), shove: try Shove.of(try (try shove).to_int()) }
+}
+
+pub fn knocks_in(cues: [Cue]) -> List<Cue> { cues.filter(cue => cue.contact is :blow(_)) }
+
+// Of equally hard knocks, this is the earliest.
+pub fn hardest_knock(cues: [Cue]) -> Cue {
+  knocks_in(cues).max_by(cue => cue.contact.speed()) else panic("the tape hit nothing")
+}
+
+pub fn could_tell_of(caption: Caption, knock: Cue) -> Bool {
+  caption.material == knock.contact.material() and 0 <= knock.ms - caption.ms <= 30
 }
