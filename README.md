@@ -51,6 +51,15 @@ can tell depths apart. The pile lies still until the new tape reaches it, and th
 shake any part of it loose. Sliding is silent, and so are very gentle touches. The flap always snaps
 shut after 75 ms, even behind a tape that goes on to jam it, so every silence has the same start.
 
+A caption gives a sound's delay after the flap, what was struck, and which fifth of the bin it's in.
+Knocks on one material that come within 30 ms of the first of them share a caption. A tape's first
+knock and its hardest always get one, even if that repeats a material and place. The hardest is the
+one that closed fastest, and of equally hard knocks, the earliest counts. Any other sound gets one
+only if its material and place are new, and its knocks add up to 20 cm a second. A tape has four
+captions at most, in time order, and the latest of the others makes room for the hardest. A narrow
+street has room for only two or three, and makes room in the same way, but the list has them all.
+Each of a coin's contacts has a caption.
+
 A coin is as wide as a tape is thick, and starts and falls as a tape does, so the wall's marks serve
 for both. It glances off a side wall with a third of its sideways speed, and lands on the first
 other thing that it meets, which may be a steel shelf or panel. However lightly it grazes that, it's

@@ -7,6 +7,8 @@ pub view Captions(drop: Frozen<Drop>, ms: Int) {
   live all = captions_of(drop.cues())
 
   for i, caption in @all key i {
-    if caption.ms <= ms { <p class="caption">{caption.words()}</p> }
+    if caption.ms <= ms {
+      <p class="caption" class.hardest={caption.is_hardest}>{caption.words()}</p>
+    }
   }
 }

@@ -6,7 +6,8 @@ import ./drop { Cue }
 // Contacts on one material that come this close together are heard as one sound.
 const blend_ms = 30
 
-// After the first sound, one that's gentler than this isn't worth a caption.
+// After the first sound, one that's gentler than this isn't worth a caption, unless it's the
+// hardest.
 const least_notable_speed = 20.0
 const most_captions = 4
 
@@ -21,7 +22,15 @@ pub table Place | label: Str {
 pub type Cause = knock | coin_glance | coin_landing
 
 // `ms` is the time in the drop, and `delay_ms` is how long that is after the flap shut.
-pub data Caption { ms: Int, delay_ms: Int, cause: Cause, material: Material, place: Place }
+// `is_hardest` marks the caption of a tape's hardest knock.
+pub data Caption {
+  ms: Int,
+  delay_ms: Int,
+  cause: Cause,
+  material: Material,
+  place: Place,
+  is_hardest: Bool = false,
+}
 
 table sound_of(material: Material) -> Str {
   :flap   => "flap snaps"
@@ -81,21 +90,40 @@ fn knock_captions(knocks: [Cue], shut_ms: Int) -> List<Caption> {
   }
 
   var captions = List<Caption>()
-  for sound in blended(knocks) {
+  sounds = blended(knocks)
+  for done, sound in sounds {
+    invariant captions.size <= 4 and captions.is_empty() == (done == 0)
+    invariant if done > 0 {
+      captions[0].ms == sounds[0].ms and captions[0].material == sounds[0].material
+    }
+
+    invariant every caption in captions {
+      if caption.is_hardest {
+        any other in sounds {
+          other.is_hardest and other.ms == caption.ms and other.material == caption.material
+        }
+      }
+    }
+
+    invariant if sounds[..done].any(it => it.is_hardest) { captions.any(it => it.is_hardest) }
+
     place = place_at(sound.moment / sound.speed)
     is_new = not captions.any(other => other.material == sound.material and other.place == place)
-    if captions.is_empty() or (is_new and sound.speed >= least_notable_speed) {
+    if captions.is_empty() or sound.is_hardest or (is_new and sound.speed >= least_notable_speed) {
+      // The latest of the others makes room for the hardest.
+      if sound.is_hardest { captions.truncate(most_captions - 1) }
+      if captions.size == most_captions { continue }
       captions.push(Caption {
         ms: sound.ms,
         delay_ms: max(sound.ms - shut_ms, 0),
         cause: :knock,
         material: sound.material,
         place,
+        is_hardest: sound.is_hardest,
       })
     }
   }
 
-  captions.truncate(most_captions)
   captions
 }
 
@@ -119,17 +147,53 @@ spec fn is_heard_in(knock: Cue, ms: Int, material: Material) -> Bool {
 
 // `speed` adds up the contacts' speeds, and `moment` each speed times its x. So a sound is placed
 // nearest to its hardest contact, and a tape that lands flat is heard at its middle.
-data Sound { ms: Int, material: Material, speed: F64 = 0.0, moment: F64 = 0.0 }
+data Sound {
+  ms: Int,
+  material: Material,
+  speed: F64 = 0.0,
+  moment: F64 = 0.0,
+  is_hardest: Bool = false,
+}
 
 fn blended(cues: [Cue]) -> List<Sound> {
+  claim if cues.first() is some(cue) {
+    result.first() is some(sound) and is_heard_in(cue, sound.ms, sound.material)
+  }
+
+  claim every number, cue in cues {
+    if is_in_order(cues) and is_hardest(cues, number) {
+      result.any(sound => sound.is_hardest) and every sound in result {
+        if sound.is_hardest { is_heard_in(cue, sound.ms, sound.material) }
+      }
+    }
+  }
+
+  hardest = cues.find_where(cue => cues.all(other => other.contact.speed() <= cue.contact.speed()))
+  prove every number in 0..cues.size {
+    if is_hardest(cues, number) { hardest == number }
+  }
+
   var sounds = List<Sound>()
-  for cue in cues {
+  for number, cue in cues {
+    invariant sounds.is_empty() == (number == 0)
+    invariant if number > 0 { is_heard_in(cues[0], sounds[0].ms, sounds[0].material) }
+    invariant if is_in_order(cues) {
+      every sound in sounds { sound.ms <= cues[number - 1].ms }
+    }
+
+    invariant if hardest is some(it) and is_in_order(cues) {
+      (it >= number or sounds.any(sound => sound.is_hardest)) and every sound in sounds {
+        if sound.is_hardest { is_heard_in(cues[it], sound.ms, sound.material) }
+      }
+    }
+
     material = cue.contact.material()
     found = sounds.find_where(sound => sound.material == material and cue.ms - sound.ms <= blend_ms)
     if found is none { sounds.push(Sound { ms: cue.ms, material }) }
     edit sound = sounds[found else (sounds.size - 1)]
     sound.speed += cue.contact.speed()
     sound.moment += cue.contact.speed() * cue.contact.point().x
+    if number == hardest { sound.is_hardest = true }
   }
 
   sounds

@@ -38,14 +38,36 @@ test "the two ends of a flat landing are one sound, in the middle" {
     == ["0.47 s: floor booms, middle"]
 }
 
-test "repeats and gentle taps go without saying, unless a tap is the first sound" {
+test "repeats and gentle taps go without saying, unless they're the first knock or the hardest" {
   cues = [
     flap,
     hit(275, :case, 0.0, speed: 6.0),
-    hit(400, :case, 1.0),
+    hit(400, :case, 1.0, speed: 90.0),
+    hit(475, :case, 1.0),
     hit(500, :wall, 29.0, speed: 6.0),
   ]
-  expect words_for(cues) == ["0.20 s: plastic clacks, middle"]
+  expect words_for(cues) == ["0.20 s: plastic clacks, middle", "0.40 s: plastic clacks, middle"]
+  expect words_for(cues[..2] + [hit(375, :case, 0.0, speed: 7.0)]).size == 2
+}
+
+// The last two are as hard as each other, and the later of them blends into an earlier sound.
+test "the latest of the others makes room for the hardest knock, and of two, that's the earlier" {
+  cues = [
+    flap,
+    hit(175, :wall, -29.0),
+    hit(275, :case, -7.0),
+    hit(375, :case, 7.0),
+    hit(475, :wall, 29.0),
+    hit(575, :carton, 0.0),
+    hit(585, :floor, 20.0, speed: 101.0),
+    hit(595, :carton, 0.0, speed: 101.0),
+  ]
+  expect words_for(cues) == [
+    "0.10 s: steel rings, far left",
+    "0.20 s: plastic clacks, left",
+    "0.30 s: plastic clacks, right",
+    "0.51 s: floor booms, far right",
+  ]
 }
 
 test "a tape that lands before the flap has shut leaves no silence" {
