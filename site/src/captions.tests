@@ -92,6 +92,23 @@ test "a first knock that's also the hardest has one caption" {
   expect last_tape_words(:monday, "0,5") == ["0.47 s: floor booms, middle"]
 }
 
+test "steel that rings on the right is captioned there, though the left wall rings just after" {
+  expect last_tape_words(:thursday, "15,2 18,4", is_mirrored: true) == [
+    "0.32 s: steel rings, far right",
+    "0.49 s: steel rings, middle",
+    "0.70 s: steel rings, right",
+    "0.71 s: plastic clacks, left",
+  ]
+}
+
+test "steel that rings on both sides at once isn't captioned in the middle" {
+  expect last_tape_words(:wednesday, "-29,9 -28,7 15,10 -12,1", is_mirrored: true) == [
+    "0.34 s: plastic clacks, middle",
+    "0.61 s: floor booms, far left",
+    "1.09 s: plastic clacks, right",
+  ]
+}
+
 test "whatever is thrown, a tape's first and hardest knocks are among its captions, in time order" (
   night: Night,
   is_mirrored: Bool,
