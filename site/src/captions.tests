@@ -124,6 +124,57 @@ test "whatever is thrown, a tape's first and hardest knocks are among its captio
   }
 }
 
+// The bin is 58 cm wide, so each place is 11.6 cm of it.
+fn distance_to(place: Place, x: F64) -> F64 {
+  max((x - 11.6 * F64(Int(place) - 2)).abs() - 5.8, 0.0)
+}
+
+fn names_only_what_was_struck(cues: [Cue]) -> Bool {
+  captions_of(cues).all(
+    caption => knocks_in(cues).any(
+      knock => could_tell_of(caption, knock)
+        and distance_to(caption.place, knock.contact.point().x) <= 10.0
+    )
+  )
+}
+
+test "whatever is thrown, each caption is of something that was struck within 10 cm of its place" (
+  night: Night,
+  is_mirrored: Bool,
+  throws: [Throw; 14],
+) {
+  set_time_limit(120s)
+  for drop in play(night, throws, is_mirrored: is_mirrored).drops {
+    expect names_only_what_was_struck(drop.cues())
+  }
+}
+
+type Across = Int where -29 <= it <= 29
+type Gap = Int where 0 <= it <= 20
+type Speed = Int where 4 <= it <= 200
+data Knock { gap_ms: Gap, is_steel: Bool, x: Across, speed: Speed }
+
+// Real drops seldom strike one material in two places at once, so these do little else.
+test "so is each caption of any flurry of knocks" (knocks: List<Knock>) {
+  var cues: List<Cue> = [flap], ms = 100
+  for knock in knocks {
+    ms += knock.gap_ms
+    cues.push(
+      hit(ms, if knock.is_steel { :wall } else { :case }, F64(knock.x), speed: F64(knock.speed))
+    )
+  }
+
+  expect names_only_what_was_struck(cues)
+}
+
+test "knocks that come together are one sound just when none is over 20 cm from another" (
+  places: [Across; 3],
+) {
+  cues = List.filled_by(3, i => hit(100 + 5 * i, :case, F64(places[i])))
+  is_close = places.all(x => places.all(other => x - other <= 20))
+  expect (blended(cues).size == 1) == is_close
+}
+
 fn coin_hit(ms: Int, material: Material, x: F64, is_landing: Bool) -> Cue {
   :blow(Blow { obstacle, point, .. }) = hit(ms, material, x).contact else panic("not a blow")
   Cue { ms, contact: :clink(Clink { obstacle, point, speed: 1.0, is_landing }) }
