@@ -52,13 +52,16 @@ shake any part of it loose. Sliding is silent, and so are very gentle touches. T
 shut after 75 ms, even behind a tape that goes on to jam it, so every silence has the same start.
 
 A caption gives a sound's delay after the flap, what was struck, and which fifth of the bin it's in.
-Knocks on one material that come within 30 ms of the first of them share a caption. A tape's first
-knock and its hardest always get one, even if that repeats a material and place. The hardest is the
-one that closed fastest, and of equally hard knocks, the earliest counts. Any other sound gets one
-only if its material and place are new, and its knocks add up to 20 cm a second. A tape has four
-captions at most, in time order, and the latest of the others makes room for the hardest. A narrow
-street has room for only two or three, and makes room in the same way, but the list has them all.
-Each of a coin's contacts has a caption.
+Knocks on one material within 30 ms of the first of them share a caption, which is placed among them,
+nearer to the harder. Knocks that are more than 20 cm apart from left to right never share one. One
+tape's knocks are kept together where that allows, so a flat landing is one caption, at its middle.
+
+A tape's first knock and its hardest always get a caption, even if that repeats a material and
+place. The hardest is the one that closed fastest, and of equally hard knocks, the earliest counts.
+Any other sound gets one only if its material and place are new together, and its knocks add up to
+20 cm a second. There are four at most, in time order, and the latest of the others makes room for
+the hardest. A narrow street has room for only two or three, and makes room in the same way, but the
+list has them all. Each of a coin's contacts has a caption.
 
 A coin is as wide as a tape is thick, and starts and falls as a tape does, so the wall's marks serve
 for both. It glances off a side wall with a third of its sideways speed, and lands on the first
@@ -78,7 +81,7 @@ that's refused changes nothing, and cuts nothing off.
 ## The rules that it keeps
 
 The proofs are about the game behind the page. They don't cover how your aim reaches it, what's
-drawn, captioned or played, or what the browser saves and brings back. They rely on three
+drawn or played, or what the browser saves and brings back. They rely on three
 measurements that are only tested: whether two shapes overlap, how far a point is from a shape, and
 how far a tape has moved. They don't rule out a panic. REVIEWS.md has the bugs that are known.
 
@@ -185,8 +188,6 @@ longest was 12.8 seconds. A review has since found one of 14.
   comes out of the built page's audio in Chromium, and checks its timing, its left and right, and
   that a pause or a new night silences it. It also checks that an entry plays the samples that its
   tape did, and that posting cuts it off.
-- **Known to fail:** now and then a caption names the wrong side, or a place where nothing was
-  struck.
 
 If a phone suspends the audio, the rest of that drop is lost and never played late, which is tested
 with a simulated call but not on a phone. The sound has been measured, but nobody has yet tuned it
@@ -201,6 +202,15 @@ by ear.
   place is the one where the knock is heard, and that a drop keeps those frames as they were made.
   So is the speed of the flap's snap or of a coin's contact, and that a harder knock is louder. A
   coin that closes at under 30 cm a second sounds as it would at 30, so that a graze isn't missed.
+
+### Every drop's hardest knock has a caption, and every caption is of something that was struck
+
+- **Proved:** of any knocks in time order, the first and the hardest each get a caption that names
+  their material, and is timed no later than they are and at most 30 ms before. There are four
+  captions at most.
+- **Only tested:** that a drop's knocks are what the captions are made from, the captions' order and
+  wording, and that the street and the list show them. So is all that's said of places, including
+  that something was really struck within 10 cm of the fifth that a caption names.
 
 ### The rest
 

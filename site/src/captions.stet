@@ -3,8 +3,10 @@
 import ./bin { Material }
 import ./drop { Cue }
 
-// Contacts on one material that come this close together are heard as one sound.
+// Contacts on one material that come this close together are heard as one sound. The width is in
+// centimeters, and takes in both ends of a tape.
 const blend_ms = 30
+const blend_width = 20.0
 
 // After the first sound, one that's gentler than this isn't worth a caption, unless it's the
 // hardest.
@@ -150,9 +152,44 @@ spec fn is_heard_in(knock: Cue, ms: Int, material: Material) -> Bool {
 data Sound {
   ms: Int,
   material: Material,
+  span: Span,
   speed: F64 = 0.0,
   moment: F64 = 0.0,
   is_hardest: Bool = false,
+}
+
+// A stretch of the bin, from left to right.
+data Span { left: F64, right: F64 }
+
+fn Span.at(cue: Cue) -> Span {
+  Span { left: cue.contact.point().x, right: cue.contact.point().x }
+}
+
+fn Span.joined(self, other: Span) -> Span {
+  Span { left: min(@left, other.left), right: max(@right, other.right) }
+}
+
+fn Span.is_narrow(self) -> Bool { @right - @left <= blend_width }
+
+fn Sound.could_include(self, cue: Cue) -> Bool {
+  cue.contact.material() == @material and cue.ms - @ms <= blend_ms
+}
+
+// How wide the sound would be with this knock. It leaves room for the same tape's other knocks, so
+// that one which a flat landing sets off in the pile doesn't come between that landing's two ends.
+fn Sound.span_with(self, cue: Cue, cues: [Cue]) -> Span {
+  var landing = Span.at(cue)
+  for other in cues {
+    if other.ms >= @ms and @could_include(other) and is_same_tape(cue, other) {
+      landing = landing.joined(Span.at(other))
+    }
+  }
+
+  @span.joined(if landing.is_narrow() { landing } else { Span.at(cue) })
+}
+
+fn is_same_tape(one: Cue, other: Cue) -> Bool {
+  one.contact is :blow(first) and other.contact is :blow(second) and first.tape == second.tape
 }
 
 fn blended(cues: [Cue]) -> List<Sound> {
@@ -188,9 +225,15 @@ fn blended(cues: [Cue]) -> List<Sound> {
     }
 
     material = cue.contact.material()
-    found = sounds.find_where(sound => sound.material == material and cue.ms - sound.ms <= blend_ms)
-    if found is none { sounds.push(Sound { ms: cue.ms, material }) }
+    found = sounds.find_where(
+      sound => sound.could_include(cue) and sound.span_with(cue, cues).is_narrow()
+    )
+    if found is none {
+      sounds.push(Sound { ms: cue.ms, material, span: Span.at(cue) })
+    }
+
     edit sound = sounds[found else (sounds.size - 1)]
+    sound.span = sound.span_with(cue, cues)
     sound.speed += cue.contact.speed()
     sound.moment += cue.contact.speed() * cue.contact.point().x
     if number == hardest { sound.is_hardest = true }

@@ -8,10 +8,10 @@ import ./throw { Throw }
 
 const flap = Cue { ms: 75, contact: :flap_shut(400.0) }
 
-fn hit(ms: Int, material: Material, x: F64, speed: F64 = 100.0) -> Cue {
+fn hit(ms: Int, material: Material, x: F64, speed: F64 = 100.0, tape: Int = 1) -> Cue {
   fixture = Fixture { slab: Slab.level(0.0, 0.0, 1.0, 1.0), material }
   obstacle: Obstacle = if material == :case { :tape(0) } else { :fixture(fixture) }
-  Cue { ms, contact: :blow(Blow { tape: 1, obstacle, point: vector(x, 20.0), speed }) }
+  Cue { ms, contact: :blow(Blow { tape, obstacle, point: vector(x, 20.0), speed }) }
 }
 
 fn words_for(cues: [Cue]) -> List<Text> { captions_of(cues).map(caption => caption.words()) }
@@ -36,6 +36,21 @@ test "each sound is timed from the flap, and placed in its fifth of the bin" {
 test "the two ends of a flat landing are one sound, in the middle" {
   expect words_for([flap, hit(545, :floor, -9.5), hit(550, :floor, 9.5)])
     == ["0.47 s: floor booms, middle"]
+}
+
+// The tap is near enough to blend with the first end, but not with both.
+test "a tap elsewhere in the pile doesn't come between the two ends of a flat landing" {
+  ends = [hit(545, :case, -9.5, tape: 2), hit(555, :case, 9.5, tape: 2)]
+  tap = hit(each(540, 550), :case, -12.0, speed: 6.0)
+  cues = [flap, hit(300, :wall, 29.0), tap, ends[0], ends[1]].sorted_by(cue => cue.ms)
+  expect words_for(cues) == ["0.23 s: steel rings, far right", "0.47 s: plastic clacks, middle"]
+}
+
+test "knocks 20 cm apart are one sound, but not if they're a millimeter further" {
+  expect words_for([flap, hit(575, :case, -10.0), hit(575, :case, 10.0)])
+    == ["0.50 s: plastic clacks, middle"]
+  expect words_for([flap, hit(575, :case, -10.0), hit(575, :case, 10.1)])
+    == ["0.50 s: plastic clacks, left", "0.50 s: plastic clacks, right"]
 }
 
 test "repeats and gentle taps go without saying, unless they're the first knock or the hardest" {
@@ -152,16 +167,16 @@ test "whatever is thrown, each caption is of something that was struck within 10
 type Across = Int where -29 <= it <= 29
 type Gap = Int where 0 <= it <= 20
 type Speed = Int where 4 <= it <= 200
-data Knock { gap_ms: Gap, is_steel: Bool, x: Across, speed: Speed }
+data Knock { gap_ms: Gap, is_steel: Bool, is_newest: Bool, x: Across, speed: Speed }
 
 // Real drops seldom strike one material in two places at once, so these do little else.
 test "so is each caption of any flurry of knocks" (knocks: List<Knock>) {
   var cues: List<Cue> = [flap], ms = 100
   for knock in knocks {
     ms += knock.gap_ms
-    cues.push(
-      hit(ms, if knock.is_steel { :wall } else { :case }, F64(knock.x), speed: F64(knock.speed))
-    )
+    material: Material = if knock.is_steel { :wall } else { :case }
+    tape = if knock.is_newest { 2 } else { 1 }
+    cues.push(hit(ms, material, F64(knock.x), speed: F64(knock.speed), tape: tape))
   }
 
   expect names_only_what_was_struck(cues)
