@@ -1,6 +1,8 @@
 import test_tabs { BrowserTab, css, open_tab }
-import ./page_helpers { Mute, counts, jam_the_slot, open_store }
+import ./page_helpers { Mute, counts, jam_the_slot, open_store, resume }
 import ./speaker { Speaker }
+import ./throw { Throw }
+import ./visit { Progress }
 
 with test_tabs, Speaker = Mute {}
 
@@ -21,6 +23,21 @@ test "chalk goes where the pointer does while it's down, and can be wiped off" {
   expect counts(tab) == ["20", "00"]
   tab.click("Wipe it off")
   expect tab.count(css(".chalk-line")) == 0
+}
+
+// Nine level tapes reach to 2 mm below the plate, and a tenth would jam the slot.
+test "a stroke from the edge of the slot's plate chalks, and so does a click on the tiles beside it" {
+  tab = resume(Progress { throws: List.filled(9, Throw {}) })
+  chalk_across(tab, -2.0, 2.0, 8.9)
+  expect counts(tab) == ["11", "09"] and tab.texts(css(".reading")) == ["level", "5 of 10"]
+  expect tab.attribute(css(".chalk-line"), "points") == "-2,8.9 -2,8.9 0,8.9 2,8.9"
+
+  chalk_across(tab, 13.6, 13.6, 3.0)
+  expect counts(tab) == ["11", "09"] and tab.count(css(".chalk-line[points='14,3.0 14,3.0']")) == 1
+
+  // The held tape sticks out past the opening.
+  chalk_across(tab, 11.5, 11.5, 0.0)
+  expect counts(tab) == ["10", "10"]
 }
 
 // The stack is 32 cm tall under 9 of the 29 columns, and 9 × 32 / 29 is 9.9.
