@@ -51,6 +51,10 @@ can tell depths apart. The pile lies still until the new tape reaches it, and th
 shake any part of it loose. Sliding is silent, and so are very gentle touches. The flap always snaps
 shut after 75 ms, even behind a tape that goes on to jam it, so every silence has the same start.
 
+Only a press on the held tape or in the slot's opening takes hold of the tape. Any other press within
+the wall's dashed outline chalks, even on the plate's rim. A stroke that has begun never posts,
+wherever it goes.
+
 A caption gives a sound's delay after the flap, what was struck, and which fifth of the bin it's in.
 Knocks on one material within 30 ms of the first of them share a caption, which is placed among them,
 nearer to the harder. Knocks that are more than 20 cm apart from left to right never share one. One
@@ -211,6 +215,11 @@ by ear.
 - **Only tested:** that a drop's knocks are what the captions are made from, the captions' order and
   wording, and that the street and the list show them. So is all that's said of places, including
   that something was really struck within 10 cm of the fifth that a caption names.
+
+### Chalking never posts a tape
+
+- **Only tested:** by mouse and finger, with presses all round the slot at four aims, and with a
+  stroke that outlasts a fall.
 
 ### The rest
 

@@ -1,10 +1,12 @@
 // Aiming by hand: take hold of the tape, drag it to set the throw, and let go to post it.
+import ./bin { flap_space }
 import ./session
-import ./throw { Throw }
+import ./slot_view { held_placement }
+import ./throw { Throw, tape_length, tape_thickness }
 
-// The part of the wall that can be taken hold of, which is the slot's plate.
-const width = 28.0
-const height = 18.0
+// A drag is measured against this box, which has room for the tape at any aim, and so stays put.
+const width = 30.0
+const height = 20.0
 
 // What a centimeter of dragging does, sideways and downward.
 const degrees_a_centimeter = 1.5
@@ -52,17 +54,28 @@ pub fn cancel() {
 // changed.
 pub fn forget() { @hold = none }
 
+// Only the slot's opening and the held tape can be pressed. The rest is left to the chalkboard.
 pub view Grip() {
-  <rect
+  <g
     id="grip"
     class.holding={@hold is not none}
-    x={-width / 2.0}
-    y={-height / 2.0}
-    width={width}
-    height={height}
     on.pointerdown={take_hold(event)}
     on.pointermove={drag(event)}
     on.pointerup={let_go(event)}
     on.pointercancel={if is_holding(event) { cancel() }}
-  />
+  >
+    <Area pointer-events="none" half_width={width / 2.0} half_height={height / 2.0}/>
+    <Area half_width={flap_space.half_length} half_height={flap_space.half_thickness}/>
+    if session.can_post {
+      <Area
+        transform={held_placement(session.aim)}
+        half_width={tape_length / 2.0}
+        half_height={tape_thickness / 2.0}
+      />
+    }
+  </g>
+}
+
+view Area(half_width: F64, half_height: F64, ...rect) {
+  <rect x={-half_width} y={-half_height} width={2.0 * half_width} height={2.0 * half_height} .../>
 }

@@ -57,21 +57,26 @@ pub fn flap_opening_at(drop: Drop, ms: Int) -> F64 {
 }
 
 // The tape is drawn back toward you for a harder shove, so it looks larger.
+fn nearness_of(throw: Throw, progress: F64) -> F64 { (0.08 + 0.04 * F64(throw.shove)) * (1.0 - progress) }
+
+pub fn held_placement(throw: Throw, progress: F64 = 0.0) -> Text {
+  "rotate({throw.tilt}) scale({(1.0 + nearness_of(throw, progress)).to_fixed(3)})"
+}
+
 pub view HeldTape(number: Int, throw: Throw, ms: Int = -shove_ms) {
   live progress = shove_progress(ms)
-  live nearness = (0.08 + 0.04 * F64(throw.shove)) * (1.0 - @progress)
 
   <g class="held" opacity={1.0 - @progress.powi(3)}>
     <rect
       class="held-shadow"
-      transform="translate(0 {@nearness * 7.0}) rotate({throw.tilt})"
+      transform="translate(0 {nearness_of(throw, @progress) * 7.0}) rotate({throw.tilt})"
       x="-9.5"
       y="-1.6"
       width="19"
       height="3.2"
       rx="0.6"
     />
-    <g class="held-tape" transform="rotate({throw.tilt}) scale({(1.0 + @nearness).to_fixed(3)})">
+    <g class="held-tape" transform={held_placement(throw, @progress)}>
       <Spine number={number}/>
     </g>
   </g>
