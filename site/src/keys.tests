@@ -1,4 +1,4 @@
-import test_tabs { css, open_tab, wait }
+import test_tabs { BrowserTab, css, open_tab, wait }
 import ./page_helpers { Mute, coins_left, counts, jam_the_slot, open_store }
 import ./speaker { Speaker }
 
@@ -34,6 +34,35 @@ test "a control that has the focus keeps its own keys" {
   expect tab.texts(css(".reading")) == ["level", "6 of 10"]
   tab.press("space")
   expect counts(tab) == ["19", "01"]
+}
+
+test "Space posts after a click on Drop a coin, but drops a coin once Tab has come back to it" {
+  tab = open_store()
+  tab.click("Drop a coin")
+  wait(2s)
+  tab.press("space")
+  expect counts(tab) == ["19", "01"] and coins_left(tab) == "4"
+
+  wait(3s)
+  tab.press("tab")
+  tab.press("shift+tab")
+  expect tab.is_focused("Drop a coin")
+  tab.press("space")
+  expect counts(tab) == ["19", "01"] and coins_left(tab) == "3"
+}
+
+test "Space posts after a refused click on Take it back, which is still unused" {
+  tab = open_store()
+  tab.press("space")
+  wait(400ms)
+  tab.point_at("Take it back", 20.0, 20.0)
+  tab.pointer_down()
+  tab.pointer_up()
+  wait(3s)
+  tab.press("space")
+  expect counts(tab) == ["18", "02"]
+  wait(3s)
+  expect not tab.is_disabled("Take it back")
 }
 
 test "once the wall is clear, the same keys work the replay" {
