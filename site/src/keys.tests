@@ -1,6 +1,9 @@
-import test_tabs { BrowserTab, css, open_tab, wait }
-import ./page_helpers { Mute, coins_left, counts, jam_the_slot, open_store }
+import json
+import test_tabs { BrowserTab, css, open_tab, role, wait }
+import ./page_helpers { Mute, coins_left, counts, jam_the_slot, open_store, resume }
 import ./speaker { Speaker }
+import ./throw { Throw }
+import ./visit { Progress, SpentCoin }
 
 with test_tabs, Speaker = Mute {}
 
@@ -63,6 +66,122 @@ test "Space posts after a refused click on Take it back, which is still unused" 
   expect counts(tab) == ["18", "02"]
   wait(3s)
   expect not tab.is_disabled("Take it back")
+}
+
+fn tab_to(tab: BrowserTab, target: Str) {
+  for _ in 0..30 {
+    tab.press("tab")
+    if tab.is_focused(target) { return }
+  }
+
+  panic("Tab never reaches {target}")
+}
+
+fn click_or_tap(tab: BrowserTab, target: Str, is_finger: Bool) {
+  if is_finger { tab.tap(target) } else { tab.click(target) }
+}
+
+fn expect_space_to_post(tab: BrowserTab) {
+  (in_hand, coins) = (counts(tab)[0].to_int() else panic("no count"), coins_left(tab))
+  tab.press("space")
+  expect counts(tab)[0].to_int() == in_hand - 1 and coins_left(tab) == coins
+}
+
+// The count of buttons is there so that a new one can't be left out.
+test "after a click or a tap on any button or entry, Space posts" {
+  set_time_limit(120s)
+  is_finger = each(false, true)
+  tab = resume(Progress {
+    throws: [Throw {}],
+    coins: [SpentCoin { after_tapes: 1, throw: Throw {} }],
+  })
+
+  for key in ["c", "enter", "escape"] { tab.press(key) }
+  buttons: List<Text> = [
+    "Post it", "Drop a coin", "Take it back", "Show captions", "Wipe it off",
+    css("#heard li:nth-child(1) button"), css("#heard li:nth-child(2) button"),
+    "Monday", "Tuesday", "Wednesday", "Thursday", "Friday",
+  ]
+  expect tab.count(css("button")) == buttons.size
+
+  for number, button in buttons {
+    // This keeps the pile clear of the flap.
+    tab.type("Tilt", if number % 2 == 0 { "-25" } else { "25" })
+    click_or_tap(tab, button, is_finger)
+    if tab.is_visible("Stay") { click_or_tap(tab, "Stay", is_finger) }
+    wait(6s)
+    expect_space_to_post(tab)
+    wait(6s)
+  }
+}
+
+test "after a click or a tap on any button in the replay, Space plays and pauses, or posts anew" {
+  set_time_limit(120s)
+  is_finger = each(false, true)
+  tab = resume(Progress { throws: List.filled(10, Throw {}) })
+  stays: List<Text> = ["Previous tape", role(:button, "Play"), "Next tape", "Show captions"]
+  leaves: List<Text> = [
+    "Try again", "On to Tuesday", "Monday, best 10", "Tuesday", "Wednesday", "Thursday", "Friday",
+  ]
+  expect tab.count(css("button")) == stays.size + leaves.size
+
+  for button in stays {
+    tab.type("Replay", "5000")
+    click_or_tap(tab, button, is_finger)
+    was_playing = tab.is_visible(css(".on-screen", text: "Play"))
+    for is_playing in [not was_playing, was_playing] {
+      tab.press("space")
+      expect tab.texts(css(".on-screen")) == [if is_playing { "Play" } else { "Pause" }]
+    }
+  }
+
+  for button in leaves {
+    tab.store(:session, "progress", json.encode(Progress { throws: List.filled(10, Throw {}) }))
+    tab.reload()
+    click_or_tap(tab, button, is_finger)
+    expect_space_to_post(tab)
+  }
+}
+
+// The question gives the focus back to the night's button as it closes.
+test "after the question about walking away, Space posts unless the keys alone were used" {
+  tab = resume(Progress { throws: [Throw {}] })
+  (is_asked_by_click, answer) = (each(false, true), each("click", "space", "escape"))
+  if is_asked_by_click {
+    tab.click("Tuesday")
+  } else {
+    tab_to(tab, "Tuesday")
+    tab.press("space")
+  }
+
+  if answer == "space" { tab_to(tab, "Stay") }
+  if answer == "click" { tab.click("Stay") } else { tab.press(answer) }
+  expect not tab.is_visible("Stay") and counts(tab) == ["19", "01"]
+
+  if is_asked_by_click or answer == "click" {
+    expect_space_to_post(tab)
+  } else {
+    tab.press("space")
+    expect tab.is_visible("Stay") and counts(tab) == ["19", "01"]
+  }
+}
+
+test "Space still posts after whatever else leaves the focus on a button that was clicked" {
+  tab = open_store()
+  tab.click("Drop a coin")
+  wait(2s)
+  match each("an arrow", "another window", "a finger's stroke", "a press that slides off") {
+    "an arrow" => tab.press("left")
+    "another window" => tab.press("alt+tab")
+    "a finger's stroke" => {
+      tab.finger_down(css("#wall"), -20.0, 30.0)
+      tab.finger_move(css("#wall"), 20.0, 30.0)
+      tab.finger_up()
+    }
+    else => tab.drag("Show captions", css("#coins"))
+  }
+
+  expect_space_to_post(tab)
 }
 
 test "once the wall is clear, the same keys work the replay" {
