@@ -55,6 +55,9 @@ Only a press on the held tape or in the slot's opening takes hold of the tape. A
 the wall's dashed outline chalks, even on the plate's rim. A stroke that has begun never posts,
 wherever it goes.
 
+After a click or tap on any button or list entry, refused or not, Space posts a tape, or in the
+replay plays and pauses. A button that you reach by Tab takes Space itself, and so do the dialog's.
+
 A caption gives a sound's delay after the flap, what was struck, and which fifth of the bin it's in.
 Knocks on one material within 30 ms of the first of them share a caption, which is placed among them,
 nearer to the harder. Knocks that are more than 20 cm apart from left to right never share one. One

@@ -40,7 +40,17 @@ const looking: List<Command<Action>> = [
 
 var listener = shortcuts.Listener()
 
+// The latest button to be clicked or tapped, unless Tab has moved the focus since.
+var clicked: Element? = none
+
+// This hears `mousedown`, which is what moves the focus, even for a finger.
+pub fn note_click(event: PointerEvent) {
+  button = browser.event_of(event.handle)?.target?.as<Element>()?.closest("button") else return
+  @clicked = button
+}
+
 pub fn press(event: KeyEvent) {
+  if event.key == "Tab" and not (event.ctrl or event.alt or event.meta) { @clicked = none }
   if belongs_to_focus(event.key) { return }
   commands = if session.visit.phase == :looking { looking } else { aiming }
   chosen = @listener.press(event, commands) else return
@@ -60,11 +70,18 @@ pub fn press(event: KeyEvent) {
   }
 }
 
-// A button that has the focus keeps the space bar, and a slider keeps the arrows.
+// A button that the keys have reached keeps the space bar, and a slider keeps the arrows. No key
+// that's pressed in the dialog comes here.
 fn belongs_to_focus(key: Str) -> Bool {
-  match document.active_element?.tag_name else "" {
-    "BUTTON" => key == " "
+  focused = document.active_element else return false
+  match focused.tag_name {
+    "BUTTON" => key == " " and not is_focused_by_click(focused)
     "INPUT" => key.starts_with("Arrow")
     else => false
   }
+}
+
+// A click in the dialog closes it, which gives the focus back to the button that opened it.
+fn is_focused_by_click(focused: Element) -> Bool {
+  @clicked is some(button) and (button == focused or button.closest("dialog") is not none)
 }
