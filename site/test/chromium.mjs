@@ -10,7 +10,8 @@ const types = { ".html": "text/html", ".js": "text/javascript", ".css": "text/cs
 
 async function serve(site) {
   const server = createServer(async (request, response) => {
-    const file = join(site, request.url === "/" ? "index.html" : request.url)
+    const [path] = request.url.split("?")
+    const file = join(site, path === "/" ? "index.html" : path)
     const body = await readFile(file).catch(() => null)
     response.writeHead(body ? 200 : 404, { "content-type": types[extname(file)] ?? "text/plain" })
     response.end(body)
