@@ -13,16 +13,24 @@ after(() => chromium.close())
 function installPlayer() {
   const texts = selector => [...document.querySelectorAll(selector)].map(it => it.textContent)
   addEventListener("pageshow", event => window.wasKept = event.persisted)
+  addEventListener("pagehide", () => delete window.wasKept)
   window.player = {
     press(key) {
-      document.querySelector("main").dispatchEvent(new KeyboardEvent("keydown", { key, bubbles: true }))
+      const event = new KeyboardEvent("keydown", { key, bubbles: true })
+      document.querySelector("main").dispatchEvent(event)
     },
     slide(id, value) {
       const slider = Object.assign(document.getElementById(id), { value })
       slider.dispatchEvent(new Event("input", { bubbles: true }))
     },
+    point(type, id) {
+      const event = new PointerEvent(type, { pointerId: 1, bubbles: true })
+      document.getElementById(id)?.dispatchEvent(event)
+    },
+    allShown: () => [document.body.innerText, texts(".chalk-line").length, sessionStorage.progress],
     shown: () => texts("#in-hand, #coins, .entry-name"),
-    isReady: () => window.wasKept !== undefined && texts("#post")[0] === "Post it",
+    isReady: () => window.wasKept !== undefined
+      && texts("#post, .scrubber label").some(it => it !== "Listen…"),
   }
 }
 
@@ -36,7 +44,7 @@ async function openStore() {
       if (await run(`${condition} && player.isReady()`).catch(() => false)) return
     }
 
-    assert.fail("the page never offered a tape")
+    assert.fail("the page never offered a tape or a replay")
   }
 
   async function press(key) {
@@ -53,10 +61,12 @@ async function openStore() {
     const from = await run("performance.timeOrigin")
     await run(`void setTimeout(() => ${step})`)
     await waitUntilReady(`performance.timeOrigin !== ${from}`)
+    await run("new Promise(requestAnimationFrame)")
   }
 
   await waitUntilReady()
-  return { press, drop, go, shown: () => run("player.shown()"), wasKept: () => run("wasKept") }
+  const save = progress => run(`sessionStorage.progress = '${JSON.stringify(progress)}'`)
+  return { run, press, drop, go, save, shown: () => run("player.shown()") }
 }
 
 test("Back and Forward show the tab's latest night, with its take-back used", async context => {
@@ -70,7 +80,7 @@ test("Back and Forward show the tab's latest night, with its take-back used", as
   await tab.drop("d", 0, 5)
 
   await tab.go("history.back()")
-  if (!await tab.wasKept()) context.diagnostic("this Chromium loaded the page afresh")
+  if (!await tab.run("wasKept")) context.diagnostic("this Chromium loaded the page afresh")
   const latest = ["17", "4", "Tape 1", "Tape 2", "Tape 3", "Coin 1"]
   assert.deepEqual(await tab.shown(), latest)
   await tab.press("u")
@@ -82,3 +92,40 @@ test("Back and Forward show the tab's latest night, with its take-back used", as
   await tab.go("history.forward()")
   assert.deepEqual(await tab.shown(), ["17", "3", ...latest.slice(2), "Coin 2"])
 })
+
+const level = { tilt: 0, shove: 5 }
+const stack = (night, count) => ({ night, is_mirrored: false, throws: Array(count).fill(level) })
+const taken_back = { throw: level, went_in: 1, came_out: 1, aim: { tilt: 8, shove: 2 } }
+const [underWay, finished] = [{ ...stack("monday", 1), taken_back }, stack("wednesday", 10)]
+
+for (const [doing, tapes, step, later] of [
+  ["aiming", 9, `player.press("ArrowLeft")`, finished],
+  ["dropping a coin", 9, `player.press("d")`, underWay],
+  ["jamming the slot", 9, `player.press(" ")`, finished],
+  ["replaying", 10, `player.press(" ")`, underWay],
+  ["playing an entry", 9, `player.press("r")`, underWay],
+  ["asking about walking away", 9, `document.querySelector(".night").click()`, underWay],
+  ["being dragged on", 9, `player.point("pointerdown", "grip")`, underWay],
+  ["being chalked on", 9, `player.point("pointerdown", "chalkboard")`, underWay],
+]) {
+  test(`Back shows just what a reload would, if the page was ${doing}`, async () => {
+    const tab = await openStore()
+    await tab.save(stack("monday", tapes))
+    await tab.go("location.reload()")
+    await tab.go(`{ ${step}; location.assign("/?again") }`)
+    await tab.save(later)
+    await tab.run(`sessionStorage.removeItem("chalk")`)
+
+    // Nothing that was begun in the earlier night may go on.
+    await tab.go("history.back()")
+    const shown = await tab.run("player.allShown()")
+    for (const id of ["grip", "chalkboard"]) {
+      await tab.run(`player.point("pointermove", "${id}"); player.point("pointerup", "${id}")`)
+    }
+
+    await sleep(700)
+    assert.deepEqual(await tab.run("player.allShown()"), shown)
+    await tab.go("location.reload()")
+    assert.deepEqual(shown, await tab.run("player.allShown()"))
+  })
+}
