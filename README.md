@@ -42,9 +42,10 @@ usual.
 
 There are five nights. Monday's bin is empty, and the others each hide something, on a side that's
 chosen afresh at each try. The browser keeps your best on each night, and a reload keeps the night
-that you're on, with its coins, its take-back, its list and its chalk. A coin that was falling is
-spent. Closing the tab is walking away, and a night that you walk away from doesn't count toward
-your best, which is only the tapes returned. A twentieth tape that jams the slot counts as returned.
+that you're on, with its coins, its take-back, its list and its chalk. So do Back and Forward, but
+for one case that's given below. A coin that was falling is spent. Closing the tab is walking away,
+and a night that you walk away from doesn't count toward your best, which is only the tapes
+returned. A twentieth tape that jams the slot counts as returned.
 
 The bin is flat, as if it were one tape deep, and things in it fall at half speed so that the ear
 can tell depths apart. The pile lies still until the new tape reaches it, and that knock can then
@@ -129,8 +130,15 @@ The tapes that follow have just the piles, sounds and ending that they'd have ha
 - **Only tested:** that the page saves the night at once and reads it back, and that a reload
   rebuilds the same pile and list. So is which coins the replay leaves out, and all that the page
   shows and plays, including that a take-back silences the built page's audio.
-- **Known to fail:** if you open the page twice in one tab, the browser's Back button can bring back
-  the night as it was earlier, with its take-back unused and its later tapes and coins gone.
+- **Only tested:** that Back and Forward show the tab's latest night, whatever the page was doing
+  when it was left. site/test/history.mjs does that in Chromium.
+- **Known to fail** just when all of this happens in one tab: you leave the page for another site,
+  open the page a second time from there, play on in one of the two, and then go Back or Forward to
+  the other while Chromium still has it in memory. Chromium then hands that page the save as it last
+  saw it, even after a reload, and nothing in it says that it's old. So the page shows that earlier
+  night, with any take-back that it still had, and playing on there replaces the later save. Until
+  you do, returning to the other page has the later night. It doesn't happen if there's no other
+  site between the two, or if you only leave and come Back.
 
 ### The slot is declared jammed only when a resting tape blocks its flap
 
@@ -237,8 +245,8 @@ simulated again, which took from 0.3 to 1.1 seconds for a full bin.
 
 ## The code
 
-It's all in site/src, apart from the audio's test in site/test. The first three rows have no vars
-or views, and site/src/proofs has the steps of one proof.
+It's all in site/src, apart from the tests of the audio and of Back in site/test. The first three
+rows have no vars or views, and site/src/proofs has the steps of one proof.
 
 | Part | Files |
 |-|-|

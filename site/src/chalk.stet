@@ -22,8 +22,11 @@ var tip = vector(-furthest_across, floor_depth)
 
 pub fn wipe() {
   @saved.set(Sketch())
-  @stick = none
+  forget()
 }
+
+// Ends any stroke that's under way.
+pub fn forget() { @stick = none }
 
 fn point_of(event: PointerEvent) -> Vector {
   vector(event.x, event.y) * (2.0 * half_width / event.width) + vector(-half_width, top)

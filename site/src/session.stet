@@ -14,7 +14,7 @@ import ./timeline { Playhead }
 import ./visit { Progress, Visit, shove_ms }
 
 // Each tab has a night of its own, so these are kept with the tab.
-live progress = storage.slot("progress", Progress {}, area: :session)
+live progress = storage.slot("progress", Progress {}, area: :session, on.outside_change: catch_up())
 live captions = storage.slot("captions", true, area: :session)
 
 pub var visit = Visit.resume(@progress.value)
@@ -77,13 +77,33 @@ pub fn take_back() {
   Speaker.hush()
 }
 
-// The reload may have come as the last tape fell. The replay waits to be asked for, since a browser
-// allows no sound until then.
-task resume_finished_night {
+task resume_finished_night { show_any_ending() }
+
+// The page may have been left as the last tape fell. The replay waits to be asked for, since a
+// browser allows no sound until then.
+fn show_any_ending() {
   if @visit.phase == :looking {
     note_score()
     replay.seek(replay.end_ms)
   }
+}
+
+// Back and Forward can return to a page that the browser kept just as it was left, though the night
+// has gone on in another page of this tab.
+fn catch_up() {
+  choose_night.stop()
+  stop_everything()
+  @visit = Visit.resume(@progress.value)
+  @aim = @visit.latest_aim() else Throw {}
+  show_any_ending()
+}
+
+fn stop_everything() {
+  post.stop()
+  recall.cut_off()
+  replay.pause()
+  chalk.forget()
+  grip.forget()
 }
 
 fn note_score() {
@@ -97,11 +117,8 @@ pub action choose_night(night: Night) {
 
   if @visit.is_under_way() and not await will_walk_away() { return }
 
-  post.stop()
-  recall.cut_off()
-  replay.pause()
+  stop_everything()
   chalk.wipe()
-  grip.forget()
   @visit = Visit(night, Random.below(2) == 1)
   @progress.set(@visit.progress())
   @aim = Throw {}
