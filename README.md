@@ -13,15 +13,6 @@ It's written in Stet, whose pages are experimental. It has been tried only in Ch
     stet prove             # proves the claims
     stet release           # writes the site to site/dist
 
-## An open question
-
-**What should become of a coin that landed on a tape that's then taken back?** The replay has to
-leave that tape out, and every sound has to come from a real contact, so it can't show the coin
-landing. For now the coin stays spent, and stays on the list with the sound that it made, but the
-replay leaves it out too. The same goes for a coin that landed on a tape which that one had shifted,
-however slightly. A coin that would have made the very same contacts without the tape is replayed as
-usual.
-
 ## How to play
 
 - **Post a tape.** Drag it sideways to tilt it and down to shove harder, and let go. Escape cancels.
@@ -86,6 +77,10 @@ as they are, and the night is still under way, even with an empty bin. The stree
 until the next thing is heard, and a drag that you had begun ends without posting. A take-back
 that's refused changes nothing, and cuts nothing off.
 
+A coin that the taken-back tape made any difference to stays spent, and stays on the list with the
+sound that it made, but the replay leaves it out. That includes one that landed on a tape which that
+one had shifted, however slightly. Every other coin is replayed, however full the bin is.
+
 ## The rules that it keeps
 
 The proofs are about the game behind the page. They don't cover how your aim reaches it, what's
@@ -123,13 +118,14 @@ The tapes that follow have just the piles, sounds and ending that they'd have ha
 
 - **Proved:** a take-back leaves exactly the pile and the number of tapes in hand that there were
   before that tape, whatever coins came in between. Only that tape's drop goes, and the coins stay
-  spent and keep their sounds. The replay never stops on a coin that has been left out.
+  spent and keep their sounds. A coin that followed the tape is marked for the replay just when it
+  makes the very same contacts without it, and the replay never stops on one that has been left out.
 - **Proved:** you can take a tape back just when nothing is falling, a tape is in the bin, the night
   isn't over and you haven't yet done so. A refusal leaves the game as it was. No later tape or coin
   gives you another take-back, and nor does opening a save that was made after it.
 - **Only tested:** that the page saves the night at once and reads it back, and that a reload
-  rebuilds the same pile and list. So is which coins the replay leaves out, and all that the page
-  shows and plays, including that a take-back silences the built page's audio.
+  rebuilds the same pile and list. So is all that the page shows and plays, including that the
+  replay has each coin that's marked for it, and that a take-back silences the built page's audio.
 - **Only tested:** that Back and Forward show the tab's latest night, whatever the page was doing
   when it was left. site/test/history.mjs does that in Chromium.
 - **Known to fail** just when all of this happens in one tab: you leave the page for another site,

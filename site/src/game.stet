@@ -183,6 +183,14 @@ pub fn Game.take_back(edit self) -> Bool {
       }
   }
 
+  // A coin that followed the tape is replayed just when it makes the very same contacts without it.
+  claim if result and old @latest_tape is some(LatestTape { position, pile_before }) {
+    every later in position..@drops.size {
+      was = (old @drops)[later + 1]
+      @drops[later].is_replayed == (Drop.record_coin(pile_before, was.throw).cues() == was.cues())
+    }
+  }
+
   if @is_over() { return false }
   LatestTape { position, pile_before } = @latest_tape else return false
   coins = @drops[position + 1..].map(coin => Frozen.of(coin.after_take_back(pile_before)))

@@ -249,6 +249,35 @@ test "coins that followed the tape keep their sounds, and one that struck it isn
   expect game.drops[1].frames.all(frame => frame.tapes.is_empty())
 }
 
+// The other game never has the tape that's taken back.
+test "however full the bin is, the replay has just the coins that the tape made no difference to" {
+  set_time_limit(120s)
+  night = each(Night.all)
+  coins = throws_of("-30,10 -10,10 0,5 10,10 30,10")
+  var game = Game(night.fixtures(false)), left_out = 0
+  for throw in winning_throws(night)[..19] {
+    var with_slip = copy game, without = copy game
+    expect with_slip.post(throw) and game.post(throw)
+    for coin in coins { expect with_slip.drop_coin(coin) and without.drop_coin(coin) }
+    heard = with_slip.drops[without.in_bin() + 1..].map(drop => drop.cues())
+    expect with_slip.take_back()
+
+    for number, cues in heard {
+      (coin, due) =
+        (with_slip.drops[without.in_bin() + number], without.drops[without.in_bin() + number])
+      expect coin.cues() == cues
+      if cues == due.cues() {
+        expect coin == due and coin.is_replayed
+      } else {
+        expect not coin.is_replayed
+        left_out += 1
+      }
+    }
+  }
+
+  expect 0 < left_out < 19 * 5
+}
+
 test "the tapes that follow a take-back go just as if that tape had never been posted" (
   night: Night,
   is_mirrored: Bool,

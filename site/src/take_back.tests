@@ -228,3 +228,33 @@ test "a coin that struck the tape is still listed as it was heard, but isn't in 
   expect tab.texts(css(".reading")) == ["Coin 2"]
   expect Speaker.play.calls.last()?.args.cues == Speaker.play.calls[2].args.cues
 }
+
+test "a coin that the tape made no difference to is replayed in its turn, on the tapes that are left" {
+  set_time_limit(120s)
+  tab = after_tapes("0,5 0,5 0,5 0,5")
+  drop_coin(tab, Throw { tilt: 30, shove: 10 })
+  tab.press("u")
+  if each(false, true) { tab.reload() }
+  expect counts(tab) == ["17", "03"] and coins_left(tab) == "4"
+
+  while tab.is_visible("Post it") { post(tab, Throw {}) }
+  tab.type("Replay", "0")
+  for _ in 0..2 { tab.click("Next tape") }
+  expect tab.texts(css(".reading")) == ["3. Prom Shark"]
+  expect becomes_true(5s, () => captions(tab).has("0.47 s: coin lands on the floor, right"))
+  expect tab.texts(css(".reading")) == ["Coin 1"] and tab.count(css(".piled")) == 3
+  expect Speaker.play.calls.last()?.args.cues == Speaker.play.calls[4].args.cues
+}
+
+test "a coin that landed on the second tape keeps its time on the list, and the replay passes it by" {
+  set_time_limit(120s)
+  tab = after_tapes("0,5 0,5")
+  drop_coin(tab, Throw {})
+  tab.press("u")
+  expect listed_captions(tab, 2) == ["0.42 s: coin lands on plastic, middle"]
+
+  while tab.is_visible("Post it") { post(tab, Throw {}) }
+  tab.type("Replay", "0")
+  tab.click("Next tape")
+  expect tab.texts(css(".reading")) == ["2. Moth Cop"] and coins_left(tab) == "4"
+}
