@@ -57,7 +57,9 @@ pub fn flap_opening_at(drop: Drop, ms: Int) -> F64 {
 }
 
 // The tape is drawn back toward you for a harder shove, so it looks larger.
-fn nearness_of(throw: Throw, progress: F64) -> F64 { (0.08 + 0.04 * F64(throw.shove)) * (1.0 - progress) }
+fn nearness_of(throw: Throw, progress: F64) -> F64 {
+  (0.08 + 0.04 * F64(throw.shove)) * (1.0 - progress)
+}
 
 pub fn held_placement(throw: Throw, progress: F64 = 0.0) -> Text {
   "rotate({throw.tilt}) scale({(1.0 + nearness_of(throw, progress)).to_fixed(3)})"
