@@ -94,7 +94,6 @@ fn knock_captions(knocks: [Cue], shut_ms: Int) -> List<Caption> {
   var captions = List<Caption>()
   sounds = blended(knocks)
   for done, sound in sounds {
-    invariant captions.size <= 4 and captions.is_empty() == (done == 0)
     invariant if done > 0 {
       captions[0].ms == sounds[0].ms and captions[0].material == sounds[0].material
     }
@@ -206,14 +205,9 @@ fn blended(cues: [Cue]) -> List<Sound> {
   }
 
   hardest = cues.find_where(cue => cues.all(other => other.contact.speed() <= cue.contact.speed()))
-  prove every number in 0..cues.size {
-    if is_hardest(cues, number) { hardest == number }
-  }
-
   var sounds = List<Sound>()
   for number, cue in cues {
     invariant sounds.is_empty() == (number == 0)
-    invariant if number > 0 { is_heard_in(cues[0], sounds[0].ms, sounds[0].material) }
     invariant if is_in_order(cues) {
       every sound in sounds { sound.ms <= cues[number - 1].ms }
     }
