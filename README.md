@@ -28,7 +28,8 @@ It's written in Stet, whose pages are experimental. It has been tried only in Ch
   falling or once the night is over.
 - **Chalk** where you think the top of the pile is, with a mouse or a finger. Or press C, move with
   the arrows, hold Shift to draw, and press Escape when you're done. The marks on the wall show how
-  long a silence each depth makes, and the receipt says how far out you were.
+  long a silence each depth makes, and the receipt says how far out you were. It marks the
+  chalk against the final pile, so a line that was exact before the last tape can still be out.
 - **Watch the replay.** You can pause it, scrub it, or step through the tapes and coins.
 
 There are five nights. Monday's bin is empty, and the others each hide something, on a side that's
@@ -43,17 +44,18 @@ can tell depths apart. The pile lies still until the new tape reaches it, and th
 shake any part of it loose. Sliding is silent, and so are very gentle touches. The flap always snaps
 shut after 75 ms, even behind a tape that goes on to jam it, so every silence has the same start.
 
-Only a press on the held tape or in the slot's opening takes hold of the tape. Any other press within
-the wall's dashed outline chalks, even on the plate's rim. A stroke that has begun never posts,
-wherever it goes.
+Only a press on the held tape or in the slot's opening takes hold of the tape. A press anywhere
+else within the wall's dashed outline chalks, even on the plate's rim. A stroke that has begun never
+posts, wherever it goes.
 
 After a click or tap on any button or list entry, refused or not, Space posts a tape, or in the
 replay plays and pauses. A button that you reach by Tab takes Space itself, and so do the dialog's.
 
 A caption gives a sound's delay after the flap, what was struck, and which fifth of the bin it's in.
-Knocks on one material within 30 ms of the first of them share a caption, which is placed among them,
-nearer to the harder. Knocks that are more than 20 cm apart from left to right never share one. One
-tape's knocks are kept together where that allows, so a flat landing is one caption, at its middle.
+Knocks on one material within 30 ms of the first of them share a caption, which is placed among
+them, nearer to the harder. Knocks that are more than 20 cm apart from left to right never share
+one. One tape's knocks are kept together where that allows, so a flat landing is one caption, at its
+middle.
 
 A tape's first knock and its hardest always get a caption, even if that repeats a material and
 place. The hardest is the one that closed fastest, and of equally hard knocks, the earliest counts.
@@ -84,9 +86,10 @@ one had shifted, however slightly. Every other coin is replayed, however full th
 ## The rules that it keeps
 
 The proofs are about the game behind the page. They don't cover how your aim reaches it, what's
-drawn or played, or what the browser saves and brings back. They rely on three
-measurements that are only tested: whether two shapes overlap, how far a point is from a shape, and
-how far a tape has moved. They don't rule out a panic. REVIEWS.md has the bugs that are known.
+drawn or played, or what the browser saves and brings back. They rely on three measurements that are
+only tested: whether two shapes overlap, how far a point is from a shape, and how far a tape has
+moved. They don't rule out a panic. REVIEWS.md has what past reviews found, and the bugs that
+remain are given below.
 
 Below, a *drop* is one tape's or coin's fall, until you can post again. It's worked out in *ticks*
 of 5 ms, and each tick makes a *frame*, which says where everything is and what has just hit what. A
@@ -155,7 +158,8 @@ that is a jam. In 6 of 15,000 random nights, one would have crept clear between 
   night is over only for one of those two reasons, and only once the last drop has ended.
 - **Checked on every jam:** that the tape would have stayed. It's proved that no drop ends, and no
   pile sticks, while the copy finds a tape slipping out, unless the drop is 20 seconds old. When the
-  pile is creeping, this check can hold up the last tape by nearly half a second.
+  pile is creeping, this check can hold up the last tape by nearly half a second. A slower device
+  freezes for longer, which was 1.4 seconds with Chromium slowed four times.
 - **Only tested:** the physics, that every still tick is counted, that the check above is right, and
   that the page blames the right tape.
 
@@ -200,6 +204,9 @@ longest was 12.8 seconds. A review has since found one of 14.
   that a pause or a new night silences it. It also checks that an entry plays the samples that its
   tape did, and that posting cuts it off.
 
+If Space is the first thing that's pressed after a reload, that drop's captions can come up to half
+a second before their sounds, though it's usually under a tenth.
+
 If a phone suspends the audio, the rest of that drop is lost and never played late, which is tested
 with a simulated call but not on a phone. The sound has been measured, but nobody has yet tuned it
 by ear.
@@ -234,10 +241,11 @@ It's proved that a worse score never replaces your best. That the page scores a 
 saves the score, is only tested.
 
 Tests show that each night can be won, and read back the captions, the list, the meters, the
-receipt, the chalk and the replay. They also show that a reload changes nothing, and that the keys
-alone can do all of a night. At five sizes of phone, upright and sideways, they reach the controls
-and the list, and check that nothing covers the wall's marks. A night is saved as its throws and
-simulated again, which took from 0.3 to 1.1 seconds for a full bin.
+receipt, the chalk and the replay. They also show that a reload changes nothing, that the keys alone
+can do all of a night, and what Space does after a click or a tap on each button. At five sizes of
+phone, upright and sideways, they reach the controls and the list, and check that nothing covers the
+wall's marks. A night is saved as its throws and simulated again, which took from 0.3 to 1.1 seconds
+for a full bin.
 
 ## The code
 
