@@ -137,7 +137,8 @@ The tapes that follow have just the piles, sounds and ending that they'd have ha
   saw it, even after a reload, and nothing in it says that it's old. So the page shows that earlier
   night, with any take-back that it still had, and playing on there replaces the later save. Until
   you do, returning to the other page has the later night. It doesn't happen if there's no other
-  site between the two, or if you only leave and come Back.
+  site between the two, or if you only leave and come Back. In one trial, Chromium had let go of the
+  page after eleven minutes.
 
 ### The slot is declared jammed only when a resting tape blocks its flap
 
