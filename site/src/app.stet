@@ -12,7 +12,12 @@ with Speaker = WebAudio {}
 claim never uses Speaker.play except [speaker.play_drop]
 
 view Page() {
-  <main class="dark" on.keydown={keys.press(event)} on.mousedown={keys.note_click(event)}>
+  <main
+    class="dark"
+    on.keydown={keys.press(event)}
+    on.keyup={keys.release(event)}
+    on.mousedown={keys.note_click(event)}
+  >
     <h1 class="sr-only">"The Night Return Slot"</h1>
     <Street/>
     <Deck/>

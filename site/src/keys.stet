@@ -43,6 +43,9 @@ var listener = shortcuts.Listener()
 // The latest button to be clicked or tapped, unless Tab has moved the focus since.
 var clicked: Element? = none
 
+// Whether the key that went down last was a Space that the game took.
+var has_taken_space = false
+
 // This hears `mousedown`, which is what moves the focus, even for a finger.
 pub fn note_click(event: PointerEvent) {
   button = browser.event_of(event.handle)?.target?.as<Element>()?.closest("button") else return
@@ -50,10 +53,12 @@ pub fn note_click(event: PointerEvent) {
 }
 
 pub fn press(event: KeyEvent) {
+  @has_taken_space = false
   if event.key == "Tab" and not (event.ctrl or event.alt or event.meta) { @clicked = none }
   if belongs_to_focus(event.key) { return }
   commands = if session.visit.phase == :looking { looking } else { aiming }
   chosen = @listener.press(event, commands) else return
+  @has_taken_space = event.key == " "
   match chosen {
     :tilt(degrees) => session.set_tilt(session.aim.tilt + degrees)
     :shove(steps) => session.set_shove(session.aim.shove + steps)
@@ -68,6 +73,13 @@ pub fn press(event: KeyEvent) {
     :take_back => if not event.repeat { session.take_back() }
     :play => if not event.repeat { replay.play_or_pause() }
   }
+}
+
+// When Space comes up, Chromium clicks a button that still looks pressed, as one does for a moment
+// after a tap.
+pub fn release(event: KeyEvent) {
+  if event.key == " " and @has_taken_space { event.prevent_default() }
+  @has_taken_space = false
 }
 
 // A button that the keys have reached keeps the space bar, and a slider keeps the arrows. No key

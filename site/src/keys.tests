@@ -166,6 +166,18 @@ test "after the question about walking away, Space posts unless the keys alone w
   }
 }
 
+// A button goes on looking pressed for a moment after a tap. Holding it makes that moment last.
+test "Space doesn't also click a button that still looks pressed" {
+  tab = resume(Progress { throws: List.filled(10, Throw {}) })
+  tab.type("Replay", "0")
+  tab.point_at("Next tape", 10.0, 10.0)
+  tab.pointer_down()
+  for mode in ["Play", "Pause"] {
+    tab.press("space")
+    expect tab.texts(css(".on-screen, .reading")) == [mode, "1. Laser Dentist"]
+  }
+}
+
 test "Space still posts after whatever else leaves the focus on a button that was clicked" {
   tab = open_store()
   tab.click("Drop a coin")
