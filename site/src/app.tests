@@ -2,7 +2,8 @@ import test_tabs { BrowserTab, css, open_tab, wait }
 import ./captions { captions_of }
 import ./helpers { could_tell_of, hardest_knock, play, throws_of, winning_throws }
 import ./page_helpers {
-  Mute, coins_left, counts, drop_coin, listed_captions, open_store, post, resume,
+  Mute, coins_left, counts, drop_coin, entry, is_flap_shut, listed_captions, open_store, post,
+  readings, resume, street_captions,
 }
 import ./throw { Throw }
 import ./visit { Progress }
@@ -29,7 +30,7 @@ test "the sliders tilt the tape in hand, and its path bends toward the low end" 
   tab = open_tab("/")
   tab.type("Tilt", "-12")
   tab.type("Shove", "8")
-  expect tab.texts(css(".reading")) == ["12° left", "8 of 10"]
+  expect readings(tab) == ["12° left", "8 of 10"]
   expect tab.attribute(css(".held-tape"), "transform") == "rotate(-12) scale(1.400)"
 
   // After 0.42 s at 12 × 8 × 0.45 cm a second, it has gone 18.14 cm across and 21.61 cm down.
@@ -61,24 +62,22 @@ test "a tape can't be posted while the last is still falling" {
   expect counts(tab) == ["19", "01"] and Speaker.play.calls.size == 1
 }
 
-fn captions(tab: BrowserTab) -> List<Text> { tab.texts(css(".caption")) }
-
 // The flap shuts at 0.075 s. The first tape falls 36.4 cm in 0.545 s, and the second 33.2 cm in
 // 0.52.
 test "a caption comes when its sound does, and stays until the next tape" {
   tab = open_tab("/")
   tab.click("Post it")
   wait(700ms)
-  expect captions(tab).is_empty()
+  expect street_captions(tab).is_empty()
   wait(100ms)
-  expect captions(tab) == ["0.47 s: floor booms, middle"]
+  expect street_captions(tab) == ["0.47 s: floor booms, middle"]
   wait(5s)
-  expect captions(tab).first() == "0.47 s: floor booms, middle"
+  expect street_captions(tab).first() == "0.47 s: floor booms, middle"
 
   tab.click("Post it")
-  expect captions(tab).is_empty()
+  expect street_captions(tab).is_empty()
   wait(800ms)
-  expect captions(tab).first() == "0.45 s: plastic clacks, middle"
+  expect street_captions(tab).first() == "0.45 s: plastic clacks, middle"
 }
 
 test "a landing that follows four other sounds has a caption, in the street and on the list" {
@@ -86,23 +85,23 @@ test "a landing that follows four other sounds has a caption, in the street and 
   tab = resume(Progress { night: :wednesday, throws: [throw] })
   tab.resize(1440, 800)
   post(tab, throw)
-  expect captions(tab) == [
+  expect street_captions(tab) == [
     "0.00 s: plastic clacks, left",
     "0.10 s: steel rings, far left",
     "0.11 s: plastic clacks, far left",
     "0.97 s: floor booms, right",
   ]
-  expect listed_captions(tab, 2) == captions(tab)
+  expect listed_captions(tab, 2) == street_captions(tab)
 
   // A narrower street has room for fewer.
   tab.resize(1280, 720)
-  expect captions(tab) == [
+  expect street_captions(tab) == [
     "0.00 s: plastic clacks, left",
     "0.10 s: steel rings, far left",
     "0.97 s: floor booms, right",
   ]
   tab.resize(390, 800)
-  expect captions(tab) == ["0.00 s: plastic clacks, left", "0.97 s: floor booms, right"]
+  expect street_captions(tab) == ["0.00 s: plastic clacks, left", "0.97 s: floor booms, right"]
 }
 
 // Among these tapes, the hardest knock comes first, second, third and fourth of four captions.
@@ -119,7 +118,7 @@ test "a street of any width has the first and the hardest knock, and as many mor
     if all.size == 4 { positions.add(hardest) }
     for (width, room) in [(390, 2), (1280, 3), (1440, 4)] {
       tab.resize(width, 800)
-      shown = captions(tab)
+      shown = street_captions(tab)
       expect shown.size == min(room, all.size)
       expect shown[0] == all[0].words() and shown.has(all[hardest].words())
     }
@@ -132,9 +131,9 @@ test "captions can be turned off, for playing by ear alone" {
   tab = open_store()
   post(tab, Throw {})
   tab.click("Show captions")
-  expect captions(tab).is_empty()
+  expect street_captions(tab).is_empty()
   tab.click("Show captions")
-  expect not captions(tab).is_empty()
+  expect not street_captions(tab).is_empty()
 }
 
 test "the meters jump on the side that's struck, and are dark in silence" {
@@ -185,7 +184,7 @@ test "on a phone, upright or sideways, all can be reached and nothing covers the
   (width, height) = each((320, 568), (390, 800), (568, 320), (740, 280), (844, 390))
   tab.resize(width, height)
   drop_coin(tab, Throw { tilt: 30, shove: 10 })
-  expect captions(tab).size == 2 and not tab.overflows_horizontally(css("html"))
+  expect street_captions(tab).size == 2 and not tab.overflows_horizontally(css("html"))
   expect not tab.overflows_horizontally(css(".display"))
 
   street = tab.bounding_box(css(".street"))
@@ -199,8 +198,8 @@ test "on a phone, upright or sideways, all can be reached and nothing covers the
   expect F64(height) - street.height >= 200.0 or F64(width) - street.width >= 200.0
 
   for target in [
-    css("#heard li:first-child button"),
-    css("#heard li:last-child button"),
+    entry(1),
+    entry(6),
     "Show captions",
     "Take it back",
     "Post it",
@@ -237,10 +236,6 @@ test "clicking and typing at random breaks nothing" {
   open_tab("/").run_random_steps(80)
 }
 
-fn is_flap_shut(tab: BrowserTab) -> Bool {
-  tab.attribute(css(".flap"), "transform") == "translate(0 -6.5) scale(1 1.000)"
-}
-
 // The shove takes 200 ms, and the flap's snap comes 75 ms after it.
 test "the flap is pushed open by the tape, and is shut by the time that it's heard" {
   tab = open_tab("/")
@@ -258,13 +253,13 @@ test "a coin has one sound after the flap, and leaves the tapes and the aim as t
   drop_coin(tab, Throw {})
   expect Speaker.play.calls.size == 1 and Speaker.play.calls[0].args.from_ms == -200
   expect Speaker.play.calls[0].args.cues.map(cue => cue.ms) == [75, 545]
-  expect captions(tab) == ["0.47 s: coin lands on the floor, middle"]
+  expect street_captions(tab) == ["0.47 s: coin lands on the floor, middle"]
   expect coins_left(tab) == "4" and counts(tab) == ["20", "00"]
 
   drop_coin(tab, Throw { tilt: 30, shove: 10 })
-  expect captions(tab)
+  expect street_captions(tab)
     == ["0.13 s: coin glances off steel, far right", "0.47 s: coin lands on the floor, right"]
-  expect tab.texts(css(".reading")) == ["30° right", "10 of 10"]
+  expect readings(tab) == ["30° right", "10 of 10"]
   expect tab.texts(css(".held .title")) == ["Laser Dentist"]
 }
 

@@ -1,12 +1,10 @@
 import test_tabs { BrowserTab, css, open_tab }
-import ./page_helpers { Mute, counts, jam_the_slot, open_store, resume }
+import ./page_helpers { Mute, counts, jam_the_slot, open_store, readings, resume, wall }
 import ./speaker { Speaker }
 import ./throw { Throw }
 import ./visit { Progress }
 
 with test_tabs, Speaker = Mute {}
-
-const wall = css("#wall")
 
 fn chalk_across(tab: BrowserTab, from: F64, to: F64, depth: F64) {
   tab.point_at(wall, from, depth)
@@ -29,7 +27,7 @@ test "chalk goes where the pointer does while it's down, and can be wiped off" {
 test "a stroke from the edge of the slot's plate chalks, and so does a click on the tiles beside it" {
   tab = resume(Progress { throws: List.filled(9, Throw {}) })
   chalk_across(tab, -2.0, 2.0, 8.9)
-  expect counts(tab) == ["11", "09"] and tab.texts(css(".reading")) == ["level", "5 of 10"]
+  expect counts(tab) == ["11", "09"] and readings(tab) == ["level", "5 of 10"]
   expect tab.attribute(css(".chalk-line"), "points") == "-2,8.9 -2,8.9 0,8.9 2,8.9"
 
   chalk_across(tab, 13.6, 13.6, 3.0)
@@ -67,7 +65,7 @@ test "the keyboard can reach the chalk, and draw with it" {
   for key in ["up", "up", "shift+right"] { tab.press(key) }
   expect tab.count(css(".chalk-line")) == 1
   expect tab.attribute(css(".chalk-line"), "points") == "-28,36.0 -28,36.0 -26,36.0"
-  expect tab.texts(css(".reading")) == ["level", "5 of 10"]
+  expect readings(tab) == ["level", "5 of 10"]
 }
 
 test "the keyboard's chalk stays on the wall, and Escape gives the keys back to the tape" {
@@ -82,5 +80,5 @@ test "the keyboard's chalk stays on the wall, and Escape gives the keys back to 
   expect tab.count(css(".chalk-line[points='-28,38.0 -28,38.0']")) == 1
   expect tab.count(css(".chalk-line[points='28,-6.0 28,-6.0']")) == 1
   expect tab.count(css("#chalk circle[cx='28'][cy='-6']")) == 1
-  expect tab.texts(css(".reading")) == ["2° right", "5 of 10"] and counts(tab) == ["20", "00"]
+  expect readings(tab) == ["2° right", "5 of 10"] and counts(tab) == ["20", "00"]
 }

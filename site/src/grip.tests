@@ -1,13 +1,9 @@
 import test_tabs { BrowserTab, css, open_tab, wait }
-import ./page_helpers { Mute, counts }
+import ./page_helpers { Mute, counts, readings, wall }
 import ./slab { Slab, direction, vector }
 import ./speaker { Speaker }
 
 with test_tabs, Speaker = Mute {}
-
-const wall = css("#wall")
-
-fn readings(tab: BrowserTab) -> List<Text> { tab.texts(css(".reading")) }
 
 // Takes hold in the middle of the slot, and drags 8 cm left and 6 cm down.
 fn begin_drag(tab: BrowserTab) {

@@ -1,6 +1,8 @@
 import json
 import test_tabs { BrowserTab, css, open_tab, role, wait }
-import ./page_helpers { Mute, coins_left, counts, jam_the_slot, open_store, resume }
+import ./page_helpers {
+  Mute, coins_left, counts, entry, jam_the_slot, on_screen, open_store, readings, resume, wall,
+}
 import ./speaker { Speaker }
 import ./throw { Throw }
 import ./visit { Progress, SpentCoin }
@@ -10,13 +12,13 @@ with test_tabs, Speaker = Mute {}
 test "the arrows aim, within the limits, and the space bar posts" {
   tab = open_tab("/")
   for key in ["left", "left", "left", "right", "up", "up", "down"] { tab.press(key) }
-  expect tab.texts(css(".reading")) == ["4° left", "6 of 10"]
+  expect readings(tab) == ["4° left", "6 of 10"]
   for _ in 0..20 {
     tab.press("right")
     tab.press("down")
   }
 
-  expect tab.texts(css(".reading")) == ["30° right", "1 of 10"]
+  expect readings(tab) == ["30° right", "1 of 10"]
   tab.press("space")
   expect counts(tab) == ["19", "01"]
 }
@@ -34,7 +36,7 @@ test "a control that has the focus keeps its own keys" {
   tab.press_in("Show captions", "space")
   expect tab.attribute("Show captions", "aria-pressed") == "false" and counts(tab) == ["20", "00"]
   tab.press_in("Shove", "right")
-  expect tab.texts(css(".reading")) == ["level", "6 of 10"]
+  expect readings(tab) == ["level", "6 of 10"]
   tab.press("space")
   expect counts(tab) == ["19", "01"]
 }
@@ -99,7 +101,7 @@ test "after a click or a tap on any button or entry, Space posts" {
   for key in ["c", "enter", "escape"] { tab.press(key) }
   buttons: List<Text> = [
     "Post it", "Drop a coin", "Take it back", "Show captions", "Wipe it off",
-    css("#heard li:nth-child(1) button"), css("#heard li:nth-child(2) button"),
+    entry(1), entry(2),
     "Monday", "Tuesday", "Wednesday", "Thursday", "Friday",
   ]
   expect tab.count(css("button")) == buttons.size
@@ -128,10 +130,10 @@ test "after a click or a tap on any button in the replay, Space plays and pauses
   for button in stays {
     tab.type("Replay", "5000")
     click_or_tap(tab, button, is_finger)
-    was_playing = tab.is_visible(css(".on-screen", text: "Play"))
+    was_playing = on_screen(tab) == "Play"
     for is_playing in [not was_playing, was_playing] {
       tab.press("space")
-      expect tab.texts(css(".on-screen")) == [if is_playing { "Play" } else { "Pause" }]
+      expect on_screen(tab) == (if is_playing { "Play" } else { "Pause" })
     }
   }
 
@@ -174,7 +176,7 @@ test "Space doesn't also click a button that still looks pressed" {
   tab.pointer_down()
   for mode in ["Play", "Pause"] {
     tab.press("space")
-    expect tab.texts(css(".on-screen, .reading")) == [mode, "1. Laser Dentist"]
+    expect on_screen(tab) == mode and readings(tab) == ["1. Laser Dentist"]
   }
 }
 
@@ -186,8 +188,8 @@ test "Space still posts after whatever else leaves the focus on a button that wa
     "an arrow" => tab.press("left")
     "another window" => tab.press("alt+tab")
     "a finger's stroke" => {
-      tab.finger_down(css("#wall"), -20.0, 30.0)
-      tab.finger_move(css("#wall"), 20.0, 30.0)
+      tab.finger_down(wall, -20.0, 30.0)
+      tab.finger_move(wall, 20.0, 30.0)
       tab.finger_up()
     }
     else => tab.drag("Show captions", css("#coins"))
@@ -203,7 +205,7 @@ test "once the wall is clear, the same keys work the replay" {
   tab.press("left")
   tab.press("right")
   tab.press("space")
-  expect tab.texts(css(".reading, .on-screen")) == ["Pause", "9. Turbo Vicar"]
+  expect on_screen(tab) == "Pause" and readings(tab) == ["9. Turbo Vicar"]
 }
 
 // These are the figures that chalk.tests gets with a mouse, for the same line and the same stack.

@@ -1,14 +1,12 @@
 import test_tabs { BrowserTab, css, open_tab, wait }
 import ./helpers { play, winning_throws }
-import ./page_helpers { Mute, coins_left, counts, drop_coin, jam_the_slot, open_store, post }
+import ./page_helpers {
+  Mute, bests, coins_left, counts, drop_coin, finish_night, jam_the_slot, open_store, post, receipt,
+}
 import ./speaker { Speaker }
 import ./throw { Throw }
 
 with test_tabs, Speaker = Mute {}
-
-fn receipt(tab: BrowserTab) -> List<Text> { tab.texts(css(".receipt h2, .verdict, .receipt dd")) }
-
-fn bests(tab: BrowserTab) -> List<Text> { tab.texts(css(".night b")) }
 
 // Two tapes go to the sides, and nine more stack up across the gap between them.
 fn jam_after_eleven(tab: BrowserTab) {
@@ -23,9 +21,9 @@ test "a jam is charged for by the tapes that are left in hand" {
   expect receipt(tab) == [
     "Slot jammed",
     "Dad on Mars came to rest against the flap.",
-    "11 of 20",
-    "9 × $1.50",
-    "$13.50",
+    "Returned: 11 of 20",
+    "Late: 9 × $1.50",
+    "You owe: $13.50",
   ]
 }
 
@@ -36,9 +34,9 @@ test "returning all twenty costs nothing, and shows the pile too" {
   expect receipt(tab) == [
     "All returned",
     "Every tape is back, and the flap swings free.",
-    "20 of 20",
-    "0 × $1.50",
-    "$0.00",
+    "Returned: 20 of 20",
+    "Late: 0 × $1.50",
+    "You owe: $0.00",
   ]
   expect tab.count(css(".piled")) == 20 and tab.count(css(".waiting, .blocker")) == 0
   expect tab.is_visible("All in") and tab.count(css(".cleared")) == 1
@@ -71,7 +69,7 @@ test "the next night starts clean, even in the middle of a replay" {
   expect tab.is_visible("Tuesday night") and counts(tab) == ["20", "00"]
   expect tab.count(css(".piled, .carton, .caption")) == 0 and tab.is_focused("Post it")
 
-  while tab.is_visible("Post it") { post(tab, Throw {}) }
+  finish_night(tab)
   expect tab.count(css(".carton")) == 1 and bests(tab) == ["10", "10", "–", "–", "–"]
 }
 
@@ -103,7 +101,7 @@ test "a night's bin comes both ways round" {
   tab.click("Tuesday")
   var sides = Set<Text>()
   while sides.size < 2 {
-    while tab.is_visible("Post it") { post(tab, Throw {}) }
+    finish_night(tab)
     sides.add(tab.attribute(css(".carton"), "transform") else "")
     tab.click("Try again")
   }
@@ -122,10 +120,10 @@ test "a coin is charged for, doesn't count toward a best, and can't follow a jam
   expect receipt(tab) == [
     "Slot jammed",
     "Night Fax came to rest against the flap.",
-    "10 of 20",
-    "10 × $1.50",
-    "1 × $0.25",
-    "$15.25",
+    "Returned: 10 of 20",
+    "Late: 10 × $1.50",
+    "Coins: 1 × $0.25",
+    "You owe: $15.25",
   ]
   expect bests(tab)[0] == "10"
 }

@@ -2,16 +2,13 @@ import sim { always }
 import test_tabs { BrowserTab, css, wait }
 import ./helpers { play, throws_of }
 import ./page_helpers {
-  Mute, coins_left, counts, drop_coin, listed_captions, names, open_store, post, resume,
+  Mute, bests, coins_left, counts, drop_coin, entry, finish_night, is_flap_shut, listed_captions,
+  names, open_store, post, resume, street_captions,
 }
 import ./throw { Throw }
 import ./visit { Progress }
 
 with test_tabs, Speaker = Mute {}
-
-fn entry(position: Int) -> Text { css("#heard li:nth-child({position}) button") }
-
-fn captions(tab: BrowserTab) -> List<Text> { tab.texts(css(".caption")) }
 
 fn five_throws() -> List<Throw> { throws_of("26,8 -6,2 -17,6 21,7 0,2") }
 
@@ -48,7 +45,7 @@ fn is_undisturbed(tab: BrowserTab) -> Bool {
   counts(tab) == ["15", "05"]
     and coins_left(tab) == "5"
     and tab.count(css(".cutaway")) == 0
-    and tab.attribute(css(".flap"), "transform") == "translate(0 -6.5) scale(1 1.000)"
+    and is_flap_shut(tab)
     and tab.texts(css(".held[opacity='1'] .title")) == ["Karate Nan"]
 }
 
@@ -60,9 +57,9 @@ test "an entry plays its own sound, with its captions and the meters, and nothin
     () => is_undisturbed(tab),
     () => {
       tab.click(entry(1))
-      expect captions(tab).is_empty()
+      expect street_captions(tab).is_empty()
       wait(260ms)
-      expect captions(tab) == ["0.14 s: steel rings, far right"]
+      expect street_captions(tab) == ["0.14 s: steel rings, far right"]
       expect tab.count(css("#right-meter .lit")) >= 4 and tab.count(css("#left-meter .lit")) <= 1
 
       for key in ["left", "c", "space", "escape"] { tab.press(key) }
@@ -71,7 +68,7 @@ test "an entry plays its own sound, with its captions and the meters, and nothin
       wait(5s)
     },
   )
-  expect captions(tab) == listed_captions(tab, 1) and tab.count(css(".meter .lit")) == 0
+  expect street_captions(tab) == listed_captions(tab, 1) and tab.count(css(".meter .lit")) == 0
   expect Speaker.play.calls.size == 6 and Speaker.hush.calls.size == 1
   expect Speaker.play.calls[5].args.cues == Speaker.play.calls[0].args.cues
 }
@@ -90,9 +87,9 @@ test "a tape, a coin or another entry cuts it off, and then only that is heard" 
   )
   tab.click(target)
   expect Speaker.hush.calls.size == 2 and Speaker.play.calls.size == 2
-  expect captions(tab).is_empty()
+  expect street_captions(tab).is_empty()
   wait(10s)
-  expect captions(tab).first() == first_caption and Speaker.play.calls.size == 2
+  expect street_captions(tab).first() == first_caption and Speaker.play.calls.size == 2
 }
 
 test "starting a night cuts it off, but staying doesn't" {
@@ -127,7 +124,7 @@ test "nothing is heard again before there's anything, while something falls, or 
   wait(3s)
   expect Speaker.play.calls.size == 2 and Speaker.hush.calls.is_empty()
 
-  while tab.is_visible("Post it") { post(tab, Throw {}) }
+  finish_night(tab)
   played = Speaker.play.calls.size
   tab.press("r")
   expect names(tab).is_empty() and Speaker.play.calls.size == played
@@ -165,7 +162,7 @@ test "a night that was saved before there were coins opens with five, and its ta
   expect counts(tab) == ["18", "02"]
     and coins_left(tab) == "5"
     and names(tab) == ["Tape 1", "Tape 2"]
-  expect tab.texts(css(".night b"))[4] == "17"
+  expect bests(tab)[4] == "17"
 
   // The third tape sounds as it would have, so the pile is the same, and listening hasn't moved it.
   tab.click(entry(1))

@@ -1,13 +1,14 @@
 import sim { always }
 import test_tabs { BrowserTab, becomes_true, css, role, wait }
 import ./helpers { play, throws_of }
-import ./page_helpers { Mute, coins_left, counts, jam_the_slot, open_store, post, resume }
+import ./page_helpers {
+  Mute, coins_left, counts, jam_the_slot, on_screen, open_store, post, readings, resume,
+  street_captions,
+}
 import ./throw { Throw }
 import ./visit { Progress, SpentCoin }
 
 with test_tabs, Speaker = Mute {}
-
-fn on_screen(tab: BrowserTab) -> Text { tab.texts(css(".on-screen")).join("") }
 
 test "the bin stays hidden until the tape that jams it has come to rest" {
   tab = open_store()
@@ -136,11 +137,11 @@ test "the skip buttons step through the tapes, and stop at each end" {
   tab.click("Next tape")
   expect on_screen(tab) == "Jammed"
   tab.click("Previous tape")
-  expect tab.texts(css(".reading")) == ["9. Turbo Vicar"] and on_screen(tab) == "Play"
+  expect readings(tab) == ["9. Turbo Vicar"] and on_screen(tab) == "Play"
   for _ in 0..12 { tab.click("Previous tape") }
-  expect tab.texts(css(".reading")) == ["1. Laser Dentist"]
+  expect readings(tab) == ["1. Laser Dentist"]
   tab.click("Next tape")
-  expect tab.texts(css(".reading")) == ["2. Moth Cop"]
+  expect readings(tab) == ["2. Moth Cop"]
 }
 
 test "the last tape's fall is traced, and it isn't blamed for the jam until the end" {
@@ -196,15 +197,15 @@ fn open_replay_with_coins() -> BrowserTab {
 test "stepping stops at a coin, which isn't counted as a tape" {
   tab = open_replay_with_coins()
   for _ in 0..2 { tab.click("Previous tape") }
-  expect tab.texts(css(".reading")) == ["9. Turbo Vicar"] and coins_left(tab) == "4"
+  expect readings(tab) == ["9. Turbo Vicar"] and coins_left(tab) == "4"
   expect tab.count(css(".falling-coin")) == 0
 
   tab.click("Next tape")
-  expect tab.texts(css(".reading")) == ["Coin 2"] and tab.count(css(".falling-coin")) == 1
+  expect readings(tab) == ["Coin 2"] and tab.count(css(".falling-coin")) == 1
   expect counts(tab) == ["11", "09"] and coins_left(tab) == "3" and shows_twenty(tab)
 
   tab.click("Next tape")
-  expect tab.texts(css(".reading")) == ["10. Night Fax"] and counts(tab) == ["10", "10"]
+  expect readings(tab) == ["10. Night Fax"] and counts(tab) == ["10", "10"]
   expect tab.count(css(".falling-coin")) == 0
 }
 
@@ -215,14 +216,14 @@ test "the replay shows a coin fall, ring where it meets things, and slip away" {
   expect counts(tab) == ["20", "00"] and tab.count(css(".piled")) == 0
   expect tab.attribute(css(".falling-coin"), "transform") == "translate(17.62 21.87) scale(1.00)"
   expect tab.count(css(".ring-wall[cx='29.00']")) == 1
-  expect tab.texts(css(".caption")) == ["0.13 s: coin glances off steel, far right"]
+  expect street_captions(tab) == ["0.13 s: coin glances off steel, far right"]
   expect tab.count(css(".trail[points$=' 17.6,21.9 ']")) == 1
 
   tab.type("Replay", "695")
   expect tab.count(css(".falling-coin[opacity='0.50']")) == 1
   expect tab.count(css(".ring-floor[cy='38.00']")) == 1
   tab.type("Replay", "845")
-  expect tab.count(css(".falling-coin")) == 0 and tab.texts(css(".reading")) == ["Coin 1"]
+  expect tab.count(css(".falling-coin")) == 0 and readings(tab) == ["Coin 1"]
 }
 
 test "the replay sounds each coin in its turn, and shows twenty tapes throughout" {

@@ -1,6 +1,6 @@
 import test_tabs { BrowserTab, becomes_true, css, wait }
 import ./helpers { play, throws_of }
-import ./page_helpers { Mute, counts, drop_coin, open_store, post }
+import ./page_helpers { Mute, bests, counts, drop_coin, finish_night, open_store, post, wall }
 import ./speaker { Speaker }
 
 with test_tabs, Speaker = Mute {}
@@ -56,7 +56,7 @@ test "a reload changes nothing, at any point of any night" {
   tab.click(night.label)
   expect_reload_changes_nothing(tab)
 
-  tab.point_at(css("#wall"), -20.0, 30.0)
+  tab.point_at(wall, -20.0, 30.0)
   tab.pointer_down()
   tab.pointer_up()
   for throw in throws_of("-20,7 14,3 25,9") {
@@ -68,7 +68,7 @@ test "a reload changes nothing, at any point of any night" {
   expect_reload_changes_nothing(tab)
 
   tab.click("Show captions")
-  while tab.is_visible("Post it") { post(tab, Throw {}) }
+  finish_night(tab)
   expect tab.count(css(".chalk-line, .blocker")) == 2
   expect_reload_changes_nothing(tab)
 
@@ -83,7 +83,7 @@ test "a reload as the last tape falls shows how the night ended, and counts it a
   tab.reload()
   wait(10s)
   expect tab.is_visible("Jammed") and counts(tab) == ["10", "10"]
-  expect tab.texts(css(".night b"))[0] == "10" and Speaker.play.calls.size == 10
+  expect bests(tab)[0] == "10" and Speaker.play.calls.size == 10
 }
 
 test "two tabs each keep their own night" {

@@ -3,16 +3,14 @@ import sim { always }
 import test_tabs { BrowserTab, becomes_true, css, role, wait }
 import ./helpers { play, throws_of }
 import ./page_helpers {
-  Mute, coins_left, counts, drop_coin, jam_the_slot, listed_captions, names, open_store, post,
-  resume,
+  Mute, bests, coins_left, counts, drop_coin, entry, finish_night, jam_the_slot, listed_captions,
+  names, open_store, post, readings, receipt, street_captions,
 }
 import ./speaker { Speaker }
 import ./throw { Throw }
 import ./visit { Progress }
 
 with test_tabs, Speaker = Mute {}
-
-fn captions(tab: BrowserTab) -> List<Text> { tab.texts(css(".caption")) }
 
 fn after_tapes(written: Str) -> BrowserTab {
   tab = open_store()
@@ -35,7 +33,7 @@ test "the latest tape comes back at once and in silence, but a second doesn't" {
   if each(false, true) { tab.click("Take it back") } else { tab.press("u") }
   expect counts(tab) == ["19", "01"] and names(tab) == ["Tape 1"]
   expect tab.texts(css(".held .serial, .held .title")) == ["2", "Moth Cop"]
-  expect tab.texts(css(".reading")) == ["6° left", "2 of 10"] and tab.count(css(".waiting")) == 18
+  expect readings(tab) == ["6° left", "2 of 10"] and tab.count(css(".waiting")) == 18
 
   always(() => tab.count(css(".caption, .meter .lit, .cutaway")) == 0, () => wait(5s))
   expect Speaker.play.calls.size == 2 and Speaker.hush.calls.size == 1
@@ -51,7 +49,7 @@ test "the aim and the chalk stay as they are, and a reload then changes nothing"
   shown = tab.screen()
   tab.reload()
   expect tab.screen() == shown and counts(tab) == ["19", "01"]
-  expect tab.texts(css(".reading")) == ["4° left", "3 of 10"]
+  expect readings(tab) == ["4° left", "3 of 10"]
   expect tab.attribute(css(".chalk-line"), "points") == chalk
 }
 
@@ -63,7 +61,7 @@ test "the next tape has the same number, and meets the pile as it was before" {
   expect names(tab).last() == "Tape 5" and listed_captions(tab, 5).size == 4
   expect listed_captions(tab, 5)[0] == "0.39 s: plastic clacks, middle"
   expect listed_captions(tab, 5)[3] == "0.83 s: plastic clacks, far right"
-  expect captions(tab).first() == "0.39 s: plastic clacks, middle"
+  expect street_captions(tab).first() == "0.39 s: plastic clacks, middle"
 
   due = play(:monday, throws_of("26,8 -6,2 -17,6 21,7 0,2")).drops[4]
   expect Speaker.play.calls[5].args.cues == due.cues() and due.duration_ms() == 4150
@@ -74,7 +72,7 @@ test "a coin finds the pile a tape lower" {
   (takes_back, silence) = each((true, "0.45"), (false, "0.42"))
   if takes_back { tab.press("u") }
   drop_coin(tab, Throw {})
-  expect captions(tab) == ["{silence} s: coin lands on plastic, middle"]
+  expect street_captions(tab) == ["{silence} s: coin lands on plastic, middle"]
 }
 
 test "it's refused with no tape in the bin, while something falls, and after a jam" {
@@ -93,19 +91,23 @@ test "it's refused with no tape in the bin, while something falls, and after a j
     expect becomes_true(5s, () => not tab.is_disabled("Take it back"))
   }
 
-  while tab.is_visible("Post it") { post(tab, Throw {}) }
+  finish_night(tab)
   expect counts(tab) == ["10", "10"] and not tab.is_visible("Take it back")
   expect_refusal(tab)
 }
-
-fn receipt(tab: BrowserTab) -> List<Text> { tab.texts(css(".receipt dt, .receipt dd")) }
 
 test "one that's refused isn't charged for" {
   tab = open_store()
   expect_refusal(tab)
   jam_the_slot(tab)
   expect_refusal(tab)
-  expect receipt(tab) == ["Returned", "10 of 20", "Late", "10 × $1.50", "You owe", "$15.00"]
+  expect receipt(tab) == [
+    "Slot jammed",
+    "Night Fax came to rest against the flap.",
+    "Returned: 10 of 20",
+    "Late: 10 × $1.50",
+    "You owe: $15.00",
+  ]
 }
 
 test "it costs a dollar, doesn't count toward a best, and is left out of the replay" {
@@ -117,13 +119,15 @@ test "it costs a dollar, doesn't count toward a best, and is left out of the rep
   for _ in 0..2 { post(tab, Throw {}) }
   if each(false, true) { tab.reload() }
   expect receipt(tab) == [
-    "Returned", "10 of 20",
-    "Late", "10 × $1.50",
-    "Coins", "1 × $0.25",
-    "Taken back", "$1.00",
-    "You owe", "$16.25",
+    "Slot jammed",
+    "Night Fax came to rest against the flap.",
+    "Returned: 10 of 20",
+    "Late: 10 × $1.50",
+    "Coins: 1 × $0.25",
+    "Taken back: $1.00",
+    "You owe: $16.25",
   ]
-  expect tab.texts(css(".night b"))[0] == "10"
+  expect bests(tab)[0] == "10"
 
   tab.click(role(:button, "Play"))
   expect becomes_true(30s, () => tab.is_visible("Jammed"))
@@ -156,7 +160,7 @@ test "an emptied bin is still a night under way, with its take-back used, until 
   tab.click("Stay")
 
   post(tab, Throw {})
-  expect captions(tab).first() == "0.47 s: floor booms, middle"
+  expect street_captions(tab).first() == "0.47 s: floor booms, middle"
   expect_refusal(tab)
   tab.reload()
   expect_refusal(tab)
@@ -188,7 +192,7 @@ test "it cuts off an entry that's playing, and R then plays the tape before" {
 
   tab.press("r")
   wait(260ms)
-  expect captions(tab) == ["0.14 s: steel rings, far right"] and Speaker.play.calls.size == 4
+  expect street_captions(tab) == ["0.14 s: steel rings, far right"] and Speaker.play.calls.size == 4
   expect Speaker.play.calls[3].args.cues == Speaker.play.calls[0].args.cues
   expect Speaker.play.calls[3].args.cues[0].contact is :flap_shut(_)
 }
@@ -215,17 +219,17 @@ test "a coin that struck the tape is still listed as it was heard, but isn't in 
   expect counts(tab) == ["20", "00"] and coins_left(tab) == "3"
   expect names(tab) == ["Coin 1", "Coin 2"]
   expect listed_captions(tab, 1) == ["0.45 s: coin lands on plastic, middle"]
-  tab.click(css("#heard li:first-child button"))
+  tab.click(entry(1))
   expect Speaker.play.calls[3].args.cues == Speaker.play.calls[1].args.cues
 
-  while tab.is_visible("Post it") { post(tab, Throw {}) }
+  finish_night(tab)
   tab.type("Replay", "0")
-  expect tab.texts(css(".reading")) == ["Coin 2"] and coins_left(tab) == "3"
+  expect readings(tab) == ["Coin 2"] and coins_left(tab) == "3"
   expect counts(tab) == ["20", "00"] and tab.count(css(".piled")) == 0
   tab.click("Next tape")
-  expect tab.texts(css(".reading")) == ["1. Laser Dentist"]
+  expect readings(tab) == ["1. Laser Dentist"]
   for _ in 0..2 { tab.click("Previous tape") }
-  expect tab.texts(css(".reading")) == ["Coin 2"]
+  expect readings(tab) == ["Coin 2"]
   expect Speaker.play.calls.last()?.args.cues == Speaker.play.calls[2].args.cues
 }
 
@@ -237,12 +241,12 @@ test "a coin that the tape made no difference to is replayed in its turn, on the
   if each(false, true) { tab.reload() }
   expect counts(tab) == ["17", "03"] and coins_left(tab) == "4"
 
-  while tab.is_visible("Post it") { post(tab, Throw {}) }
+  finish_night(tab)
   tab.type("Replay", "0")
   for _ in 0..2 { tab.click("Next tape") }
-  expect tab.texts(css(".reading")) == ["3. Prom Shark"]
-  expect becomes_true(5s, () => captions(tab).has("0.47 s: coin lands on the floor, right"))
-  expect tab.texts(css(".reading")) == ["Coin 1"] and tab.count(css(".piled")) == 3
+  expect readings(tab) == ["3. Prom Shark"]
+  expect becomes_true(5s, () => street_captions(tab).has("0.47 s: coin lands on the floor, right"))
+  expect readings(tab) == ["Coin 1"] and tab.count(css(".piled")) == 3
   expect Speaker.play.calls.last()?.args.cues == Speaker.play.calls[4].args.cues
 }
 
@@ -253,8 +257,8 @@ test "a coin that landed on the second tape keeps its time on the list, and the 
   tab.press("u")
   expect listed_captions(tab, 2) == ["0.42 s: coin lands on plastic, middle"]
 
-  while tab.is_visible("Post it") { post(tab, Throw {}) }
+  finish_night(tab)
   tab.type("Replay", "0")
   tab.click("Next tape")
-  expect tab.texts(css(".reading")) == ["2. Moth Cop"] and coins_left(tab) == "4"
+  expect readings(tab) == ["2. Moth Cop"] and coins_left(tab) == "4"
 }
