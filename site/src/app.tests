@@ -1,6 +1,6 @@
 import test_tabs { BrowserTab, css, open_tab, wait }
 import ./captions { captions_of }
-import ./helpers { could_tell_of, hardest_knock, play, throws_of, winning_throws }
+import ./helpers { could_tell_of, creeping_throws, hardest_knock, play, winning_throws }
 import ./page_helpers {
   Mute, coins_left, counts, drop_coin, entry, is_flap_shut, listed_captions, open_store, post,
   readings, resume, street_captions,
@@ -180,7 +180,7 @@ fn is_clear_of_marks(tab: BrowserTab, target: Str, width: Int) -> Bool {
 // A click fails if its target is covered, or can't be scrolled to.
 test "on a phone, upright or sideways, all can be reached and nothing covers the wall's marks" {
   set_time_limit(120s)
-  tab = resume(Progress { throws: throws_of("26,8 -6,2 -17,6 21,7 0,2") })
+  tab = resume(Progress { throws: creeping_throws() })
   (width, height) = each((320, 568), (390, 800), (568, 320), (740, 280), (844, 390))
   tab.resize(width, height)
   drop_coin(tab, Throw { tilt: 30, shove: 10 })
@@ -215,7 +215,7 @@ test "on a phone, upright or sideways, all can be reached and nothing covers the
 }
 
 test "in a wide window, the list and the notice keep clear of the captions" {
-  tab = resume(Progress { throws: throws_of("26,8 -6,2 -17,6 21,7 0,2") })
+  tab = resume(Progress { throws: creeping_throws() })
   tab.resize(each(1024, 1280), 720)
   (paper, caption) = (tab.bounding_box(css("aside")), tab.bounding_box(css(".caption:first-child")))
   expect paper.y + paper.height <= caption.y

@@ -1,28 +1,19 @@
 import ./bin { Fixture }
-import ./coin { Clink }
-import ./helpers { could_tell_of, hardest_knock, knocks_in, play, throws_of }
+import ./helpers { blow_on, coin_on, could_tell_of, hardest_knock, knocks_in, play, throws_of }
 import ./night { Night }
-import ./pile { Blow, Obstacle }
-import ./slab { Slab, vector }
 import ./throw { Throw }
 
 const flap = Cue { ms: 75, contact: :flap_shut(400.0) }
-
-fn hit(ms: Int, material: Material, x: F64, speed: F64 = 100.0, tape: Int = 1) -> Cue {
-  fixture = Fixture { slab: Slab.level(0.0, 0.0, 1.0, 1.0), material }
-  obstacle: Obstacle = if material == :case { :tape(0) } else { :fixture(fixture) }
-  Cue { ms, contact: :blow(Blow { tape, obstacle, point: vector(x, 20.0), speed }) }
-}
 
 fn words_for(cues: [Cue]) -> List<Text> { captions_of(cues).map(caption => caption.words()) }
 
 test "each sound is timed from the flap, and placed in its fifth of the bin" {
   cues = [
     flap,
-    hit(205, :wall, -29.0),
-    hit(495, :carton, -7.0),
-    hit(505, :case, 7.0),
-    hit(875, :floor, 29.0),
+    blow_on(:wall, ms: 205, x: -29.0),
+    blow_on(:carton, ms: 495, x: -7.0),
+    blow_on(:case, ms: 505, x: 7.0),
+    blow_on(:floor, ms: 875, x: 29.0),
   ]
   expect words_for(cues) == [
     "0.13 s: steel rings, far left",
@@ -30,52 +21,52 @@ test "each sound is timed from the flap, and placed in its fifth of the bin" {
     "0.43 s: plastic clacks, right",
     "0.80 s: floor booms, far right",
   ]
-  expect words_for(cues + [hit(900, :case, 0.0)]) == words_for(cues)
+  expect words_for(cues + [blow_on(:case, ms: 900, x: 0.0)]) == words_for(cues)
 }
 
 test "the two ends of a flat landing are one sound, in the middle" {
-  expect words_for([flap, hit(545, :floor, -9.5), hit(550, :floor, 9.5)])
+  expect words_for([flap, blow_on(:floor, ms: 545, x: -9.5), blow_on(:floor, ms: 550, x: 9.5)])
     == ["0.47 s: floor booms, middle"]
 }
 
 // The tap is near enough to blend with the first end, but not with both.
 test "a tap elsewhere in the pile doesn't come between the two ends of a flat landing" {
-  ends = [hit(545, :case, -9.5, tape: 2), hit(555, :case, 9.5, tape: 2)]
-  tap = hit(each(540, 550), :case, -12.0, speed: 6.0)
-  cues = [flap, hit(300, :wall, 29.0), tap, ends[0], ends[1]].sorted_by(cue => cue.ms)
+  ends = [blow_on(:case, ms: 545, x: -9.5, tape: 2), blow_on(:case, ms: 555, x: 9.5, tape: 2)]
+  tap = blow_on(:case, ms: each(540, 550), x: -12.0, speed: 6.0)
+  cues = [flap, blow_on(:wall, ms: 300, x: 29.0), tap, ends[0], ends[1]].sorted_by(cue => cue.ms)
   expect words_for(cues) == ["0.23 s: steel rings, far right", "0.47 s: plastic clacks, middle"]
 }
 
 test "knocks 20 cm apart are one sound, but not if they're a millimeter further" {
-  expect words_for([flap, hit(575, :case, -10.0), hit(575, :case, 10.0)])
+  expect words_for([flap, blow_on(:case, ms: 575, x: -10.0), blow_on(:case, ms: 575, x: 10.0)])
     == ["0.50 s: plastic clacks, middle"]
-  expect words_for([flap, hit(575, :case, -10.0), hit(575, :case, 10.1)])
+  expect words_for([flap, blow_on(:case, ms: 575, x: -10.0), blow_on(:case, ms: 575, x: 10.1)])
     == ["0.50 s: plastic clacks, left", "0.50 s: plastic clacks, right"]
 }
 
 test "repeats and gentle taps go without saying, unless they're the first knock or the hardest" {
   cues = [
     flap,
-    hit(275, :case, 0.0, speed: 6.0),
-    hit(400, :case, 1.0, speed: 90.0),
-    hit(475, :case, 1.0),
-    hit(500, :wall, 29.0, speed: 6.0),
+    blow_on(:case, ms: 275, x: 0.0, speed: 6.0),
+    blow_on(:case, ms: 400, x: 1.0, speed: 90.0),
+    blow_on(:case, ms: 475, x: 1.0),
+    blow_on(:wall, ms: 500, x: 29.0, speed: 6.0),
   ]
   expect words_for(cues) == ["0.20 s: plastic clacks, middle", "0.40 s: plastic clacks, middle"]
-  expect words_for(cues[..2] + [hit(375, :case, 0.0, speed: 7.0)]).size == 2
+  expect words_for(cues[..2] + [blow_on(:case, ms: 375, x: 0.0, speed: 7.0)]).size == 2
 }
 
 // The last two are as hard as each other, and the later of them blends into an earlier sound.
 test "the latest of the others makes room for the hardest knock, and of two, that's the earlier" {
   cues = [
     flap,
-    hit(175, :wall, -29.0),
-    hit(275, :case, -7.0),
-    hit(375, :case, 7.0),
-    hit(475, :wall, 29.0),
-    hit(575, :carton, 0.0),
-    hit(585, :floor, 20.0, speed: 101.0),
-    hit(595, :carton, 0.0, speed: 101.0),
+    blow_on(:wall, ms: 175, x: -29.0),
+    blow_on(:case, ms: 275, x: -7.0),
+    blow_on(:case, ms: 375, x: 7.0),
+    blow_on(:wall, ms: 475, x: 29.0),
+    blow_on(:carton, ms: 575, x: 0.0),
+    blow_on(:floor, ms: 585, x: 20.0, speed: 101.0),
+    blow_on(:carton, ms: 595, x: 0.0, speed: 101.0),
   ]
   expect words_for(cues) == [
     "0.10 s: steel rings, far left",
@@ -86,7 +77,7 @@ test "the latest of the others makes room for the hardest knock, and of two, tha
 }
 
 test "a tape that lands before the flap has shut leaves no silence" {
-  expect words_for([hit(40, :case, 0.0), flap]) == ["0.00 s: plastic clacks, middle"]
+  expect words_for([blow_on(:case, ms: 40, x: 0.0), flap]) == ["0.00 s: plastic clacks, middle"]
   expect words_for([flap]).is_empty()
 }
 
@@ -176,7 +167,7 @@ test "so is each caption of any flurry of knocks" (knocks: List<Knock>) {
     ms += knock.gap_ms
     material: Material = if knock.is_steel { :wall } else { :case }
     tape = if knock.is_newest { 2 } else { 1 }
-    cues.push(hit(ms, material, F64(knock.x), speed: F64(knock.speed), tape: tape))
+    cues.push(blow_on(material, ms: ms, x: F64(knock.x), speed: F64(knock.speed), tape: tape))
   }
 
   expect names_only_what_was_struck(cues)
@@ -185,24 +176,21 @@ test "so is each caption of any flurry of knocks" (knocks: List<Knock>) {
 test "knocks that come together are one sound just when none is over 20 cm from another" (
   places: [Across; 3],
 ) {
-  cues = List.filled_by(3, i => hit(100 + 5 * i, :case, F64(places[i])))
+  cues = List.filled_by(3, i => blow_on(:case, ms: 100 + 5 * i, x: F64(places[i])))
   is_close = places.all(x => places.all(other => x - other <= 20))
   expect (blended(cues).size == 1) == is_close
 }
 
-fn coin_hit(ms: Int, material: Material, x: F64, is_landing: Bool) -> Cue {
-  :blow(Blow { obstacle, point, .. }) = hit(ms, material, x).contact else panic("not a blow")
-  Cue { ms, contact: :clink(Clink { obstacle, point, speed: 1.0, is_landing }) }
-}
-
 test "a coin's glance and landing each have a caption, even on the same steel at the same time" {
-  expect words_for([flap, coin_hit(385, :wall, 29.0, false), coin_hit(385, :wall, 27.4, true)])
+  glance = coin_on(:wall, ms: 385, x: 29.0, speed: 1.0, is_landing: false)
+  landing = coin_on(:wall, ms: 385, x: 27.4, speed: 1.0)
+  expect words_for([flap, glance, landing])
     == ["0.31 s: coin glances off steel, far right", "0.31 s: coin lands on steel, far right"]
 }
 
 test "a coin's caption says what it landed on" {
   (material, name) =
     each((Material.floor, "the floor"), (Material.carton, "cardboard"), (Material.case, "plastic"))
-  expect words_for([flap, coin_hit(475, material, -7.0, true)])
+  expect words_for([flap, coin_on(material, ms: 475, x: -7.0, speed: 1.0)])
     == ["0.40 s: coin lands on {name}, left"]
 }

@@ -1,5 +1,5 @@
 import ./bin { Material }
-import ./helpers { every_throw, play, throws_of, winning_throws }
+import ./helpers { creeping_throws, every_throw, play, throws_of, winning_throws }
 import ./night { Night }
 import ./slab { vector }
 
@@ -51,7 +51,7 @@ test "a coin lands on a carton or a shelf, though the shelf is steel like the wa
 }
 
 test "coins find the top of a pile that has stuck" {
-  pile = play(:monday, throws_of("26,8 -6,2 -17,6 21,7 0,2")).pile
+  pile = play(:monday, creeping_throws()).pile
   (written, ms, glances) = each(
     ("0,5", 440.0, 0),
     ("-10,10", 514.0, 0),

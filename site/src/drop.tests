@@ -2,7 +2,7 @@ import ./bin { Fixture }
 import ./body { Body }
 import ./captions { captions_of }
 import ./collision { meetings }
-import ./helpers { every_throw, play, throws_of, winning_throws }
+import ./helpers { creeping_throws, every_throw, knocks_in, play, throws_of, winning_throws }
 import ./night { Night }
 import ./pile { Blow }
 import ./slab { Slab, Vector, vector }
@@ -80,7 +80,7 @@ test "a leaning tape isn't heard to fall when the next one lands nowhere near it
 fn last_sound_ms(drop: Drop) -> Int { drop.cues().last()?.ms else panic("not even the flap") }
 
 test "a pile that creeps on in silence is waited for no more than three and a half seconds" {
-  var game = play(:monday, throws_of("26,8 -6,2 -17,6 21,7 0,2"))
+  var game = play(:monday, creeping_throws())
   expect last_sound_ms(game.drops[4]) == 955
   expect 3955 <= game.drops[4].duration_ms() <= 4455 and game.jammed_by() is none
 
@@ -107,10 +107,8 @@ test "so is a pile that sways in silence" {
   expect 3000 <= drop.duration_ms() - silent_from_ms <= 3500
 }
 
-fn knocks(drop: Drop) -> List<Cue> { drop.cues().filter(cue => cue.contact is :blow(_)) }
-
 test "a tape doesn't knock as it leaves the floor" {
-  heard = knocks(play(:monday, throws_of("5,10")).drops[0])
+  heard = knocks_in(play(:monday, throws_of("5,10")).drops[0].cues())
   expect heard.map(cue => cue.ms) == [535, 550, 800, 850]
   expect heard.all(cue => cue.contact.material() == :floor)
 }
@@ -121,7 +119,7 @@ test "the tapes in a stack don't knock as they settle" {
 
 test "a tape's bounces are softer than its landing, and get no caption" {
   drop = play(:monday, [Throw {}]).drops[0]
-  expect knocks(drop).map(cue => (cue.ms, cue.contact.speed().round()))
+  expect knocks_in(drop.cues()).map(cue => (cue.ms, cue.contact.speed().round()))
     == [(545, 132.0), (545, 132.0), (775, 26.0), (780, 43.0), (830, 7.0)]
   expect captions_of(drop.cues()).map(caption => caption.words()) == ["0.47 s: floor booms, middle"]
 }
@@ -164,7 +162,7 @@ fn expect_true_knocks(take pile: Pile, throws: [Throw]) {
     var beside = copy pile
     beside.add(throw.tape())
     drop = Drop.record(edit pile, throw)
-    heard = knocks(drop)
+    heard = knocks_in(drop.cues())
     for ms in 0..last_sound_ms(drop) by tick_ms {
       for cue in heard {
         if cue.ms == ms + tick_ms and cue.contact is :blow(blow) {

@@ -1,4 +1,4 @@
-import ./helpers { play, throws_of, winning_throws }
+import ./helpers { creeping_throws, play, throws_of, winning_throws }
 import ./night { Night }
 import ./slab { Slab }
 
@@ -190,7 +190,7 @@ test "a coin on a stack that's just under the flap doesn't jam it, and none foll
 }
 
 test "there's no sixth coin, and five leave a stuck pile just as it was" {
-  throws = throws_of("26,8 -6,2 -17,6 21,7 0,2 0,5")
+  throws = creeping_throws() + [Throw {}]
   var game = play(:monday, throws[..5])
   for throw in throws_of("0,5 -10,10 10,10 -30,10 30,10") { expect game.drop_coin(throw) }
   expect not game.drop_coin(Throw {}) and game.coins_left == 0 and game.drops.size == 10
@@ -218,7 +218,7 @@ test "the same throws give the same piles, tape sounds and ending, with coins or
 }
 
 test "a take-back also puts back a tape that had been shifted" {
-  throws = throws_of("26,8 -6,2 -17,6 21,7 0,2")
+  throws = creeping_throws()
   var game = play(:monday, throws[..4] + [Throw {}])
   before = play(:monday, throws[..4])
   shift = game.pile.tapes()[3].slab.center - before.pile.tapes()[3].slab.center

@@ -1,7 +1,11 @@
+import ./bin { Fixture, Material }
 import ./captions { Caption }
+import ./coin { Clink }
 import ./drop { Cue }
 import ./game { Game }
 import ./night { Night }
+import ./pile { Blow, Obstacle }
+import ./slab { Slab, vector }
 import ./throw { Shove, Throw, Tilt }
 
 // Plays the throws in turn, for as long as the slot takes them.
@@ -30,6 +34,10 @@ pub fn winning_throws(night: Night) -> List<Throw> {
   throws_of(written)
 }
 
+// On Monday, the first four of these make a loose pile, which a level tape can shift. The fifth has
+// four captions, and sets that pile creeping in silence until it sticks.
+pub fn creeping_throws() -> List<Throw> { throws_of("26,8 -6,2 -17,6 21,7 0,2") }
+
 pub fn every_throw() -> List<Throw> {
   var throws = List<Throw>()
   for tilt in -30..=30 {
@@ -46,6 +54,36 @@ pub fn throws_of(written: Str) -> List<Throw> {
 fn parse_throw(word: Str) -> Throw? {
   (tilt, shove) = word.cut(',')
   Throw { tilt: try Tilt.of(try tilt.to_int()), shove: try Shove.of(try (try shove).to_int()) }
+}
+
+// A made-up knock, of a tape on something of this material.
+pub fn blow_on(
+  material: Material,
+  ms: Int = 0,
+  x: F64 = 0.0,
+  depth: F64 = 30.0,
+  speed: F64 = 100.0,
+  tape: Int = 1,
+) -> Cue {
+  point = vector(x, depth)
+  Cue { ms, contact: :blow(Blow { tape, obstacle: made_of(material, depth), point, speed }) }
+}
+
+// A made-up contact of a coin.
+pub fn coin_on(
+  material: Material,
+  ms: Int = 0,
+  x: F64 = 0.0,
+  speed: F64 = 100.0,
+  is_landing: Bool = true,
+) -> Cue {
+  point = vector(x, 30.0)
+  Cue { ms, contact: :clink(Clink { obstacle: made_of(material, 30.0), point, speed, is_landing }) }
+}
+
+fn made_of(material: Material, depth: F64) -> Obstacle {
+  if material == :case { return :tape(0) }
+  :fixture(Fixture { slab: Slab.level(-1.0, depth, 1.0, depth + 1.0), material })
 }
 
 pub fn knocks_in(cues: [Cue]) -> List<Cue> { cues.filter(cue => cue.contact is :blow(_)) }

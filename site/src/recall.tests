@@ -1,6 +1,6 @@
 import sim { always }
 import test_tabs { BrowserTab, css, wait }
-import ./helpers { play, throws_of }
+import ./helpers { creeping_throws, play }
 import ./page_helpers {
   Mute, bests, coins_left, counts, drop_coin, entry, finish_night, is_flap_shut, listed_captions,
   names, open_store, post, resume, street_captions,
@@ -9,8 +9,6 @@ import ./throw { Throw }
 import ./visit { Progress }
 
 with test_tabs, Speaker = Mute {}
-
-fn five_throws() -> List<Throw> { throws_of("26,8 -6,2 -17,6 21,7 0,2") }
 
 test "each tape and coin is listed in order once its fall has ended, until the next night" {
   tab = open_store()
@@ -34,7 +32,7 @@ test "each tape and coin is listed in order once its fall has ended, until the n
 }
 
 test "on a phone, an entry has all four of its captions" {
-  tab = resume(Progress { throws: five_throws() })
+  tab = resume(Progress { throws: creeping_throws() })
   tab.resize(390, 800)
   expect listed_captions(tab, 5).size == 4
   expect listed_captions(tab, 5)[3] == "0.83 s: plastic clacks, far right"
@@ -51,7 +49,7 @@ fn is_undisturbed(tab: BrowserTab) -> Bool {
 
 test "an entry plays its own sound, with its captions and the meters, and nothing else stirs" {
   tab = open_store()
-  for throw in five_throws() { post(tab, throw) }
+  for throw in creeping_throws() { post(tab, throw) }
   tab.set_frame_rate(60)
   always(
     () => is_undisturbed(tab),
@@ -76,7 +74,7 @@ test "an entry plays its own sound, with its captions and the meters, and nothin
 // Steel rings on after the drop's end, so the later of these waits needs a hush too.
 test "a tape, a coin or another entry cuts it off, and then only that is heard" {
   set_time_limit(120s)
-  tab = resume(Progress { throws: five_throws() })
+  tab = resume(Progress { throws: creeping_throws() })
   tab.click(entry(1))
   wait(each(300ms, 3s))
   tab.type("Shove", "5")
@@ -93,7 +91,7 @@ test "a tape, a coin or another entry cuts it off, and then only that is heard" 
 }
 
 test "starting a night cuts it off, but staying doesn't" {
-  tab = resume(Progress { throws: five_throws() })
+  tab = resume(Progress { throws: creeping_throws() })
   tab.click(entry(5))
   tab.click("Tuesday")
   tab.click("Stay")
@@ -167,7 +165,7 @@ test "a night that was saved before there were coins opens with five, and its ta
   // The third tape sounds as it would have, so the pile is the same, and listening hasn't moved it.
   tab.click(entry(1))
   tab.click(entry(2))
-  post(tab, five_throws()[2])
+  post(tab, creeping_throws()[2])
   expect Speaker.play.calls.map(call => call.args.cues)
-    == play(:monday, five_throws()[..3]).drops.map(drop => drop.cues())
+    == play(:monday, creeping_throws()[..3]).drops.map(drop => drop.cues())
 }

@@ -1,5 +1,5 @@
 import test_tabs { BrowserTab, becomes_true, css, wait }
-import ./helpers { play, throws_of }
+import ./helpers { creeping_throws, play, throws_of }
 import ./page_helpers { Mute, bests, counts, drop_coin, finish_night, open_store, post, wall }
 import ./speaker { Speaker }
 
@@ -17,7 +17,7 @@ test "a night that's under way is still there after a reload" {
 // The shove takes 200 ms, and the fifth tape's last sound comes 955 ms after that.
 test "the next tape is offered within three and a half seconds of silence, and after a reload" {
   tab = open_store()
-  throws = throws_of("26,8 -6,2 -17,6 21,7 0,2 0,5")
+  throws = creeping_throws() + [Throw {}]
   for throw in throws[..4] { post(tab, throw) }
   tab.type("Tilt", "0")
   tab.type("Shove", "2")

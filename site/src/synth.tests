@@ -1,18 +1,10 @@
 import ./bin { Fixture, Material }
-import ./coin { Clink }
-import ./frame { Contact }
-import ./helpers { play, winning_throws }
-import ./pile { Blow, Obstacle }
+import ./helpers { blow_on, coin_on, play, winning_throws }
 import ./slab { Slab, vector }
 import ./throw { Throw }
 
-fn blow_on(material: Material, x: F64 = 0.0, depth: F64 = 30.0, speed: F64 = 100.0) -> Contact {
-  fixture = Fixture { slab: Slab.level(-1.0, depth, 1.0, depth + 1.0), material }
-  obstacle: Obstacle = if material == :case { :tape(0) } else { :fixture(fixture) }
-  :blow(Blow { tape: 1, obstacle, point: vector(x, depth), speed })
-}
-
-fn sound_of(contact: Contact) -> Stereo { render([Cue { ms: 0, contact }]) }
+// A cue by itself, from its own first sample.
+fn sound_of(cue: Cue) -> Stereo { render([Cue { ..cue, ms: 0 }]) }
 
 fn energy(samples: [F32]) -> F64 { math.sum_of(samples, sample => F64(sample) * F64(sample)) }
 
@@ -34,7 +26,7 @@ fn strength_at(samples: [F32], hertz: F64) -> F64 {
 }
 
 test "a sound starts on the very sample of its contact, with silence before it" {
-  cues = [Cue { ms: 250, contact: blow_on(each(Material.all)) }]
+  cues = [blow_on(each(Material.all), ms: 250)]
   expect onset(render(cues).left) == 12_000 and onset(render(cues).right) == 12_000
   expect onset(render(cues, from_ms: 200).left) == 2400
   expect render(cues, from_ms: 251).left.is_empty()
@@ -89,7 +81,7 @@ test "a harder blow is louder" {
 }
 
 test "many blows at once don't clip" {
-  sound = render(List.filled(30, Cue { ms: 0, contact: blow_on(:floor, x: 29.0, speed: 500.0) }))
+  sound = render(List.filled(30, blow_on(:floor, x: 29.0, speed: 500.0)))
   expect sound.left.size == sound.right.size
   expect sound.right.all(sample => sample.abs() < 1.0)
 }
@@ -101,8 +93,8 @@ test "the flap has died away long before a tape reaches the floor" {
 }
 
 test "a sound that's due at the very start isn't left out" {
-  contact = blow_on(:case)
-  expect render([Cue { ms: 545, contact }], from_ms: 545) == sound_of(contact)
+  cue = blow_on(:case, ms: 545)
+  expect render([cue], from_ms: 545) == sound_of(cue)
 }
 
 // Undoes the rounding of the peaks.
@@ -127,18 +119,13 @@ test "a busy drop sounds as each of its contacts would alone, added up at their 
 
   var left = List<F64>(), right = List<F64>()
   for cue in drop.cues() {
-    alone = sound_of(cue.contact)
+    alone = sound_of(cue)
     add_to(edit left, alone.left, (cue.ms + 200) * 48)
     add_to(edit right, alone.right, (cue.ms + 200) * 48)
   }
 
   whole = render(drop.cues(), from_ms: -200)
   expect is_same_sound(whole.left, left) and is_same_sound(whole.right, right)
-}
-
-fn coin_on(material: Material, x: F64 = 0.0, speed: F64 = 100.0) -> Contact {
-  :blow(Blow { obstacle, point, .. }) = blow_on(material, x: x) else panic("not a blow")
-  :clink(Clink { obstacle, point, speed, is_landing: true })
 }
 
 const surfaces: List<Material> = [:wall, :floor, :carton, :case]

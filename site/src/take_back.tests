@@ -1,7 +1,7 @@
 // Taking a tape back, as the player sees and hears it.
 import sim { always }
 import test_tabs { BrowserTab, becomes_true, css, role, wait }
-import ./helpers { play, throws_of }
+import ./helpers { creeping_throws, play, throws_of }
 import ./page_helpers {
   Mute, bests, coins_left, counts, drop_coin, entry, finish_night, jam_the_slot, listed_captions,
   names, open_store, post, readings, receipt, street_captions,
@@ -12,9 +12,9 @@ import ./visit { Progress }
 
 with test_tabs, Speaker = Mute {}
 
-fn after_tapes(written: Str) -> BrowserTab {
+fn after_tapes(throws: [Throw]) -> BrowserTab {
   tab = open_store()
-  for throw in throws_of(written) { post(tab, throw) }
+  for throw in throws { post(tab, throw) }
   tab
 }
 
@@ -28,7 +28,7 @@ fn expect_refusal(tab: BrowserTab) {
 }
 
 test "the latest tape comes back at once and in silence, but a second doesn't" {
-  tab = after_tapes("26,8 -6,2")
+  tab = after_tapes(throws_of("26,8 -6,2"))
   expect not tab.is_disabled("Take it back")
   if each(false, true) { tab.click("Take it back") } else { tab.press("u") }
   expect counts(tab) == ["19", "01"] and names(tab) == ["Tape 1"]
@@ -42,7 +42,7 @@ test "the latest tape comes back at once and in silence, but a second doesn't" {
 }
 
 test "the aim and the chalk stay as they are, and a reload then changes nothing" {
-  tab = after_tapes("26,8 -6,2")
+  tab = after_tapes(throws_of("26,8 -6,2"))
   for key in ["right", "up", "c", "shift+right"] { tab.press(key) }
   chalk = tab.attribute(css(".chalk-line"), "points")
   tab.press("u")
@@ -54,7 +54,7 @@ test "the aim and the chalk stay as they are, and a reload then changes nothing"
 }
 
 test "the next tape has the same number, and meets the pile as it was before" {
-  tab = after_tapes("26,8 -6,2 -17,6 21,7 0,5")
+  tab = after_tapes(creeping_throws()[..4] + [Throw {}])
   tab.press("u")
   if each(false, true) { tab.reload() }
   post(tab, Throw { tilt: 0, shove: 2 })
@@ -63,12 +63,12 @@ test "the next tape has the same number, and meets the pile as it was before" {
   expect listed_captions(tab, 5)[3] == "0.83 s: plastic clacks, far right"
   expect street_captions(tab).first() == "0.39 s: plastic clacks, middle"
 
-  due = play(:monday, throws_of("26,8 -6,2 -17,6 21,7 0,2")).drops[4]
+  due = play(:monday, creeping_throws()).drops[4]
   expect Speaker.play.calls[5].args.cues == due.cues() and due.duration_ms() == 4150
 }
 
 test "a coin finds the pile a tape lower" {
-  tab = after_tapes("0,5 0,5")
+  tab = after_tapes(throws_of("0,5 0,5"))
   (takes_back, silence) = each((true, "0.45"), (false, "0.42"))
   if takes_back { tab.press("u") }
   drop_coin(tab, Throw {})
@@ -152,7 +152,7 @@ test "a U that's held down from during a fall doesn't take the tape back when it
 }
 
 test "an emptied bin is still a night under way, with its take-back used, until the next night" {
-  tab = after_tapes("0,5")
+  tab = after_tapes(throws_of("0,5"))
   tab.press("u")
   tab.reload()
   expect counts(tab) == ["20", "00"] and names(tab).is_empty()
@@ -173,7 +173,7 @@ test "an emptied bin is still a night under way, with its take-back used, until 
 }
 
 test "U does nothing behind the question about walking away" {
-  tab = after_tapes("0,5")
+  tab = after_tapes(throws_of("0,5"))
   tab.click("Tuesday")
   tab.press("u")
   tab.click("Stay")
@@ -181,7 +181,7 @@ test "U does nothing behind the question about walking away" {
 }
 
 test "it cuts off an entry that's playing, and R then plays the tape before" {
-  tab = after_tapes("26,8 -6,2")
+  tab = after_tapes(throws_of("26,8 -6,2"))
   tab.set_frame_rate(60)
   tab.press("r")
   wait(300ms)
@@ -212,7 +212,7 @@ test "a night that was saved before there were take-backs has one, and its coin 
 // The first coin lands on the tape, and the second on the floor beside it.
 test "a coin that struck the tape is still listed as it was heard, but isn't in the replay" {
   set_time_limit(120s)
-  tab = after_tapes("0,5")
+  tab = after_tapes(throws_of("0,5"))
   for throw in throws_of("0,5 10,10") { drop_coin(tab, throw) }
   tab.press("u")
   if each(false, true) { tab.reload() }
@@ -235,7 +235,7 @@ test "a coin that struck the tape is still listed as it was heard, but isn't in 
 
 test "a coin that the tape made no difference to is replayed in its turn, on the tapes that are left" {
   set_time_limit(120s)
-  tab = after_tapes("0,5 0,5 0,5 0,5")
+  tab = after_tapes(throws_of("0,5 0,5 0,5 0,5"))
   drop_coin(tab, Throw { tilt: 30, shove: 10 })
   tab.press("u")
   if each(false, true) { tab.reload() }
@@ -252,7 +252,7 @@ test "a coin that the tape made no difference to is replayed in its turn, on the
 
 test "a coin that landed on the second tape keeps its time on the list, and the replay passes it by" {
   set_time_limit(120s)
-  tab = after_tapes("0,5 0,5")
+  tab = after_tapes(throws_of("0,5 0,5"))
   drop_coin(tab, Throw {})
   tab.press("u")
   expect listed_captions(tab, 2) == ["0.42 s: coin lands on plastic, middle"]

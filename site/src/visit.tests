@@ -1,6 +1,6 @@
 import json
 import ./drop { Cue }
-import ./helpers { play, throws_of, winning_throws }
+import ./helpers { creeping_throws, play, throws_of, winning_throws }
 
 fn reloaded(visit: Visit) -> Visit {
   Visit.resume(json.decode<Progress>(json.encode(visit.progress())))
@@ -19,8 +19,14 @@ test "a visit that's saved and resumed has the very same drops, whichever way ro
 // There are coins before the first tape, two in a row, and one that's still falling at the end.
 test "coins are saved and resumed in their places among the tapes" {
   var visit = Visit(each(Night.all), each(false, true))
-  for turn, throw in throws_of("30,10 26,8 -10,10 10,10 -6,2 -17,6 0,5 21,7 -30,10") {
-    expect if [0, 2, 3, 6, 8].has(turn) { visit.drop_coin(throw) } else { visit.post(throw) }
+  (tapes, coins) = (creeping_throws(), throws_of("30,10 -10,10 10,10 0,5 -30,10"))
+  for is_coin in [true, false, true, true, false, false, true, false, true] {
+    expect if is_coin {
+      visit.drop_coin(coins[5 - visit.game.coins_left])
+    } else {
+      visit.post(tapes[visit.game.in_bin()])
+    }
+
     resumed = reloaded(visit)
     visit.listen_until(60_000)
     expect resumed == visit
