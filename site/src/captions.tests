@@ -1,4 +1,4 @@
-import ./bin { Fixture }
+import ./bin
 import ./helpers { blow_on, coin_on, could_tell_of, hardest_knock, knocks_in, play, throws_of }
 import ./night { Night }
 import ./throw { Throw }
@@ -161,7 +161,9 @@ type Speed = Int where 4 <= it <= 200
 data Knock { gap_ms: Gap, is_steel: Bool, is_newest: Bool, x: Across, speed: Speed }
 
 // Real drops seldom strike one material in two places at once, so these do little else.
-test "so is each caption of any flurry of knocks" (knocks: List<Knock>) {
+test "each caption of any flurry of knocks is of something struck within 10 cm of its place" (
+  knocks: List<Knock>,
+) {
   var cues: List<Cue> = [flap], ms = 100
   for knock in knocks {
     ms += knock.gap_ms

@@ -27,7 +27,7 @@ fn fall_on(night: Night, written: Str, is_mirrored: Bool = false) -> List<Met> {
   fall(Pile(night.fixtures(is_mirrored)), throws_of(written)[0])
 }
 
-// The owner allows a coin's times to be 10 ms out.
+// The expected times are worked out by hand, with no ticks, so a coin's may be 10 ms from them.
 fn lands(met: Met, material: Material, ms: F64) -> Bool {
   met.is_landing and met.material == material and met.ms.is_near(ms, 10.0)
 }
@@ -63,7 +63,7 @@ test "coins find the top of a pile that has stuck" {
   expect met.size == glances + 1 and lands(met[glances], :case, ms)
 }
 
-// The ticket's path as a formula, which knows nothing of ticks. A tape that gains its speed at the
+// A coin's path as a formula, which knows nothing of ticks. A tape that gains its speed at the
 // start of each 5 ms tick is 2.5 ms ahead of a true parabola.
 fn modeled_center(throw: Throw, seconds: F64) -> Vector {
   across = F64(throw.tilt) * F64(throw.shove) * 0.45 * seconds

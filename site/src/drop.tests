@@ -89,7 +89,7 @@ test "a pile that creeps on in silence is waited for no more than three and a ha
 }
 
 // Each of these once went on for over 20 seconds.
-test "so is a pile that sways in silence" {
+test "a pile that sways in silence is waited for no more than three and a half seconds" {
   (night, is_mirrored, written, silent_from_ms) = each(
     (Night.wednesday, false, "30,10 30,1 30,9 -29,1 29,2 29,1 30,1 1,9 -30,1 1,9", 1310),
     (
@@ -184,7 +184,7 @@ test "every knock is between things that were closing, and is as hard as they me
   expect_true_knocks(Pile(night.fixtures(is_mirrored)), throws)
 }
 
-test "so is every knock as a whole night's bin fills" {
+test "as a whole night's bin fills, every knock is as hard as its two things were closing" {
   night = each(Night.all)
   expect_true_knocks(Pile(night.fixtures(false)), winning_throws(night))
 }

@@ -86,7 +86,7 @@ test "a tape that's slipping too slowly to see is heard to fall, and isn't a jam
 }
 
 // Random nights found these. Each last tape rests against the flap for over seven seconds.
-test "a tape that would slip out much later isn't a jam either" {
+test "a tape that would slip out much later isn't a jam" {
   (night, is_mirrored, written) = each(
     (
       Night.thursday,

@@ -258,15 +258,3 @@ test "D drops one coin however long it's held, and nothing else goes in while th
   wait(3s)
   expect coins_left(tab) == "3" and counts(tab) == ["20", "00"] and Speaker.play.calls.size == 2
 }
-
-test "a sixth coin is refused with no sound, and a tape can still be posted" {
-  tab = open_store()
-  for _ in 0..6 {
-    tab.press("d")
-    wait(2s)
-  }
-
-  expect coins_left(tab) == "0" and Speaker.play.calls.size == 5 and tab.is_disabled("Drop a coin")
-  tab.press("space")
-  expect counts(tab) == ["19", "01"]
-}

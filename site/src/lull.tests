@@ -90,14 +90,18 @@ test "no first tape is cut off, or keeps the player waiting for nothing" {
   }
 }
 
-test "nor is any later one" (night: Night, is_mirrored: Bool, throws: [Throw; 12]) {
+test "whatever is thrown, no tape is cut off, or keeps the player waiting for nothing" (
+  night: Night,
+  is_mirrored: Bool,
+  throws: [Throw; 12],
+) {
   set_time_limit(120s)
   expect_drops_end_on_time(night, is_mirrored, throws)
 }
 
 // Random nights seldom have a tape in the flap's way at a lull. The first two of these jam, and the
 // rest slip clear. In the last, the pile hasn't yet been at rest when the lull comes.
-test "nor is one that lies in the flap's way" {
+test "a tape in the flap's way isn't cut off, and doesn't keep the player waiting for nothing" {
   (night, is_mirrored, written) = each(
     (Night.wednesday, true, "9,9 -1,8 13,7 6,8 23,8 -24,9 -7,2 -26,3 18,8 12,4 -8,5 18,10"),
     (Night.thursday, false, "-29,9 4,9 -25,7 20,9 22,1 24,4 17,6 28,6 -28,4 7,7"),

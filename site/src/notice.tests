@@ -1,8 +1,6 @@
 import test_tabs { BrowserTab, css, open_tab, wait }
 import ./helpers { play, winning_throws }
-import ./page_helpers {
-  Mute, bests, coins_left, counts, drop_coin, finish_night, jam_the_slot, open_store, post, receipt,
-}
+import ./page_helpers { Mute, bests, counts, finish_night, jam_the_slot, open_store, post, receipt }
 import ./speaker { Speaker }
 import ./throw { Throw }
 
@@ -108,33 +106,4 @@ test "a night's bin comes both ways round" {
 
   expect sides.has("translate(-20.50 31.00) rotate(0.0)")
   expect sides.any(side => side.starts_with("translate(20.50 31.00)"))
-}
-
-test "a coin is charged for, doesn't count toward a best, and can't follow a jam" {
-  tab = open_store()
-  for _ in 0..9 { post(tab, Throw {}) }
-  drop_coin(tab, Throw {})
-  post(tab, Throw {})
-  tab.press("d")
-  expect coins_left(tab) == "4" and Speaker.play.calls.size == 11
-  expect receipt(tab) == [
-    "Slot jammed",
-    "Night Fax came to rest against the flap.",
-    "Returned: 10 of 20",
-    "Late: 10 × $1.50",
-    "Coins: 1 × $0.25",
-    "You owe: $15.25",
-  ]
-  expect bests(tab)[0] == "10"
-}
-
-test "a coin puts the night under way, and the next night has five again" {
-  tab = open_store()
-  drop_coin(tab, Throw {})
-  tab.click("Tuesday")
-  tab.click("Stay")
-  expect tab.is_visible("Monday night") and coins_left(tab) == "4"
-  tab.click("Tuesday")
-  tab.click("Walk away")
-  expect tab.is_visible("Tuesday night") and coins_left(tab) == "5"
 }

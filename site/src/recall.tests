@@ -72,7 +72,7 @@ test "an entry plays its own sound, with its captions and the meters, and nothin
 }
 
 // Steel rings on after the drop's end, so the later of these waits needs a hush too.
-test "a tape, a coin or another entry cuts it off, and then only that is heard" {
+test "a tape, a coin or another entry cuts an entry off, and then only that is heard" {
   set_time_limit(120s)
   tab = resume(Progress { throws: creeping_throws() })
   tab.click(entry(1))
@@ -90,7 +90,7 @@ test "a tape, a coin or another entry cuts it off, and then only that is heard" 
   expect street_captions(tab).first() == first_caption and Speaker.play.calls.size == 2
 }
 
-test "starting a night cuts it off, but staying doesn't" {
+test "starting a night cuts an entry off, but staying doesn't" {
   tab = resume(Progress { throws: creeping_throws() })
   tab.click(entry(5))
   tab.click("Tuesday")

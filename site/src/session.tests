@@ -1,4 +1,4 @@
-import test_tabs { BrowserTab, becomes_true, css, wait }
+import test_tabs { BrowserTab, css, wait }
 import ./helpers { creeping_throws, play, throws_of }
 import ./page_helpers { Mute, bests, counts, drop_coin, finish_night, open_store, post, wall }
 import ./speaker { Speaker }

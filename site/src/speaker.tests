@@ -1,4 +1,4 @@
-import test_tabs { css, open_tab, role, wait }
+import test_tabs { wait }
 import ./page_helpers { counts, jam_the_slot, open_store }
 
 // This is the one page test that has the real speaker, so it fails if the browser refuses any call.

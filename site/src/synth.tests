@@ -1,6 +1,6 @@
-import ./bin { Fixture, Material }
+import ./bin { Material }
 import ./helpers { blow_on, coin_on, play, winning_throws }
-import ./slab { Slab, vector }
+import ./slab { vector }
 import ./throw { Throw }
 
 // A cue by itself, from its own first sample.

@@ -8,7 +8,7 @@ import ./page_helpers {
 }
 import ./speaker { Speaker }
 import ./throw { Throw }
-import ./visit { Progress }
+import ./visit
 
 with test_tabs, Speaker = Mute {}
 
@@ -41,7 +41,7 @@ test "the latest tape comes back at once and in silence, but a second doesn't" {
   expect_refusal(tab)
 }
 
-test "the aim and the chalk stay as they are, and a reload then changes nothing" {
+test "a take-back leaves the aim and the chalk as they are, and a reload then changes nothing" {
   tab = after_tapes(throws_of("26,8 -6,2"))
   for key in ["right", "up", "c", "shift+right"] { tab.press(key) }
   chalk = tab.attribute(css(".chalk-line"), "points")
@@ -53,7 +53,7 @@ test "the aim and the chalk stay as they are, and a reload then changes nothing"
   expect tab.attribute(css(".chalk-line"), "points") == chalk
 }
 
-test "the next tape has the same number, and meets the pile as it was before" {
+test "after a take-back, the next tape has the same number, and meets the pile as it was before" {
   tab = after_tapes(creeping_throws()[..4] + [Throw {}])
   tab.press("u")
   if each(false, true) { tab.reload() }
@@ -67,7 +67,7 @@ test "the next tape has the same number, and meets the pile as it was before" {
   expect Speaker.play.calls[5].args.cues == due.cues() and due.duration_ms() == 4150
 }
 
-test "a coin finds the pile a tape lower" {
+test "after a take-back, a coin finds the pile a tape lower" {
   tab = after_tapes(throws_of("0,5 0,5"))
   (takes_back, silence) = each((true, "0.45"), (false, "0.42"))
   if takes_back { tab.press("u") }
@@ -75,7 +75,7 @@ test "a coin finds the pile a tape lower" {
   expect street_captions(tab) == ["{silence} s: coin lands on plastic, middle"]
 }
 
-test "it's refused with no tape in the bin, while something falls, and after a jam" {
+test "a take-back is refused with no tape in the bin, while something falls, and after a jam" {
   tab = open_store()
   expect tab.is_disabled("Take it back")
   expect_refusal(tab)
@@ -96,7 +96,7 @@ test "it's refused with no tape in the bin, while something falls, and after a j
   expect_refusal(tab)
 }
 
-test "one that's refused isn't charged for" {
+test "a take-back that's refused isn't charged for" {
   tab = open_store()
   expect_refusal(tab)
   jam_the_slot(tab)
@@ -110,7 +110,7 @@ test "one that's refused isn't charged for" {
   ]
 }
 
-test "it costs a dollar, doesn't count toward a best, and is left out of the replay" {
+test "a take-back costs a dollar, doesn't count toward a best, and is left out of the replay" {
   set_time_limit(120s)
   tab = open_store()
   drop_coin(tab, Throw {})
@@ -136,7 +136,7 @@ test "it costs a dollar, doesn't count toward a best, and is left out of the rep
     == [Speaker.play.calls[0].args.cues] + tapes
 }
 
-test "the notice gives its price and its key" {
+test "the notice gives a take-back's price and its key" {
   tab = open_store()
   expect tab.is_visible("Once in each try, you can take the latest tape back. It costs $1.00.")
   expect tab.has_text(css(".keys span", showing: "U"), "take back")
@@ -180,7 +180,7 @@ test "U does nothing behind the question about walking away" {
   expect counts(tab) == ["19", "01"]
 }
 
-test "it cuts off an entry that's playing, and R then plays the tape before" {
+test "a take-back cuts off an entry that's playing, and R then plays the tape before" {
   tab = after_tapes(throws_of("26,8 -6,2"))
   tab.set_frame_rate(60)
   tab.press("r")
