@@ -53,6 +53,28 @@ test "the receipt marks the chalk line, which is gone by the next try" {
   expect tab.count(css(".chalk-line")) == 0
 }
 
+test "the receipt marks a line only if it's at least half way across" {
+  (end, mark) = each(
+    (-2.0, "Chalk at least half way across to have your line marked."),
+    (0.0, "On average, your chalk was 13.3 cm out."),
+  )
+  tab = open_store()
+  chalk_across(tab, -28.0, end, 30.0)
+  jam_the_slot(tab)
+  expect tab.texts(css(".chalk-score")) == [mark]
+}
+
+test "a second finger neither chalks nor ends the first one's stroke" {
+  tab = open_tab("/")
+  tab.finger_down(wall, -20.0, 30.0)
+  tab.finger_down(wall, 20.0, 20.0, finger: 2)
+  tab.finger_up(finger: 2)
+  tab.finger_move(wall, -16.0, 30.0)
+  tab.finger_up()
+  expect tab.count(css(".chalk-line")) == 1
+  expect tab.attribute(css(".chalk-line"), "points") == "-20,30.0 -20,30.0 -18,30.0 -16,30.0"
+}
+
 test "the ruler's last mark is on the floor, at the silence of an empty bin" {
   tab = open_tab("/")
   expect tab.texts(css(".ruler text")) == ["0.1 s", "0.2 s", "0.3 s", "0.4 s", "0.47 s"]

@@ -1,5 +1,5 @@
 import test_tabs { BrowserTab, css, open_tab, wait }
-import ./page_helpers { Mute, counts, readings, wall }
+import ./page_helpers { Mute, coins_left, counts, listed_captions, names, readings, wall }
 import ./slab { Slab, direction, vector }
 import ./speaker { Speaker }
 
@@ -42,6 +42,17 @@ test "a tape that's posted by the keyboard in the middle of a drag isn't followe
   wait(4s)
   tab.pointer_up()
   expect counts(tab) == ["19", "01"]
+}
+
+test "a coin in the middle of a drag takes its aim, and letting go posts nothing" {
+  tab = open_tab("/")
+  begin_drag(tab)
+  tab.press("d")
+  wait(3s)
+  tab.pointer_up()
+  expect counts(tab) == ["20", "00"] and coins_left(tab) == "4"
+  expect readings(tab) == ["12° left", "8 of 10"] and names(tab) == ["Coin 1"]
+  expect listed_captions(tab, 1) == ["0.47 s: coin lands on the floor, far left"]
 }
 
 test "a second finger doesn't take the tape, and an interrupted touch posts nothing" {

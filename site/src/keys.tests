@@ -31,6 +31,25 @@ test "holding the space bar posts one tape" {
   expect counts(tab) == ["19", "01"]
 }
 
+test "holding R plays the latest entry once" {
+  tab = resume(Progress { throws: [Throw {}] })
+  tab.key_down("r")
+  wait(3s)
+  tab.key_repeat("r")
+  expect Speaker.play.calls.size == 1
+}
+
+test "holding the space bar plays the replay, and doesn't pause it" {
+  tab = resume(Progress { throws: List.filled(10, Throw {}) })
+  tab.type("Replay", "0")
+  tab.key_down("space")
+  for _ in 0..2 {
+    wait(500ms)
+    tab.key_repeat("space")
+    expect on_screen(tab) == "Play"
+  }
+}
+
 test "a control that has the focus keeps its own keys" {
   tab = open_tab("/")
   tab.press_in("Show captions", "space")

@@ -1,8 +1,11 @@
 import test_tabs { BrowserTab, css, open_tab, wait }
 import ./helpers { play, winning_throws }
-import ./page_helpers { Mute, bests, counts, finish_night, jam_the_slot, open_store, post, receipt }
+import ./page_helpers {
+  Mute, bests, counts, finish_night, jam_the_slot, on_screen, open_store, post, receipt, resume,
+}
 import ./speaker { Speaker }
 import ./throw { Throw }
+import ./visit { Progress }
 
 with test_tabs, Speaker = Mute {}
 
@@ -43,6 +46,21 @@ test "returning all twenty costs nothing, and shows the pile too" {
 test "a twentieth tape that jams the slot is still returned" {
   throws = winning_throws(:friday)[..19] + [Throw {}]
   expect verdict(play(:friday, throws)).starts_with("Every tape is back. Be Kind is blocking")
+}
+
+test "a twentieth tape that jams the slot costs nothing, and no night follows Friday" {
+  set_time_limit(120s)
+  tab = resume(Progress { night: :friday })
+  for throw in winning_throws(:friday)[..19] + [Throw {}] { post(tab, throw) }
+  expect on_screen(tab) == "Jammed" and bests(tab)[4] == "20"
+  expect receipt(tab) == [
+    "All returned",
+    "Every tape is back. Be Kind is blocking the flap, but that's the next customer's problem.",
+    "Returned: 20 of 20",
+    "Late: 0 × $1.50",
+    "You owe: $0.00",
+  ]
+  expect tab.texts(css(".receipt button")) == ["Try again"]
 }
 
 test "each night's best is kept, through a worse try and a reload" {

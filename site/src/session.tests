@@ -1,6 +1,9 @@
 import test_tabs { BrowserTab, css, wait }
 import ./helpers { creeping_throws, play, throws_of }
-import ./page_helpers { Mute, bests, counts, drop_coin, finish_night, open_store, post, wall }
+import ./page_helpers {
+  Mute, bests, counts, drop_coin, finish_night, listed_captions, names, open_store, post, readings,
+  street_captions, wall,
+}
 import ./speaker { Speaker }
 
 with test_tabs, Speaker = Mute {}
@@ -12,6 +15,23 @@ test "a night that's under way is still there after a reload" {
   tab.reload()
   expect counts(tab) == ["17", "03"] and tab.is_visible("Friday night")
   expect tab.texts(css(".held .title")) == ["Dial M for Modem"]
+}
+
+test "a reload has the last throw's aim and a new night the level one, and captions stay off" {
+  tab = open_store()
+  post(tab, Throw { tilt: 26, shove: 8 })
+  tab.type("Tilt", "-10")
+  tab.click("Show captions")
+  tab.reload()
+  expect readings(tab) == ["26° right", "8 of 10"]
+  expect tab.attribute("Show captions", "aria-pressed") == "false"
+
+  tab.click("Tuesday")
+  tab.click("Walk away")
+  expect readings(tab) == ["level", "5 of 10"]
+  post(tab, Throw {})
+  expect names(tab) == ["Tape 1"] and listed_captions(tab, 1).is_empty()
+  expect street_captions(tab).is_empty()
 }
 
 // The shove takes 200 ms, and the fifth tape's last sound comes 955 ms after that.

@@ -172,6 +172,14 @@ test "an emptied bin is still a night under way, with its take-back used, until 
   expect tab.is_visible("Tuesday night") and counts(tab) == ["20", "00"]
 }
 
+test "the hint goes with the first tape, and comes back with it" {
+  hint = "Drag the tape, let go, and listen."
+  tab = after_tapes([Throw {}])
+  expect not tab.is_visible(hint)
+  tab.press("u")
+  expect tab.is_visible(hint)
+}
+
 test "U does nothing behind the question about walking away" {
   tab = after_tapes(throws_of("0,5"))
   tab.click("Tuesday")
@@ -207,6 +215,34 @@ test "a night that was saved before there were take-backs has one, and its coin 
   tab.press("u")
   expect counts(tab) == ["19", "01"] and coins_left(tab) == "4"
   expect names(tab) == ["Coin 1", "Tape 1"]
+}
+
+test "a save with two coins and a take-back keeps its form, and opens as it was left" {
+  set_time_limit(120s)
+  saved = `{"night":"monday","is_mirrored":false,`
+    + `"throws":[{"tilt":0,"shove":5},{"tilt":-20,"shove":7}],`
+    + `"coins":[{"after_tapes":1,"throw":{"tilt":0,"shove":5}},`
+    + `{"after_tapes":1,"throw":{"tilt":30,"shove":10}}],`
+    + `"taken_back":{"throw":{"tilt":0,"shove":5},"went_in":1,"came_out":3,`
+    + `"aim":{"tilt":30,"shove":10}}}`
+  tab = after_tapes(throws_of("0,5 0,5"))
+  for throw in throws_of("0,5 30,10") { drop_coin(tab, throw) }
+  tab.press("u")
+  post(tab, Throw { tilt: -20, shove: 7 })
+  expect tab.stored(:session, "progress") == saved
+
+  tab.reload()
+  expect counts(tab) == ["18", "02"] and coins_left(tab) == "3" and tab.is_disabled("Take it back")
+  expect names(tab) == ["Tape 1", "Coin 1", "Coin 2", "Tape 2"]
+  expect listed_captions(tab, 2) == ["0.42 s: coin lands on plastic, middle"]
+
+  finish_night(tab)
+  expect receipt(tab).has("Returned: 10 of 20") and receipt(tab).last() == "You owe: $16.50"
+  tab.type("Replay", "0")
+  for name in ["Coin 2", "2. Moth Cop"] {
+    tab.click("Next tape")
+    expect readings(tab) == [name]
+  }
 }
 
 // The first coin lands on the tape, and the second on the floor beside it.
