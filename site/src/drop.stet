@@ -1,9 +1,9 @@
 // The record of one fall, from the moment that a tape or a coin leaves the hand until all is still.
 import ./coin { Coin }
-import ./flap { Flap }
+import ./ending { Wait, is_lull, next_to_slip, shows_in_the_way, slips_clear, stuck_fairly }
+import ./flap { Flap, is_in_the_way }
 import ./frame { Contact, Frame, strikes_only }
-import ./lull { ends_in_lull, is_blocked, is_blocking, is_lull, slips_clear }
-import ./pile { Pile, is_in_the_way, most_ticks_to_rest, tick_ms, tick_seconds }
+import ./pile { Pile, tick_ms, tick_seconds }
 import ./slab { Vector }
 import ./throw { Throw }
 
@@ -42,15 +42,15 @@ pub type Drop {
     if is_lull(@frames[..=tick]) {
       (@frames.size - 1 - tick) * tick_ms <= 500
         or slips_clear(@frames, tick)
-        or ((@frames.size - 1) * tick_ms >= 20_000 and is_blocked(@frames[tick]))
+        or ((@frames.size - 1) * tick_ms >= 20_000
+          and any number in 0..@frames[tick].tapes.size { shows_in_the_way(@frames[tick], number) })
     }
   }
 
 // A contact, and how many milliseconds into its drop it came.
 pub data Cue { ms: Int, contact: Contact }
 
-// Posts a tape into the pile, and runs the pile until it settles with no tape about to slip. One
-// that's still creeping or swaying at a lull is stuck, and so settles.
+// Posts a tape into the pile, and runs the pile for as long as ending.stet says.
 pub fn Drop.record(edit pile: Pile, throw: Throw) -> Drop {
   claim result.thing == :tape and result.is_replayed
   claim pile.tapes().size == old pile.tapes().size + 1
@@ -60,36 +60,32 @@ pub fn Drop.record(edit pile: Pile, throw: Throw) -> Drop {
 
   // No drop is cut short.
   claim every tape in pile.tapes() { tape.is_resting() }
-  claim pile.next_to_slip() is none
-  claim result.sticks_fairly(pile.stuck_ticks)
+  claim next_to_slip(pile) is none
+  claim stuck_fairly(pile, result.frames)
 
   // The replay ends on the very pile that the jam is judged by.
   claim result.frames.last() is some(last)
     and identical(last.tapes, pile.tapes().map(tape => tape.slab))
 
   pile.add(throw.tape())
-  var flap = Flap {}, slipping: Int? = none
+  var flap = Flap {}, wait = Wait()
   var frames: List<Frame> = [frame_of(pile, flap, [])]
-  for tick in 0..most_ticks_to_rest {
+  for tick in 0..ending.most_ticks {
     invariant pile.undisturbed_ticks == tick
     invariant frames.last() is some(last) and identical(last.flap_opening, flap.opening)
-    invariant heeds_lulls(frames, pile, slipping)
+    invariant heeds_lulls(frames, pile, wait.slipping)
 
     spec earlier = frames
     spec waited = ticks_waited(frames, pile)
     frames.push(next_frame(edit pile, edit flap))
-    proof one_more_frame(earlier, frames, waited, slipping)
+    proof one_more_frame(earlier, frames, waited, wait.slipping)
     prove identical(frames[..=tick + 1], frames)
 
-    // A tape that's going to slip clear is waited for, however long the silence.
-    if slipping is some(number) and is_in_the_way(pile.tapes()[number]) { continue }
-    slipping = none
-
-    if not pile.is_settled() and not ends_in_lull(frames) { continue }
-    slipping = pile.next_to_slip()
-    if slipping is not none { continue }
-    if pile.is_settled() { break }
-    pile.stick()
+    match wait.next_step(pile, frames) {
+      :go_on => continue
+      :stick => pile.stick()
+      :end => break
+    }
   }
 
   Drop { thing: :tape, throw, frames }
@@ -164,13 +160,6 @@ spec fn has_landing(frame: Frame) -> Bool {
   any contact in frame.contacts { contact is :clink(clink) and clink.is_landing }
 }
 
-// Whether the pile, if it was stuck for this drop's last ticks, stuck at a lull or after 20
-// seconds.
-pub spec fn Drop.sticks_fairly(self, stuck_ticks: Int) -> Bool {
-  tick = @frames.size - 1 - stuck_ticks
-  stuck_ticks == 0 or tick * tick_ms >= 20_000 or (tick >= 0 and is_lull(@frames[..=tick]))
-}
-
 fn next_frame(edit pile: Pile, edit flap: Flap) -> Frame {
   claim strikes_only(result, pile.fixtures)
 
@@ -198,7 +187,9 @@ fn next_coin_frame(pile: Pile, edit coin: Coin, edit flap: Flap) -> Frame {
 }
 
 fn frame_of(pile: Pile, flap: Flap, contacts: [Contact], coin: Vector? = none) -> Frame {
-  claim every number, tape in pile.tapes() { is_blocking(result, number) == is_in_the_way(tape) }
+  claim every number, tape in pile.tapes() {
+    shows_in_the_way(result, number) == is_in_the_way(tape)
+  }
 
   Frame(pile.tapes().map(tape => tape.slab), flap.opening, contacts, coin: coin)
 }

@@ -2,6 +2,8 @@
 import ./bin { Fixture }
 import ./body { Body }
 import ./drop { Drop, Thing }
+import ./ending { stuck_fairly }
+import ./flap { is_in_the_way }
 import ./frame { strikes_only }
 import ./pile { Pile }
 import ./throw { Throw }
@@ -36,7 +38,7 @@ pub type Game {
   // Between drops, every tape is at rest.
   claim every tape in @pile.tapes() { tape.is_resting() }
   // Sticking counts as rest, so no pile is stuck early, or while a tape is falling.
-  claim is_fairly_stuck(@pile, @drops)
+  claim latest_stuck_fairly(@pile, @drops)
   // The replay ends on the very pile that the jam is judged by.
   claim ends_on(@pile, @drops)
   // No tape is ever heard to strike a fixture that isn't in this bin.
@@ -50,14 +52,14 @@ pub type Game {
       and (every later in position + 1..@drops.size { @drops[later].thing == :coin })
       and pile_before.tapes().size == @pile.tapes().size - 1
       and identical(pile_before.fixtures, @pile.fixtures)
-      and (every tape in pile_before.tapes() { tape.is_resting() and not blocks_flap(tape) })
-      and is_fairly_stuck(pile_before, @drops[..position])
+      and (every tape in pile_before.tapes() { tape.is_resting() and not jams_slot(tape) })
+      and latest_stuck_fairly(pile_before, @drops[..position])
       and ends_on(pile_before, @drops[..position])
   }
 
-spec fn is_fairly_stuck(pile: Pile, drops: [Frozen<Drop>]) -> Bool {
+spec fn latest_stuck_fairly(pile: Pile, drops: [Frozen<Drop>]) -> Bool {
   if drops.last_where(it => it.thing == :tape) is some(drop) {
-    drop.sticks_fairly(pile.stuck_ticks)
+    stuck_fairly(pile, drop.frames)
   } else {
     true
   }
@@ -107,15 +109,15 @@ pub fn Game.jammed_by(self) -> Int? {
 
   tapes = @pile.tapes()
   for number, tape in tapes {
-    invariant every earlier in tapes[..number] { not blocks_flap(earlier) }
+    invariant every earlier in tapes[..number] { not jams_slot(earlier) }
 
-    if blocks_flap(tape) { return number }
+    if jams_slot(tape) { return number }
   }
 
   none
 }
 
-fn blocks_flap(tape: Body) -> Bool { tape.is_resting() and tape.slab.overlaps(bin.flap_space) }
+fn jams_slot(tape: Body) -> Bool { tape.is_resting() and is_in_the_way(tape) }
 
 pub fn Game.is_over(self) -> Bool { @in_hand == 0 or @jammed_by() is not none }
 

@@ -19,7 +19,7 @@ test "a tape that's falling past the flap isn't a jam" {
   pile.add(Throw {}.tape())
   _ = pile.tick()
   expect pile.tapes()[0].slab.overlaps(bin.flap_space)
-  expect not blocks_flap(pile.tapes()[0])
+  expect not jams_slot(pile.tapes()[0])
 }
 
 // If this drop were cut short, there would be no jam, and the next tape would go in through this
@@ -59,11 +59,11 @@ test "a tape that jams the slot would have stayed there" {
   game = play(night, throws_of(written))
   var pile = copy game.pile
   for _ in 0..1000 { _ = pile.tick() }
-  expect pile.tapes().any(tape => blocks_flap(tape)) == (game.jammed_by() is not none)
+  expect pile.tapes().any(tape => jams_slot(tape)) == (game.jammed_by() is not none)
 }
 
 // Whether the tape that jammed the slot, if one did, is in the flap's way at every tick of the next
-// so many seconds. No pile moves after twenty, and lull.tests covers one that's stuck already.
+// so many seconds. ending.tests covers one that's stuck already.
 fn would_stay_jammed(game: Game, seconds: Int) -> Bool {
   number = game.jammed_by() else return true
   var pile = copy game.pile

@@ -2,6 +2,7 @@
 import ./bin { Fixture, Material }
 import ./body { Body, ticks_to_rest }
 import ./collision { meetings }
+import ./ending
 import ./slab { Slab, Vector }
 import ./touch { Feel, Touch }
 
@@ -23,22 +24,8 @@ const least_margin = 0.05
 // grip doubles over a second, so a tape that's barely sliding stops and doesn't creep on.
 const ticks_before_bedding_in = 400
 
-// As a last resort, any pile sticks after 20 seconds.
-const ticks_before_all_stick = 4000
-
-// A few piles would creep on for minutes. So a tape has the first 15 seconds of a drop in which to
-// slip out of the flap's way, and more only until nothing is faster than a creep.
-const ticks_to_slip = 3000
+// A tape that's slower than this, in centimeters a second, is only creeping.
 const fastest_creep = 1.0
-
-// Every tape is at rest by this many ticks after the last was added.
-pub const most_ticks_to_rest = ticks_before_all_stick + ticks_to_rest
-
-// A jam ends the night, so a tape that's in the flap's way gets this long in which to topple clear.
-const ticks_of_grace = 400
-
-// A pile in which nothing is faster than this, in centimeters a second, has stopped for good.
-const dead_still = 1e-6
 
 // What a tape can run into. Tapes are numbered from 0, in the order that they were posted.
 pub type Obstacle = tape(Int) | fixture(Fixture)
@@ -56,25 +43,24 @@ pub spec fn is_in_bin(obstacle: Obstacle, fixtures: [Fixture]) -> Bool {
 pub data Blow { tape: Int, obstacle: Obstacle, point: Vector, speed: F64 }
 
 // `bodies` has the fixtures first, and then the tapes. `is_reached` is whether the newest tape has
-// come to any of the others yet.
+// come to any of the others yet. `undisturbed_ticks` counts from when that tape was added, and
+// `stuck_at` is what that count was when the pile stuck. `creeping_ticks` is how long nothing has
+// been faster than a creep.
 pub type Pile {
   pub readonly fixtures: List<Fixture>,
   bodies: List<Body>,
   touches: List<Touch> = [],
   is_reached: Bool = true,
   pub readonly undisturbed_ticks: Int = 0,
-  blocked_ticks: Int = 0,
-  slow_ticks: Int = 0,
-  pub readonly is_stuck: Bool = false,
-  pub readonly stuck_ticks: Int = 0,
+  pub readonly creeping_ticks: Int = 0,
+  pub readonly stuck_at: Int? = none,
 }
   claim @fixtures.size <= @bodies.size
-  // A pile that sticks stays stuck, and it sticks by itself only as the last resort.
-  claim @stuck_ticks == 0 or @is_stuck or (@undisturbed_ticks - @stuck_ticks) * tick_ms >= 20_000
-  // No pile moves for ever.
-  claim @stuck_ticks >= max(@undisturbed_ticks - ticks_before_all_stick, 0)
-  claim every tape in @bodies[@fixtures.size..] {
-    tape.still_ticks >= min(@stuck_ticks, ticks_to_rest)
+  // Each tick that a pile is stuck for counts toward its rest.
+  claim if @stuck_at is some(tick) {
+    tick <= @undisturbed_ticks and every tape in @bodies[@fixtures.size..] {
+      tape.still_ticks >= min(@undisturbed_ticks - tick, ticks_to_rest)
+    }
   }
 
 pub fn Pile.new(take fixtures: List<Fixture>) -> Pile {
@@ -85,67 +71,25 @@ pub fn Pile.new(take fixtures: List<Fixture>) -> Pile {
 
 pub fn Pile.tapes(self) -> [Body] { @bodies[@fixtures.size..] }
 
-pub fn Pile.is_settled(self) -> Bool {
-  @tapes().all(tape => tape.is_resting())
-    and (@blocked_ticks == 0 or @blocked_ticks >= ticks_of_grace or @stuck_ticks > 0)
+pub fn Pile.is_at_rest(self) -> Bool { @tapes().all(tape => tape.is_resting()) }
+
+pub fn Pile.is_slower_than(self, speed: F64) -> Bool {
+  @tapes().all(tape => tape.top_speed() < speed)
 }
-
-// A tape can be at rest against the flap, yet be slipping too slowly to see, and fall many seconds
-// later. So this runs a copy of the pile on, however long it's silent, and gives the number of the
-// first tape to leave the flap's way. It's none if they would all stay.
-pub fn Pile.next_to_slip(self) -> Int? {
-  claim if @sticks() { result is none }
-  claim if result is some(number) { @tapes().get(number) is some(tape) and is_in_the_way(tape) }
-
-  if not @tapes().any(is_in_the_way) { return none }
-
-  var future = copy self
-  for _ in 0..most_ticks_to_rest {
-    if future.is_done_slipping() { break }
-    _ = future.tick()
-    for number, tape in future.tapes() {
-      if is_in_the_way(@tapes()[number]) and not is_in_the_way(tape) { return number }
-    }
-  }
-
-  none
-}
-
-fn Pile.is_done_slipping(self) -> Bool {
-  @sticks()
-    or @is_slower_than(dead_still)
-    or (@undisturbed_ticks >= ticks_to_slip and @slow_ticks >= ticks_to_rest)
-}
-
-pub fn is_in_the_way(tape: Body) -> Bool {
-  claim result == overlaps_flap(tape.slab)
-
-  tape.slab.overlaps(bin.flap_space)
-}
-
-// This spares the proofs from looking into the geometry.
-pub spec fn overlaps_flap(tape: Slab) -> Bool {
-  opaque
-  tape.overlaps(bin.flap_space)
-}
-
-fn Pile.is_slower_than(self, speed: F64) -> Bool { @tapes().all(tape => tape.top_speed() < speed) }
-
-fn Pile.sticks(self) -> Bool { @is_stuck or @undisturbed_ticks >= ticks_before_all_stick }
 
 // Holds every tape where it is, until the next is added.
 pub fn Pile.stick(edit self) {
   // No tape is stuck in the flap's way if it was going to slip clear.
-  proved require @next_to_slip() is none
+  proved require @stuck_at is none and ending.next_to_slip(self) is none
 
-  @is_stuck = true
+  @stuck_at = @undisturbed_ticks
 }
 
 pub fn Pile.add(edit self, tape: Body) {
   claim @tapes().size == old @tapes().size + 1 and identical(@fixtures, old @fixtures)
 
   @bodies.push(tape)
-  (@undisturbed_ticks, @stuck_ticks, @is_stuck, @is_reached) = (0, 0, false, false)
+  (@undisturbed_ticks, @stuck_at, @is_reached) = (0, none, false)
 }
 
 // Whether a blow in the coming tick is just as hard as its two things are now closing.
@@ -176,9 +120,11 @@ pub fn Pile.tick(edit self) -> List<Blow> {
   claim every blow in result { is_in_bin(blow.obstacle, @fixtures) }
   claim every blow in result { (old self).accounts_for(blow) }
 
-  if @sticks() {
+  // A pile never sticks by itself, and one that's stuck stays stuck.
+  claim @stuck_at == old @stuck_at
+
+  if @stuck_at is not none {
     for edit tape in @bodies[@fixtures.size..] { tape.stay() }
-    @stuck_ticks += 1
     @undisturbed_ticks += 1
     return []
   }
@@ -195,11 +141,7 @@ pub fn Pile.tick(edit self) -> List<Blow> {
   // Tapes that are lying still keep their touches, which carry their weight.
   @touches = @touches.filter(touch => touch.second < first_moving) + touches
   @undisturbed_ticks += 1
-  is_blocked = @tapes().any(is_in_the_way)
-  @blocked_ticks = if is_blocked { @blocked_ticks + 1 } else { 0 }
-
-  // One slow tick wouldn't do, since a tape is slow at the top of a bounce.
-  @slow_ticks = if @is_slower_than(fastest_creep) { @slow_ticks + 1 } else { 0 }
+  @creeping_ticks = if @is_slower_than(fastest_creep) { @creeping_ticks + 1 } else { 0 }
   touches.filter(touch => touch.is_pressing()).map(touch => @blow_of(touch))
 }
 

@@ -1,4 +1,5 @@
 import ./bin
+import ./helpers { play }
 import ./throw { Throw, tape_thickness }
 
 // Returns the blows that were faster than a nudge, each with the tick that it came in.
@@ -10,7 +11,7 @@ fn settle(edit pile: Pile, throw: Throw) -> List<(Int, Blow)> {
       if blow.speed > 5.0 { blows.push((tick, blow)) }
     }
 
-    if pile.is_settled() { return blows }
+    if pile.is_at_rest() { return blows }
   }
 
   panic("the pile never settled")
@@ -40,8 +41,7 @@ test "each tape on a growing stack lands sooner than the last" {
 }
 
 test "a stack of level tapes leans neither way" {
-  var pile = Pile(bin.shell())
-  for _ in 0..10 { _ = settle(edit pile, Throw {}) }
+  pile = play(:monday, List.filled(10, Throw {})).pile
   expect pile.tapes().all(tape => tape.slab.center.x.abs() < 0.15)
 }
 
@@ -63,25 +63,19 @@ test "every throw starts inside the flap's space" {
 }
 
 // A tape that's halfway to the floor, in a pile that has had no new tape for this many seconds.
-fn falling_after(seconds: Int) -> Pile {
+pub fn falling_after(seconds: Int) -> Pile {
   var pile = Pile(bin.shell())
   pile.add(Throw {}.tape())
   for _ in 0..80 { _ = pile.tick() }
   Pile { ..pile, undisturbed_ticks: seconds * 200 }
 }
 
-test "a pile doesn't stick by itself before twenty seconds" {
-  var pile = falling_after(15)
-  for _ in 0..1000 { _ = pile.tick() }
-  expect pile.stuck_ticks == 0 and pile.is_settled()
-  expect pile.tapes()[0].slab.center.y.is_near(36.4, 0.05)
-}
-
-test "after twenty seconds anything sticks, silently, until the next tape frees it" {
-  var pile = falling_after(20)
+test "a stuck pile holds even a falling tape, silently, until the next tape frees it" {
+  var pile = falling_after(0)
   stuck = copy pile.tapes()[0].slab
-  for _ in 0..40 { expect not pile.is_settled() and pile.tick().is_empty() }
-  expect pile.is_settled() and pile.tapes()[0].slab == stuck
+  pile.stick()
+  for _ in 0..40 { expect not pile.is_at_rest() and pile.tick().is_empty() }
+  expect pile.is_at_rest() and pile.tapes()[0].slab == stuck
 
   _ = settle(edit pile, Throw {})
   expect pile.tapes()[0].slab.center.y.is_near(36.4, 0.05)

@@ -4,7 +4,7 @@ import ./drop { Drop }
 import ./game { Game }
 import ./helpers { play, throws_of, winning_throws }
 import ./night { Night }
-import ./pile { Pile }
+import ./pile { falling_after }
 import ./throw { Throw }
 
 // Whether, by its sounds and its pictures, a drop has nothing left to wait for at this time.
@@ -152,4 +152,24 @@ test "a tape that would take over 15 seconds to creep clear isn't waited for" {
   written = "3,4 6,1 -4,6 12,1 0,7 30,4 -13,7 -10,1 12,5 3,8 13,9 14,6 -15,6 -9,1 16,4"
   game = play(:tuesday, throws_of(written), is_mirrored: true)
   expect game.jammed_by() == 14 and totals(game) == "16915 141 10577.713945 325.835461"
+}
+
+test "a pile isn't stuck before twenty seconds just because it's moving" {
+  var pile = falling_after(15), wait = Wait()
+  for _ in 0..1000 {
+    _ = pile.tick()
+    expect wait.next_step(pile, []) == (if pile.is_at_rest() { :end } else { :go_on })
+  }
+
+  expect pile.is_at_rest() and pile.tapes()[0].slab.center.y.is_near(36.4, 0.05)
+}
+
+test "after twenty seconds anything is stuck, and the drop ends a fifth of a second later" {
+  var pile = falling_after(20), wait = Wait()
+  expect wait.next_step(pile, []) == :stick
+  pile.stick()
+  for tick in 1..=40 {
+    _ = pile.tick()
+    expect wait.next_step(pile, []) == (if tick < 40 { :go_on } else { :end })
+  }
 }
