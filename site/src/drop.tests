@@ -2,7 +2,7 @@ import ./bin { Fixture }
 import ./body { Body }
 import ./captions { captions_of }
 import ./collision { meetings }
-import ./helpers { creeping_throws, every_throw, knocks_in, play, throws_of, winning_throws }
+import ./helpers { every_throw, knocks_in, last_sound_ms, play, throws_of, winning_throws }
 import ./night { Night }
 import ./pile { Blow }
 import ./slab { Slab, Vector, vector }
@@ -75,36 +75,6 @@ test "a leaning tape isn't heard to fall when the next one lands nowhere near it
   drop = play(:friday, throws_of("-8,5 9,7"), is_mirrored: true).drops[1]
   expect drop.frames.all(frame => frame.tapes[0].gap_to(frame.tapes[1]) > 5.0)
   expect not drop.cues().any(cue => cue.contact is :blow(blow) and blow.tape == 0)
-}
-
-fn last_sound_ms(drop: Drop) -> Int { drop.cues().last()?.ms else panic("not even the flap") }
-
-test "a pile that creeps on in silence is waited for no more than three and a half seconds" {
-  var game = play(:monday, creeping_throws())
-  expect last_sound_ms(game.drops[4]) == 955
-  expect 3955 <= game.drops[4].duration_ms() <= 4455 and game.jammed_by() is none
-
-  expect game.post(Throw {})
-  expect game.drops[5].duration_ms() <= last_sound_ms(game.drops[5]) + 3500
-}
-
-// Each of these once went on for over 20 seconds.
-test "a pile that sways in silence is waited for no more than three and a half seconds" {
-  (night, is_mirrored, written, silent_from_ms) = each(
-    (Night.wednesday, false, "30,10 30,1 30,9 -29,1 29,2 29,1 30,1 1,9 -30,1 1,9", 1310),
-    (
-      Night.monday,
-      true,
-      "-18,3 -12,3 21,5 13,2 8,1 -3,3 -20,7 -2,2 27,6 29,7 0,5 16,6 25,5 5,8",
-      2380,
-    ),
-  )
-  game = play(night, throws_of(written), is_mirrored: is_mirrored)
-  expect game.in_bin() == throws_of(written).size and game.jammed_by() is none
-
-  drop = game.drops[game.in_bin() - 1]
-  expect last_sound_ms(drop) == silent_from_ms
-  expect 3000 <= drop.duration_ms() - silent_from_ms <= 3500
 }
 
 test "a tape doesn't knock as it leaves the floor" {

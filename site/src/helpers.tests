@@ -1,7 +1,7 @@
 import ./bin { Fixture, Material }
 import ./captions { Caption }
 import ./coin { Clink }
-import ./drop { Cue }
+import ./drop { Cue, Drop }
 import ./game { Game }
 import ./night { Night }
 import ./pile { Blow, Obstacle }
@@ -95,4 +95,34 @@ pub fn hardest_knock(cues: [Cue]) -> Cue {
 
 pub fn could_tell_of(caption: Caption, knock: Cue) -> Bool {
   caption.material == knock.contact.material() and 0 <= knock.ms - caption.ms <= 30
+}
+
+pub fn last_sound_ms(drop: Drop) -> Int { drop.cues().last()?.ms else panic("not even the flap") }
+
+// Whether the pictures of a drop's last fifth of a second bear out that its tapes are at rest. Two
+// places that are each within 0.4 mm of a third can be 0.8 mm apart.
+pub fn stayed_put(drop: Drop) -> Bool {
+  last = drop.frame_at(drop.duration_ms())
+  for frame in drop.frames[drop.frames.size - 41..] {
+    for number, tape in frame.tapes {
+      for i, corner in tape.corners() {
+        if (corner - last.tapes[number].corners()[i]).length() > 0.08 { return false }
+      }
+    }
+  }
+
+  true
+}
+
+// Whether the tape that jammed the slot, if one did, is in the flap's way at every tick of the next
+// so many seconds. ending.tests covers one that's stuck already.
+pub fn would_stay_jammed(game: Game, seconds: Int) -> Bool {
+  number = game.jammed_by() else return true
+  var pile = copy game.pile
+  for _ in 0..seconds * 200 {
+    _ = pile.tick()
+    if not pile.tapes()[number].slab.overlaps(bin.flap_space) { return false }
+  }
+
+  true
 }
