@@ -1,7 +1,10 @@
 // The controls, which are dressed as the front of a video recorder.
 import icons { Icon }
+import ./aim
+import ./caption_switch
 import ./films { film }
 import ./meter { Levels, levels_at }
+import ./playback
 import ./replay
 import ./session
 import ./throw { hardest_shove, steepest_tilt }
@@ -23,10 +26,10 @@ pub view Deck() {
       class="icon subtitles"
       aria-label="Show captions"
       title="Captions"
-      aria-pressed={session.shows_captions}
-      on.click={session.toggle_captions()}
+      aria-pressed={caption_switch.is_on}
+      on.click={caption_switch.toggle()}
     >
-      <Icon name={if session.shows_captions { icons.captions } else { icons.captions_off }}/>
+      <Icon name={if caption_switch.is_on { icons.captions } else { icons.captions_off }}/>
     </button>
   </section>
 }
@@ -41,7 +44,7 @@ view Display(in_hand: Int, in_bin: Int, coins: Int) {
 }
 
 view Meters() {
-  live levels = if session.is_sounding and session.playhead is some(playhead) {
+  live levels = if playback.is_sounding and playback.playhead is some(playhead) {
     levels_at(session.visit.game.drops[playhead.number].cues(), playhead.ms)
   } else {
     Levels {}
@@ -65,8 +68,8 @@ pub fn describe_tilt(degrees: Int) -> Text {
 }
 
 view AimControls() {
-  live tilt: Int = session.aim.tilt
-  live shove: Int = session.aim.shove
+  live tilt: Int = aim.current.tilt
+  live shove: Int = aim.current.shove
 
   <div class="dial">
     <label for="tilt">"Tilt"</label>
@@ -78,7 +81,7 @@ view AimControls() {
       max={steepest_tilt}
       aria-valuetext={describe_tilt(@tilt)}
       value={@tilt}
-      on.input={session.set_tilt(value)}
+      on.input={aim.set_tilt(value)}
     />
   </div>
   <div class="dial">
@@ -90,7 +93,7 @@ view AimControls() {
       min="1"
       max={hardest_shove}
       value={@shove}
-      on.input={session.set_shove(value)}
+      on.input={aim.set_shove(value)}
     />
   </div>
 

@@ -1,4 +1,5 @@
 // Aiming by hand: take hold of the tape, drag it to set the throw, and let go to post it.
+import ./aim
 import ./bin { flap_space }
 import ./session
 import ./slot_view { held_placement }
@@ -19,7 +20,7 @@ var hold: Hold? = none
 
 fn take_hold(event: PointerEvent) {
   if event.button != 0 or @hold is not none or not session.can_post { return }
-  @hold = Hold { pointer: event.id, x: event.x, y: event.y, throw: session.aim }
+  @hold = Hold { pointer: event.id, x: event.x, y: event.y, throw: aim.current }
 }
 
 fn is_holding(event: PointerEvent) -> Bool { @hold?.pointer == event.id }
@@ -31,8 +32,8 @@ fn drag(event: PointerEvent) {
   centimeters_a_pixel = width / event.width
   (across, down) =
     ((event.x - from.x) * centimeters_a_pixel, (event.y - from.y) * centimeters_a_pixel)
-  session.set_tilt(from.throw.tilt + whole(across * degrees_a_centimeter))
-  session.set_shove(from.throw.shove + whole(down * shoves_a_centimeter))
+  aim.set_tilt(from.throw.tilt + whole(across * degrees_a_centimeter))
+  aim.set_shove(from.throw.shove + whole(down * shoves_a_centimeter))
 }
 
 fn whole(amount: F64) -> Int { amount.round().to_int_clamped(-100, 100) }
@@ -46,8 +47,8 @@ fn let_go(event: PointerEvent) {
 // Puts the aim back as it was before the drag, and posts nothing.
 pub fn cancel() {
   from = @hold.take() else return
-  session.set_tilt(from.throw.tilt)
-  session.set_shove(from.throw.shove)
+  aim.set_tilt(from.throw.tilt)
+  aim.set_shove(from.throw.shove)
 }
 
 // The drag is over if something has been posted some other way or taken back, or the night has
@@ -68,7 +69,7 @@ pub view Grip() {
     <Area half_width={flap_space.half_length} half_height={flap_space.half_thickness}/>
     if session.can_post {
       <Area
-        transform={held_placement(session.aim)}
+        transform={held_placement(aim.current)}
         half_width={tape_length / 2.0}
         half_height={tape_thickness / 2.0}
       />

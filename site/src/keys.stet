@@ -1,6 +1,7 @@
 // The keyboard's shortcuts.
 import browser
 import widgets/shortcuts { Command }
+import ./aim
 import ./chalk
 import ./grip
 import ./recall
@@ -60,8 +61,8 @@ pub fn press(event: KeyEvent) {
   chosen = @listener.press(event, commands) else return
   @has_taken_space = event.key == " "
   match chosen {
-    :tilt(degrees) => session.set_tilt(session.aim.tilt + degrees)
-    :shove(steps) => session.set_shove(session.aim.shove + steps)
+    :tilt(degrees) => aim.set_tilt(aim.current.tilt + degrees)
+    :shove(steps) => aim.set_shove(aim.current.shove + steps)
     :put_down => grip.cancel()
     :chalk => chalk.pick_up()
     :skip(drops) => replay.skip_drops(drops)

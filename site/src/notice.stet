@@ -1,6 +1,7 @@
 // The paper beside the slot: a notice while the night lasts, and a receipt when it's over.
 import icons { Icon }
 import widgets/shortcuts { KeyCaps }
+import ./bests
 import ./chalk
 import ./films { film }
 import ./game { Game, count_of, tape_count }
@@ -132,7 +133,7 @@ view Receipt(night: Night, game: Game, has_taken_back: Bool) {
 view NightPicker() {
   <nav aria-label="Nights">
     for night in Night.all {
-      best = session.scores.value.best_on(night)
+      best = bests.scores.best_on(night)
       <button
         class="plain night"
         class.cleared={best == tape_count}

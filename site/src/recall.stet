@@ -1,4 +1,5 @@
 // Hearing a tape or a coin again, while the wall is still solid. It only ever reads the visit.
+import ./frame_clock { follow_clock }
 import ./session
 import ./speaker { Speaker }
 import ./timeline { Playhead }
@@ -22,7 +23,7 @@ action play(number: Int) {
   Speaker.hush()
   speaker.play_drop(drop, 0)
   @playhead = Playhead { number, ms: 0 }
-  await session.follow_clock(drop.duration_ms(), ms => @playhead = Playhead { number, ms })
+  await follow_clock(drop.duration_ms(), ms => @playhead = Playhead { number, ms })
 }
 
 // If nothing has been chosen, this leaves the last real drop to ring on.

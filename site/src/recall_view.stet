@@ -1,5 +1,6 @@
 // The list of all that has gone through the slot tonight, from which any of it can be heard again.
 import icons { Icon }
+import ./caption_switch
 import ./captions { captions_of }
 import ./deck { describe_tilt }
 import ./drop { Drop }
@@ -36,7 +37,7 @@ view Entry(number: Int, drop: Frozen<Drop>) {
       " "
       <span class="entry-aim">"{describe_tilt(drop.throw.tilt)}, shove {drop.throw.shove}"</span>
     </span>
-    if session.shows_captions {
+    if caption_switch.is_on {
       for i, caption in @captions key i { <span class="entry-caption">{caption.words()}</span> }
     }
   </button>

@@ -1,4 +1,5 @@
 // The state of the replay that's shown once the wall has turned transparent.
+import ./frame_clock { follow_clock }
 import ./game { coin_count, count_of, tape_count }
 import ./session
 import ./speaker { Speaker }
@@ -34,10 +35,7 @@ pub action begin() {
   _ = await Window.next_frame()
   if not Window.matches_media("(prefers-reduced-motion: reduce)") {
     @mode = :rewinding
-    await session.follow_clock(
-      rewind_ms,
-      ms => @position_ms = @end_ms * (rewind_ms - ms) / rewind_ms,
-    )
+    await follow_clock(rewind_ms, ms => @position_ms = @end_ms * (rewind_ms - ms) / rewind_ms)
   }
 
   @position_ms = 0
@@ -54,7 +52,7 @@ action run() {
     drop = session.visit.game.drops[from.number]
     start = @position_ms
     speaker.play_drop(drop, from.ms)
-    await session.follow_clock(drop.duration_ms() - from.ms, ms => @position_ms = start + ms)
+    await follow_clock(drop.duration_ms() - from.ms, ms => @position_ms = start + ms)
     @position_ms = min(@position_ms + 1, @end_ms)
   }
 

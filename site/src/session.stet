@@ -1,47 +1,24 @@
 // The page's state, and what the player can do to it.
 import storage
 import widgets/dialog
+import ./aim
+import ./bests
 import ./chalk
 import ./drop { Thing }
+import ./frame_clock { follow_clock }
 import ./grip
 import ./night { Night }
 import ./recall
 import ./replay
-import ./scores { Scores }
 import ./speaker { Speaker }
-import ./throw { Throw }
-import ./timeline { Playhead }
 import ./visit { Progress, Visit, shove_ms }
 
-// Each tab has a night of its own, so these are kept with the tab.
+// Each tab has a night of its own, so this is kept with the tab.
 live progress = storage.slot("progress", Progress {}, area: :session, on.outside_change: catch_up())
-live captions = storage.slot("captions", true, area: :session)
 
 pub var visit = Visit.resume(@progress.value)
-pub var aim = @visit.latest_aim() else Throw {}
-pub live shows_captions = @captions.value
 
-pub live scores = storage.slot("scores", Scores {})
 pub live can_post = @visit.phase == :aiming
-
-// The drop that's being heard or was heard last, and how far it has got. A take-back leaves none.
-pub live playhead: Playhead? = match @visit.phase {
-  :looking => replay.playhead
-  :listening(ms) => Playhead { number: @visit.game.drops.size - 1, ms }
-  :aiming if recall.playhead is not none => recall.playhead
-  :aiming if @visit.has_just_taken_back() => none
-  :aiming => timeline.locate(@visit.game.drops, timeline.end_of(@visit.game.drops))
-}
-
-pub live is_sounding = @visit.phase is :listening(_) or replay.mode == :playing or recall.is_playing
-
-pub fn toggle_captions() { @captions.set(not @shows_captions) }
-
-pub fn set_tilt(degrees: Int) {
-  @aim.tilt = degrees.clamp(-throw.steepest_tilt, throw.steepest_tilt)
-}
-
-pub fn set_shove(strength: Int) { @aim.shove = strength.clamp(1, throw.hardest_shove) }
 
 // The sound runs on the audio clock, to the sample, and the picture follows the time that has
 // passed.
@@ -49,8 +26,8 @@ pub action post(thing: Thing) {
   skip if running
 
   is_taken = match thing {
-    :tape => @visit.post(@aim)
-    :coin => @visit.drop_coin(@aim)
+    :tape => @visit.post(aim.current)
+    :coin => @visit.drop_coin(aim.current)
   }
 
   if not is_taken { return }
@@ -62,13 +39,13 @@ pub action post(thing: Thing) {
 
   await follow_clock(shove_ms + drop.duration_ms(), ms => @visit.listen_until(ms - shove_ms))
   if @visit.phase == :looking {
-    note_score()
+    bests.note(@visit.night, @visit.game.in_bin())
     replay.begin()
   }
 }
 
 pub fn take_back() {
-  if not @visit.take_back(@aim) { return }
+  if not @visit.take_back(aim.current) { return }
   @progress.set(@visit.progress())
   grip.forget()
   recall.cut_off()
@@ -83,7 +60,7 @@ task resume_finished_night { show_any_ending() }
 // browser allows no sound until then.
 fn show_any_ending() {
   if @visit.phase == :looking {
-    note_score()
+    bests.note(@visit.night, @visit.game.in_bin())
     replay.seek(replay.end_ms)
   }
 }
@@ -94,7 +71,7 @@ fn catch_up() {
   choose_night.stop()
   stop_everything()
   @visit = Visit.resume(@progress.value)
-  @aim = @visit.latest_aim() else Throw {}
+  aim.reset()
   show_any_ending()
 }
 
@@ -104,11 +81,6 @@ fn stop_everything() {
   replay.pause()
   chalk.forget()
   grip.forget()
-}
-
-fn note_score() {
-  (night, returned) = (@visit.night, @visit.game.in_bin())
-  @scores.change(it => it.note(night, returned))
 }
 
 // Starts a night afresh. If one is under way, this asks first.
@@ -121,7 +93,7 @@ pub action choose_night(night: Night) {
   chalk.wipe()
   @visit = Visit(night, Random.below(2) == 1)
   @progress.set(@visit.progress())
-  @aim = Throw {}
+  aim.reset()
   Window.focus("post")
   Window.scroll_into_view("wall")
 }
@@ -129,15 +101,4 @@ pub action choose_night(night: Night) {
 fn will_walk_away() -> Bool {
   detail = "You'll start again with twenty tapes and five coins, and won't see this pile."
   await dialog.confirm("Walk away?", detail: detail, accept: "Walk away", decline: "Stay")
-}
-
-// Calls `show` at each frame with the milliseconds that have passed, and last of all with `length`.
-// A hidden tab has no frames, but its sound plays on, so this catches up when it's shown again.
-pub fn follow_clock(length: Int, show: fn(Int)) {
-  started = await Window.next_frame()
-  loop {
-    passed = (await Window.next_frame() - started).to_int_clamped(0, max(length, 0))
-    show(passed)
-    if passed >= length { return }
-  }
 }

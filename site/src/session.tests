@@ -1,7 +1,11 @@
 import test_tabs { BrowserTab, css, wait }
 import ./helpers { creeping_throws, play, throws_of }
-import ./page_helpers { Mute, bests, counts, drop_coin, finish_night, listed_captions, names, open_store, post, readings, street_captions, wall }
+import ./page_helpers {
+  Mute, bests, counts, drop_coin, finish_night, listed_captions, names, open_store, post, readings,
+  street_captions, wall,
+}
 import ./speaker { Speaker }
+import ./throw { Throw }
 
 with test_tabs, Speaker = Mute {}
 

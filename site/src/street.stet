@@ -1,8 +1,11 @@
 // Everything in the street that moves, in one picture over the storefront.
+import ./aim
 import ./bin_view { Cutaway }
+import ./caption_switch
 import ./caption_view { Captions }
 import ./chalk { ChalkLine, ChalkTip, Chalkboard, Misses, Ruler }
 import ./grip { Grip }
+import ./playback
 import ./replay
 import ./session
 import ./slot_view { AimPath, HeldCoin, HeldTape, Slot, flap_opening_at }
@@ -33,7 +36,7 @@ pub view Street() {
     </svg>
     if session.visit.phase != :looking { <ChalkTip/> }
     <div class="captions" role="log" aria-label="Captions">
-      if session.shows_captions and replay.mode != :rewinding { <LatestCaptions/> }
+      if caption_switch.is_on and replay.mode != :rewinding { <LatestCaptions/> }
       if session.visit.game.drops.is_empty() {
         <p class="hint">"Drag the tape, let go, and listen."</p>
       }
@@ -42,7 +45,7 @@ pub view Street() {
 }
 
 view LatestCaptions() {
-  playhead = session.playhead else return
+  playhead = playback.playhead else return
 
   <Captions
     key={playhead.number}
@@ -54,8 +57,8 @@ view LatestCaptions() {
 view Aiming() {
   <Stack count={session.visit.game.in_hand - 1}/>
   <Slot flap_opening={0.0}/>
-  <AimPath throw={session.aim}/>
-  <HeldTape number={session.visit.game.in_bin()} throw={session.aim}/>
+  <AimPath throw={aim.current}/>
+  <HeldTape number={session.visit.game.in_bin()} throw={aim.current}/>
 }
 
 view Listening(ms: Int) {
