@@ -103,14 +103,14 @@ view AimControls() {
     id="post"
     class="primary post"
     aria-disabled={not session.can_post}
-    on.click={session.post(:tape)}
+    on.click={session.post_tape()}
   >
     if session.can_post { "Post it" } else { "Listen…" }
   </button>
   <button
     class="drop-coin"
     aria-disabled={not session.visit.can_drop_coin()}
-    on.click={session.post(:coin)}
+    on.click={session.spend_coin()}
   >
     "Drop a coin"
   </button>

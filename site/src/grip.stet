@@ -41,7 +41,7 @@ fn whole(amount: F64) -> Int { amount.round().to_int_clamped(-100, 100) }
 fn let_go(event: PointerEvent) {
   if not is_holding(event) { return }
   @hold = none
-  session.post(:tape)
+  session.post_tape()
 }
 
 // Puts the aim back as it was before the drag, and posts nothing.

@@ -68,8 +68,8 @@ pub fn press(event: KeyEvent) {
     :skip(drops) => replay.skip_drops(drops)
 
     // A key that's held down would otherwise post every tape, or every coin.
-    :post => if not event.repeat { session.post(:tape) }
-    :drop_coin => if not event.repeat { session.post(:coin) }
+    :post => if not event.repeat { session.post_tape() }
+    :drop_coin => if not event.repeat { session.spend_coin() }
     :hear_again => if not event.repeat { recall.hear_latest() }
     :take_back => if not event.repeat { session.take_back() }
     :play => if not event.repeat { replay.play_or_pause() }

@@ -9,9 +9,10 @@ import ./timeline { Playhead }
 pub var playhead: Playhead? = none
 
 pub live is_playing = play.running
+pub live can_hear = session.visit.phase == :aiming
 
 pub fn hear(number: Int) {
-  if session.can_post and 0 <= number < session.visit.ended_drops().size { play(number) }
+  if @can_hear and 0 <= number < session.visit.ended_drops().size { play(number) }
 }
 
 pub fn hear_latest() { hear(session.visit.ended_drops().size - 1) }

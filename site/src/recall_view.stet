@@ -28,7 +28,7 @@ view Entry(number: Int, drop: Frozen<Drop>) {
   <button
     class="plain entry entry-{drop.thing.name}"
     aria-current={recall.is_playing and recall.playhead?.number == number}
-    aria-disabled={not session.can_post}
+    aria-disabled={not recall.can_hear}
     on.click={recall.hear(number)}
   >
     <span class="heading">

@@ -59,11 +59,16 @@ action run() {
   @mode = :paused
 }
 
-pub fn pause() {
+// Stops the picture, and leaves the sound to the caller.
+pub fn stop() {
   begin.stop()
   run.stop()
-  Speaker.hush()
   @mode = :paused
+}
+
+fn pause() {
+  stop()
+  Speaker.hush()
 }
 
 pub fn play_or_pause() {

@@ -52,10 +52,6 @@ pub data Progress {
 
 pub Progress is Json
 
-pub fn Visit.new(night: Night, is_mirrored: Bool) -> Visit {
-  Visit { night, is_mirrored, game: Game(night.fixtures(is_mirrored)), phase: :aiming }
-}
-
 pub fn Visit.progress(self) -> Progress {
   claim result.taken_back == @taken_back
 

@@ -6,8 +6,12 @@ fn reloaded(visit: Visit) -> Visit {
   Visit.resume(json.decode<Progress>(json.encode(visit.progress())))
 }
 
+fn started(night: Night, is_mirrored: Bool) -> Visit {
+  Visit.resume(Progress { night, is_mirrored })
+}
+
 test "a visit that's saved and resumed has the very same drops, whichever way round its bin is" {
-  var visit = Visit(each(Night.all), each(false, true))
+  var visit = started(each(Night.all), each(false, true))
   for throw in winning_throws(visit.night) {
     _ = visit.post(throw)
     visit.listen_until(60_000)
@@ -18,7 +22,7 @@ test "a visit that's saved and resumed has the very same drops, whichever way ro
 
 // There are coins before the first tape, two in a row, and one that's still falling at the end.
 test "coins are saved and resumed in their places among the tapes" {
-  var visit = Visit(each(Night.all), each(false, true))
+  var visit = started(each(Night.all), each(false, true))
   (tapes, coins) = (creeping_throws(), throws_of("30,10 -10,10 10,10 0,5 -30,10"))
   for is_coin in [true, false, true, true, false, false, true, false, true] {
     expect if is_coin {
@@ -41,7 +45,7 @@ test "a night that was saved before there were coins has its pile, and all five"
 }
 
 test "only one thing falls at a time" {
-  var visit = Visit(:monday, false)
+  var visit = started(:monday, false)
   expect if each(false, true) { visit.drop_coin(Throw {}) } else { visit.post(Throw {}) }
   visit.listen_until(540)
   expect not visit.post(Throw {}) and not visit.drop_coin(Throw {}) and visit.game.drops.size == 1
@@ -69,7 +73,7 @@ test "whatever is done, one tape at most comes back, and a reload changes nothin
   moves: [Move; 8],
 ) {
   set_time_limit(120s)
-  var visit = Visit(night, is_mirrored), heard = List<(Thing, Throw, List<Cue>)>()
+  var visit = started(night, is_mirrored), heard = List<(Thing, Throw, List<Cue>)>()
   var is_used = false
   for move in moves {
     match move {
