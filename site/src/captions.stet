@@ -1,12 +1,8 @@
 // Puts a drop's sounds into words, for anyone who can't hear them or is still learning to. A
 // caption says only what an ear could tell: when, what, and roughly where.
 import ./bin { Material }
+import ./blend { Sound, blended, is_heard_in, is_in_order }
 import ./drop { Cue }
-
-// Contacts on one material that come this close together are heard as one sound. The width is in
-// centimeters, and takes in both ends of a tape.
-const blend_ms = 30
-const blend_width = 20.0
 
 // After the first sound, one that's gentler than this isn't worth a caption, unless it's the
 // hardest.
@@ -32,6 +28,10 @@ pub data Caption {
   material: Material,
   place: Place,
   is_hardest: Bool = false,
+}
+
+fn Caption.new(ms: Int, shut_ms: Int, cause: Cause, material: Material, x: F64) -> Caption {
+  Caption { ms, delay_ms: max(ms - shut_ms, 0), cause, material, place: place_at(x) }
 }
 
 table sound_of(material: Material) -> Str {
@@ -68,13 +68,8 @@ pub fn captions_of(cues: [Cue]) -> List<Caption> {
 // Each of a coin's contacts has a caption, however gentle it is or like the last.
 fn coin_caption(cue: Cue, shut_ms: Int) -> Caption? {
   :clink(clink) = cue.contact else return none
-  Caption {
-    ms: cue.ms,
-    delay_ms: max(cue.ms - shut_ms, 0),
-    cause: if clink.is_landing { :coin_landing } else { :coin_glance },
-    material: clink.obstacle.material(),
-    place: place_at(clink.point.x),
-  }
+  cause: Cause = if clink.is_landing { :coin_landing } else { :coin_glance }
+  Caption(cue.ms, shut_ms, cause, clink.obstacle.material(), clink.point.x)
 }
 
 fn knock_captions(knocks: [Cue], shut_ms: Int) -> List<Caption> {
@@ -86,154 +81,65 @@ fn knock_captions(knocks: [Cue], shut_ms: Int) -> List<Caption> {
   }
 
   claim every number, knock in knocks {
-    if is_in_order(knocks) and is_hardest(knocks, number) {
+    if is_in_order(knocks) and closed_fastest(knocks, number) {
       any caption in result { is_heard_in(knock, caption.ms, caption.material) }
     }
   }
 
-  var captions = List<Caption>()
-  sounds = blended(knocks)
-  for done, sound in sounds {
-    invariant if done > 0 {
-      captions[0].ms == sounds[0].ms and captions[0].material == sounds[0].material
-    }
+  hardest = find_hardest(knocks)
+  captions = notable(blended(knocks), hardest).map(sound => {
+    caption = Caption(sound.ms, shut_ms, :knock, sound.material, sound.x())
+    Caption { ..caption, is_hardest: includes(sound, hardest) }
+  })
 
-    invariant every caption in captions {
-      if caption.is_hardest {
-        any other in sounds {
-          other.is_hardest and other.ms == caption.ms and other.material == caption.material
-        }
-      }
-    }
+  cut_to_fit(captions)
+}
 
-    invariant if sounds[..done].any(it => it.is_hardest) { captions.any(it => it.is_hardest) }
+// Of equally hard knocks, this finds the earliest.
+fn find_hardest(knocks: [Cue]) -> Int? {
+  knocks.find_where(knock => knocks.all(other => other.contact.speed() <= knock.contact.speed()))
+}
 
-    place = place_at(sound.moment / sound.speed)
-    is_new = not captions.any(other => other.material == sound.material and other.place == place)
-    if captions.is_empty() or sound.is_hardest or (is_new and sound.speed >= least_notable_speed) {
-      // The latest of the others makes room for the hardest.
-      if sound.is_hardest { captions.truncate(most_captions - 1) }
-      if captions.size == most_captions { continue }
-      captions.push(Caption {
-        ms: sound.ms,
-        delay_ms: max(sound.ms - shut_ms, 0),
-        cause: :knock,
-        material: sound.material,
-        place,
-        is_hardest: sound.is_hardest,
-      })
-    }
+fn includes(sound: Sound, knock: Int?) -> Bool { knock is some(it) and sound.members.has(it) }
+
+// The first sound, the one that has the hardest knock, and any other that's loud enough and new.
+fn notable(sounds: [Sound], hardest: Int?) -> List<Sound> {
+  claim identical(result.first(), sounds.first())
+  claim identical(
+    result.first_where(sound => includes(sound, hardest)),
+    sounds.first_where(sound => includes(sound, hardest)),
+  )
+
+  var chosen = List<Sound>()
+  for sound in sounds {
+    is_needed = chosen.is_empty() or includes(sound, hardest)
+    is_new = not chosen.any(other => is_like(sound, other))
+    if is_needed or (is_new and sound.speed >= least_notable_speed) { chosen.push(sound) }
   }
 
+  chosen
+}
+
+fn is_like(one: Sound, other: Sound) -> Bool {
+  one.material == other.material and place_at(one.x()) == place_at(other.x())
+}
+
+// Keeps the earliest captions, though the last of those makes room for the hardest.
+fn cut_to_fit(take captions: List<Caption>) -> List<Caption> {
+  if captions.find_where(caption => caption.is_hardest) is some(at) and at >= most_captions {
+    captions.swap(most_captions - 1, at)
+  }
+
+  captions.truncate(most_captions)
   captions
 }
 
-spec fn is_in_order(knocks: [Cue]) -> Bool {
-  every later, knock in knocks {
-    every earlier in 0..later { knocks[earlier].ms <= knock.ms }
-  }
-}
-
 // Of equally hard knocks, the earliest counts.
-spec fn is_hardest(knocks: [Cue], number: Int) -> Bool {
+spec fn closed_fastest(knocks: [Cue], number: Int) -> Bool {
   speed = knocks[number].contact.speed()
   every other, knock in knocks {
     if other < number { knock.contact.speed() < speed } else { knock.contact.speed() <= speed }
   }
-}
-
-spec fn is_heard_in(knock: Cue, ms: Int, material: Material) -> Bool {
-  material == knock.contact.material() and 0 <= knock.ms - ms <= 30
-}
-
-// `speed` adds up the contacts' speeds, and `moment` each speed times its x. So a sound is placed
-// nearest to its hardest contact, and a tape that lands flat is heard at its middle.
-data Sound {
-  ms: Int,
-  material: Material,
-  span: Span,
-  speed: F64 = 0.0,
-  moment: F64 = 0.0,
-  is_hardest: Bool = false,
-}
-
-// A stretch of the bin, from left to right.
-data Span { left: F64, right: F64 }
-
-fn Span.at(cue: Cue) -> Span {
-  Span { left: cue.contact.point().x, right: cue.contact.point().x }
-}
-
-fn Span.joined(self, other: Span) -> Span {
-  Span { left: min(@left, other.left), right: max(@right, other.right) }
-}
-
-fn Span.is_narrow(self) -> Bool { @right - @left <= blend_width }
-
-fn Sound.could_include(self, cue: Cue) -> Bool {
-  cue.contact.material() == @material and cue.ms - @ms <= blend_ms
-}
-
-// How wide the sound would be with this knock. It leaves room for the same tape's other knocks, so
-// that one which a flat landing sets off in the pile doesn't come between that landing's two ends.
-fn Sound.span_with(self, cue: Cue, cues: [Cue]) -> Span {
-  var landing = Span.at(cue)
-  for other in cues {
-    if other.ms >= @ms and @could_include(other) and is_same_tape(cue, other) {
-      landing = landing.joined(Span.at(other))
-    }
-  }
-
-  @span.joined(if landing.is_narrow() { landing } else { Span.at(cue) })
-}
-
-fn is_same_tape(one: Cue, other: Cue) -> Bool {
-  one.contact is :blow(first) and other.contact is :blow(second) and first.tape == second.tape
-}
-
-fn blended(cues: [Cue]) -> List<Sound> {
-  claim if cues.first() is some(cue) {
-    result.first() is some(sound) and is_heard_in(cue, sound.ms, sound.material)
-  }
-
-  claim every number, cue in cues {
-    if is_in_order(cues) and is_hardest(cues, number) {
-      result.any(sound => sound.is_hardest) and every sound in result {
-        if sound.is_hardest { is_heard_in(cue, sound.ms, sound.material) }
-      }
-    }
-  }
-
-  hardest = cues.find_where(cue => cues.all(other => other.contact.speed() <= cue.contact.speed()))
-  var sounds = List<Sound>()
-  for number, cue in cues {
-    invariant sounds.is_empty() == (number == 0)
-    invariant if is_in_order(cues) {
-      every sound in sounds { sound.ms <= cues[number - 1].ms }
-    }
-
-    invariant if hardest is some(it) and is_in_order(cues) {
-      (it >= number or sounds.any(sound => sound.is_hardest)) and every sound in sounds {
-        if sound.is_hardest { is_heard_in(cues[it], sound.ms, sound.material) }
-      }
-    }
-
-    material = cue.contact.material()
-    found = sounds.find_where(
-      sound => sound.could_include(cue) and sound.span_with(cue, cues).is_narrow()
-    )
-    if found is none {
-      sounds.push(Sound { ms: cue.ms, material, span: Span.at(cue) })
-    }
-
-    edit sound = sounds[found else (sounds.size - 1)]
-    sound.span = sound.span_with(cue, cues)
-    sound.speed += cue.contact.speed()
-    sound.moment += cue.contact.speed() * cue.contact.point().x
-    if number == hardest { sound.is_hardest = true }
-  }
-
-  sounds
 }
 
 // The bin is cut into fifths.

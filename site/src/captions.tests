@@ -1,4 +1,3 @@
-import ./bin
 import ./helpers { blow_on, coin_on, could_tell_of, hardest_knock, knocks_in, play, throws_of }
 import ./night { Night }
 import ./throw { Throw }
