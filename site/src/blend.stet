@@ -40,7 +40,9 @@ pub fn blended(knocks: [Cue]) -> List<Sound> {
   var sounds = List<Sound>()
   for number, knock in knocks {
     invariant if is_in_order(knocks) {
-      every sound in sounds { sound.ms <= knocks[number - 1].ms and is_true_to(sound, knocks) }
+      every sound in sounds {
+        sound.ms <= knocks[number - 1].ms and is_true_to(sound, knocks)
+      }
     }
 
     found = sounds.find_where(sound => sound.has_room_for(knock, knocks))

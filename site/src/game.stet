@@ -8,6 +8,8 @@ import ./frame { strikes_only }
 import ./pile { Pile }
 import ./throw { Throw }
 
+part proofs/game
+
 pub const tape_count = 20
 pub const coin_count = 5
 
@@ -196,56 +198,10 @@ pub fn Game.take_back(edit self) -> Bool {
   if @is_over() { return false }
   LatestTape { position, pile_before } = @latest_tape else return false
   coins = @drops[position + 1..].map(coin => Frozen.of(coin.after_take_back(pile_before)))
-  prove count_of(:coin, @drops[position + 1..]) == coins.size == count_of(:coin, coins)
-  prove identical(@drops, @drops[..position] + [@drops[position]] + @drops[position + 1..])
-  spec before = @drops
+  proof counts_without_tape(@drops, position, coins)
   @drops = @drops[..position] + coins
-  prove every number in 0..position { identical(@drops[..=number], before[..=number]) }
-  prove every number in position..@drops.size {
-    count_of(:tape, @drops[..=number]) == pile_before.tapes().size
-  } by {
-    prove identical(@drops[..=number], before[..position] + @drops[position..=number])
-    prove count_of(:tape, @drops[position..=number]) == 0
-  }
-
   @pile = pile_before
   @in_hand += 1
   @latest_tape = none
   true
-}
-
-// This is for the proof below. It's none if the slot won't take the tape.
-fn after_posting(game: Game, throw: Throw) -> Game? {
-  var next = copy game
-  if next.post(throw) { next } else { none }
-}
-
-// A coin leaves the pile as it was, and what a tape does depends on nothing else. So the same
-// throws give the same piles, tape sounds and ending, with coins or without.
-pub proof fn only_the_pile_matters(one: Game, other: Game, throw: Throw) {
-  require identical(one.pile, other.pile)
-  claim one.is_over() == other.is_over()
-  claim if after_posting(one, throw) is some(first)
-      and after_posting(other, throw) is some(second) {
-    identical(first.pile, second.pile) and identical(first.drops.last(), second.drops.last())
-  }
-}
-
-// This is for the proof below. It's none if the tape is refused, or can't be taken back.
-fn after_slip(game: Game, slip: Throw, coins: [Throw]) -> Game? {
-  claim if result is some(after) { identical(after.pile, game.pile) }
-
-  var next = copy game
-  if not next.post(slip) { return none }
-  for coin in coins { _ = next.drop_coin(coin) }
-  if next.take_back() { next } else { none }
-}
-
-// Whatever coins came in between, a take-back leaves the pile that there was before the tape. So
-// the next tape goes as if that one had never been posted, and by the proof above, so do all the
-// rest.
-pub proof fn as_if_never_posted(game: Game, slip: Throw, coins: [Throw]) {
-  claim if after_slip(game, slip, coins) is some(after) {
-    identical(after.pile, game.pile) and after.in_hand == game.in_hand
-  }
 }

@@ -163,15 +163,15 @@ test "however full the bin is, the replay has just the coins that the tape made 
   coins = throws_of("-30,10 -10,10 0,5 10,10 30,10")
   var game = Game(night.fixtures(false)), left_out = 0
   for throw in winning_throws(night)[..19] {
-    var with_slip = copy game, without = copy game
-    expect with_slip.post(throw) and game.post(throw)
-    for coin in coins { expect with_slip.drop_coin(coin) and without.drop_coin(coin) }
-    heard = with_slip.drops[without.in_bin() + 1..].map(drop => drop.cues())
-    expect with_slip.take_back()
+    var with_tape = copy game, without = copy game
+    expect with_tape.post(throw) and game.post(throw)
+    for coin in coins { expect with_tape.drop_coin(coin) and without.drop_coin(coin) }
+    heard = with_tape.drops[without.in_bin() + 1..].map(drop => drop.cues())
+    expect with_tape.take_back()
 
     for number, cues in heard {
       (coin, due) =
-        (with_slip.drops[without.in_bin() + number], without.drops[without.in_bin() + number])
+        (with_tape.drops[without.in_bin() + number], without.drops[without.in_bin() + number])
       expect coin.cues() == cues
       if cues == due.cues() {
         expect coin == due and coin.is_replayed
@@ -189,13 +189,13 @@ test "the tapes that follow a take-back go just as if that tape had never been p
   night: Night,
   is_mirrored: Bool,
   throws: [Throw; 12],
-  slip: (Int, Throw),
+  mistake: (Int, Throw),
   coins: [Throw?; 2],
 ) {
   set_time_limit(120s)
-  count = slip.0.floor_mod(throws.size)
+  count = mistake.0.floor_mod(throws.size)
   var game = play(night, throws[..count], is_mirrored: is_mirrored)
-  _ = game.post(slip.1)
+  _ = game.post(mistake.1)
   for coin in coins {
     if coin is some(throw) { _ = game.drop_coin(throw) }
   }
