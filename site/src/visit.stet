@@ -1,6 +1,6 @@
 // A visit to the store: a game, and what the player is doing in it just now.
 import json { Json }
-import ./drop { Drop, Thing }
+import ./drop { Drop }
 import ./game { Game }
 import ./night { Night }
 import ./throw { Throw }
@@ -66,39 +66,51 @@ pub fn Visit.progress(self) -> Progress {
   Progress { night: @night, is_mirrored: @is_mirrored, throws, coins, taken_back: @taken_back }
 }
 
-// The tapes and the coins, in the order that they went in.
-fn Progress.turns(self) -> List<(Thing, Throw)> {
-  var turns = List<(Thing, Throw)>()
-  for posted in 0..=@throws.size {
-    for coin in @coins {
-      if coin.after_tapes == posted { turns.push((:coin, coin.throw)) }
-    }
+// One thing that the player did.
+type Move = post(Throw) | drop_coin(Throw) | take_back
 
-    if @throws.get(posted) is some(throw) { turns.push((:tape, throw)) }
+// All that the player did, in order. This is the one place that reads the save's two ways of giving
+// a position. The tape that was taken back goes in and out again, so that the coins which followed
+// it sound as they did.
+fn Progress.moves(self) -> List<Move> {
+  claim if @taken_back is none {
+    every move in result { move is not :take_back }
   }
 
-  turns
+  // A coin is placed by the tapes that are still in the bin.
+  var kept = List<Move>()
+  for tapes in 0..=@throws.size {
+    for coin in @coins {
+      if coin.after_tapes == tapes { kept.push(:drop_coin(coin.throw)) }
+    }
+
+    if @throws.get(tapes) is some(throw) { kept.push(:post(throw)) }
+  }
+
+  // The take-back is placed by those tapes and coins together.
+  tape = @taken_back else return kept
+  var moves = List<Move>()
+  for drops in 0..=kept.size {
+    if tape.went_in == drops { moves.push(:post(tape.throw)) }
+    if tape.came_out == drops { moves.push(:take_back) }
+    if kept.get(drops) is some(move) { moves.push(move) }
+  }
+
+  moves
 }
 
-// A tape or a coin that was still falling has landed by now. A tape that was taken back goes in and
-// out again, so that the coins which followed it sound as they did.
+// Makes each saved move again. A tape or a coin that was still falling has landed by now.
 pub fn Visit.resume(progress: Progress) -> Visit {
   // No reload gives a take-back that has been used, or takes one that hasn't.
   claim result.taken_back == progress.taken_back
 
   Progress { night, is_mirrored, taken_back, .. } = progress
-  turns = progress.turns()
   var game = Game(night.fixtures(is_mirrored))
-  for done in 0..=turns.size {
-    if taken_back is some(tape) {
-      if done == tape.went_in { _ = game.post(tape.throw) }
-      if done == tape.came_out { _ = game.take_back() }
-    }
-
-    (thing, throw) = turns.get(done) else break
-    _ = match thing {
-      :tape => game.post(throw)
-      :coin => game.drop_coin(throw)
+  for move in progress.moves() {
+    _ = match move {
+      :post(throw) => game.post(throw)
+      :drop_coin(throw) => game.drop_coin(throw)
+      :take_back => game.take_back()
     }
   }
 

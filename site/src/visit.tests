@@ -1,5 +1,5 @@
 import json
-import ./drop { Cue }
+import ./drop { Cue, Thing }
 import ./helpers { creeping_throws, play, throws_of, winning_throws }
 
 fn reloaded(visit: Visit) -> Visit {
@@ -64,21 +64,21 @@ test "no tape comes back while something is falling" {
   expect not visit.take_back(Throw {}) and visit == before
 }
 
-type Move = tape(Throw) | coin(Throw) | take_back(aim: Throw)
+type Attempt = tape(Throw) | coin(Throw) | take_back(aim: Throw)
 
 // The model is a list of throws, with the sounds that each made at the time.
 test "whatever is done, one tape at most comes back, and a reload changes nothing" (
   night: Night,
   is_mirrored: Bool,
-  moves: [Move; 8],
+  attempts: [Attempt; 8],
 ) {
   set_time_limit(120s)
   var visit = started(night, is_mirrored), heard = List<(Thing, Throw, List<Cue>)>()
   var is_used = false
-  for move in moves {
-    match move {
+  for attempt in attempts {
+    match attempt {
       :tape(throw) | :coin(throw) => {
-        is_taken = if move is :tape(_) { visit.post(throw) } else { visit.drop_coin(throw) }
+        is_taken = if attempt is :tape(_) { visit.post(throw) } else { visit.drop_coin(throw) }
         if is_taken and visit.latest_drop() is some(latest) {
           heard.push((latest.thing, throw, latest.cues()))
           expect visit.latest_aim() == throw
