@@ -4,7 +4,8 @@ import ./coin_view { CoinFace }
 import ./drop { Cue, Drop, slipping_away_ms }
 import ./pile { tick_ms }
 import ./slab { Slab }
-import ./tape_view { Spine, placement }
+import ./slab_view { Outline, placement }
+import ./tape_view { Spine }
 
 // A contact's ring spreads for this long.
 const ring_ms = 400
@@ -95,17 +96,6 @@ view Clutter(fixture: Fixture) {
   } else {
     <Outline class="panel" slab={@slab}/>
   }
-}
-
-view Outline(slab: Slab, ...rect) {
-  <rect
-    ...
-    transform={placement(slab)}
-    x={-slab.half_length}
-    y={-slab.half_thickness}
-    width={2.0 * slab.half_length}
-    height={2.0 * slab.half_thickness}
-  />
 }
 
 // Marks where a sound came from. A harder blow spreads further.

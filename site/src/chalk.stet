@@ -32,13 +32,13 @@ fn point_of(event: PointerEvent) -> Vector {
   vector(event.x, event.y) * (2.0 * half_width / event.width) + vector(-half_width, top)
 }
 
-fn put_down(event: PointerEvent) {
+fn begin_stroke(event: PointerEvent) {
   if event.button != 0 or @stick is not none { return }
   @stick = Stick { pointer: event.id, at: point_of(event) }
-  draw(event)
+  continue_stroke(event)
 }
 
-fn draw(event: PointerEvent) {
+fn continue_stroke(event: PointerEvent) {
   last = @stick else return
   if last.pointer != event.id { return }
   mark(last.at, point_of(event))
@@ -47,7 +47,7 @@ fn draw(event: PointerEvent) {
 
 fn mark(from: Vector, to: Vector) { @saved.change(it => it.draw(from, to)) }
 
-fn lift(event: PointerEvent) {
+fn end_stroke(event: PointerEvent) {
   if @stick?.pointer == event.id { @stick = none }
 }
 
@@ -58,10 +58,10 @@ pub view Chalkboard() {
     y={top}
     width={2.0 * half_width}
     height={floor_depth - top}
-    on.pointerdown={put_down(event)}
-    on.pointermove={draw(event)}
-    on.pointerup={lift(event)}
-    on.pointercancel={lift(event)}
+    on.pointerdown={begin_stroke(event)}
+    on.pointermove={continue_stroke(event)}
+    on.pointerup={end_stroke(event)}
+    on.pointercancel={end_stroke(event)}
   />
 }
 

@@ -7,7 +7,7 @@ import ./meter { Levels, levels_at }
 import ./playback
 import ./replay
 import ./session
-import ./throw { hardest_shove, steepest_tilt }
+import ./throw { describe_tilt, hardest_shove, steepest_tilt }
 
 pub view Deck() {
   <section class="deck" aria-label="Controls">
@@ -61,10 +61,6 @@ view Meter(ear: Str, level: Int, ...div) {
     <b>{ear}</b>
     for segment in 0..meter.segments { <i class.lit={segment < level}></i> }
   </div>
-}
-
-pub fn describe_tilt(degrees: Int) -> Text {
-  if degrees == 0 { "level" } else if degrees < 0 { "{-degrees}° left" } else { "{degrees}° right" }
 }
 
 view AimControls() {

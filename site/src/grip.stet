@@ -2,12 +2,13 @@
 import ./aim
 import ./bin { flap_space }
 import ./session
+import ./slab { Slab }
+import ./slab_view { Outline }
 import ./slot_view { held_placement }
-import ./throw { Throw, tape_length, tape_thickness }
+import ./throw { Throw, level_tape }
 
 // A drag is measured against this box, which has room for the tape at any aim, and so stays put.
-const width = 30.0
-const height = 20.0
+const drag_box = Slab.level(-15.0, -10.0, 15.0, 10.0)
 
 // What a centimeter of dragging does, sideways and downward.
 const degrees_a_centimeter = 1.5
@@ -29,7 +30,7 @@ fn drag(event: PointerEvent) {
   from = @hold else return
   if not is_holding(event) { return }
 
-  centimeters_a_pixel = width / event.width
+  centimeters_a_pixel = 2.0 * drag_box.half_length / event.width
   (across, down) =
     ((event.x - from.x) * centimeters_a_pixel, (event.y - from.y) * centimeters_a_pixel)
   aim.set_tilt(from.throw.tilt + whole(across * degrees_a_centimeter))
@@ -65,18 +66,10 @@ pub view Grip() {
     on.pointerup={let_go(event)}
     on.pointercancel={if is_holding(event) { cancel() }}
   >
-    <Area pointer-events="none" half_width={width / 2.0} half_height={height / 2.0}/>
-    <Area half_width={flap_space.half_length} half_height={flap_space.half_thickness}/>
+    <Outline pointer-events="none" slab={drag_box}/>
+    <Outline slab={flap_space}/>
     if session.can_post {
-      <Area
-        transform={held_placement(aim.current)}
-        half_width={tape_length / 2.0}
-        half_height={tape_thickness / 2.0}
-      />
+      <g transform={held_placement(aim.current)}><Outline slab={level_tape}/></g>
     }
   </g>
-}
-
-view Area(half_width: F64, half_height: F64, ...rect) {
-  <rect x={-half_width} y={-half_height} width={2.0 * half_width} height={2.0 * half_height} .../>
 }

@@ -15,7 +15,7 @@ type Action =
   | drop_coin
   | hear_again
   | take_back
-  | put_down
+  | cancel_drag
   | chalk
   | play
   | skip(drops: Int)
@@ -29,7 +29,7 @@ const aiming: List<Command<Action>> = [
   Command { id: :drop_coin, label: "Drop a coin", keys: "d" },
   Command { id: :hear_again, label: "Hear the latest again", keys: "r" },
   Command { id: :take_back, label: "Take the latest tape back", keys: "u" },
-  Command { id: :put_down, label: "Cancel the drag", keys: "escape" },
+  Command { id: :cancel_drag, label: "Cancel the drag", keys: "escape" },
   Command { id: :chalk, label: "Pick up the chalk", keys: "c" },
 ]
 
@@ -63,7 +63,7 @@ pub fn press(event: KeyEvent) {
   match chosen {
     :tilt(degrees) => aim.set_tilt(aim.current.tilt + degrees)
     :shove(steps) => aim.set_shove(aim.current.shove + steps)
-    :put_down => grip.cancel()
+    :cancel_drag => grip.cancel()
     :chalk => chalk.pick_up()
     :skip(drops) => replay.skip_drops(drops)
 

@@ -2,10 +2,10 @@
 import icons { Icon }
 import ./caption_switch
 import ./captions { captions_of }
-import ./deck { describe_tilt }
 import ./drop { Drop }
 import ./recall
 import ./session
+import ./throw { describe_tilt }
 
 pub view HeardSoFar() {
   if not session.visit.ended_drops().is_empty() {

@@ -4,8 +4,9 @@ import ./coin_view { CoinFace }
 import ./drop { Drop }
 import ./pile { gravity }
 import ./slab
+import ./slab_view { Outline }
 import ./tape_view { Spine }
-import ./throw { Throw }
+import ./throw { Throw, level_tape }
 import ./visit { shove_ms }
 
 pub view Slot(flap_opening: F64) {
@@ -23,13 +24,7 @@ pub view Slot(flap_opening: F64) {
   for (x, y) in [(-11.7, -7.7), (11.7, -7.7), (-11.7, 7.7), (11.7, 7.7)] key (x.bits(), y.bits()) {
     <circle class="screw" cx={x} cy={y} r="0.5"/>
   }
-  <rect
-    class="opening"
-    x={-@half_width}
-    y={-@half_height}
-    width={2.0 * @half_width}
-    height={2.0 * @half_height}
-  />
+  <Outline class="opening" slab={flap_space}/>
 
   // The flap is hinged along its top and swings inward, so from the street it looks shorter.
   <g
@@ -69,15 +64,9 @@ pub view HeldTape(number: Int, throw: Throw, ms: Int = -shove_ms) {
   live progress = shove_progress(ms)
 
   <g class="held" opacity={1.0 - @progress.powi(3)}>
-    <rect
-      class="held-shadow"
-      transform="translate(0 {nearness_of(throw, @progress) * 7.0}) rotate({throw.tilt})"
-      x="-9.5"
-      y="-1.6"
-      width="19"
-      height="3.2"
-      rx="0.6"
-    />
+    <g transform="translate(0 {nearness_of(throw, @progress) * 7.0}) rotate({throw.tilt})">
+      <Outline class="held-shadow" slab={level_tape} rx="0.6"/>
+    </g>
     <g class="held-tape" transform={held_placement(throw, @progress)}>
       <Spine number={number}/>
     </g>

@@ -34,7 +34,8 @@ pub WebAudio is Speaker {
 }
 
 fn start_playing(cues: [Cue], from_ms: Int) {
-  // A browser allows sound only after a click or a key press, so this waits for the first tape.
+  // A browser allows sound only after a click or a key press, so the output isn't made until
+  // there's something to play.
   if @output is none and window.supports("AudioContext") { @output = output_of(AudioContext()) }
   Output { context, gate } = @output else return
   sound = synth.render(cues, from_ms: from_ms)

@@ -1,12 +1,7 @@
 // Draws videotapes.
 import ./films { film }
 import ./game { tape_count }
-import ./slab { Slab }
 import ./throw { tape_length, tape_thickness }
-
-pub fn placement(slab: Slab) -> Text {
-  "translate({slab.center.x.to_fixed(2)} {slab.center.y.to_fixed(2)}) rotate({slab.degrees().to_fixed(1)})"
-}
 
 // A tape's spine, with its middle at the origin.
 pub view Spine(number: Int) {

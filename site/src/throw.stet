@@ -13,9 +13,17 @@ pub type Shove = Int where 1 <= it <= hardest_shove
 pub data Throw { tilt: Tilt = 0, shove: Shove = 5 }
 pub Throw is Json
 
+pub fn describe_tilt(degrees: Int) -> Text {
+  if degrees == 0 { "level" } else if degrees < 0 { "{-degrees}° left" } else { "{degrees}° right" }
+}
+
 // A tape in its case, seen from the spine.
 pub const tape_length = 19.0
 pub const tape_thickness = 3.2
+
+// A tape that lies level, with its middle at the origin.
+pub const level_tape =
+  Slab.level(-tape_length / 2.0, -tape_thickness / 2.0, tape_length / 2.0, tape_thickness / 2.0)
 
 // Sideways speed in centimeters a second, for each degree of tilt and each step of shove.
 const slide = 0.45
@@ -24,14 +32,7 @@ const slide = 0.45
 const tip = 0.12
 
 // The tape as it lies in the slot.
-pub fn Throw.slab(self) -> Slab {
-  Slab {
-    center: vector(0.0, 0.0),
-    along: direction(F64(@tilt)),
-    half_length: tape_length / 2.0,
-    half_thickness: tape_thickness / 2.0,
-  }
-}
+pub fn Throw.slab(self) -> Slab { Slab { ..level_tape, along: direction(F64(@tilt)) } }
 
 // A hard shove carries the tape further to the side, and a gentle one lets it tip over the sill. It
 // never starts with any downward speed, so the time that it falls for depends only on the depth.
