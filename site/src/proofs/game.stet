@@ -53,11 +53,4 @@ proof fn counts_without_tape(drops: [Frozen<Drop>], position: Int, coins: [Froze
   }
 
   prove count_of(:coin, drops[position + 1..]) == coins.size == count_of(:coin, coins)
-  prove identical(drops, drops[..position] + [drops[position]] + drops[position + 1..])
-  prove every number in position..left.size {
-    count_of(:tape, left[..=number]) == count_of(:tape, drops[..position])
-  } by {
-    prove identical(left[..=number], drops[..position] + left[position..=number])
-    prove count_of(:tape, left[position..=number]) == 0
-  }
 }
